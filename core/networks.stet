@@ -1,9 +1,10 @@
-// The graph that a user describes.
+// The graph and the rules that a user describes.
 
 // Ids count from 0 in the order of adding, so `Int(id)` can index a list of your own. Use an id
 // only with the network that it came from.
 pub type NodeId = index of Network.nodes
 pub type EdgeId = index of Network.edges
+pub type RuleId = index of Network.rules
 
 // A whole number of any unit. With a negative cost, there might be no cheapest route.
 pub type Cost = Int where it >= 0
@@ -14,20 +15,44 @@ pub data Node {
 
 pub data Edge { from: NodeId, to: NodeId, cost: Cost }
 
+pub type Effect = ban | penalty(Cost)
+
+// A rule applies each time that a route takes all of its edges, one straight after another.
+pub data Rule { edges: List<EdgeId>, effect: Effect } where edges.size > 0
+
 // Why something couldn't be added to a network.
-pub type InputError = unknown_node(NodeId) | negative_cost(Int)
+pub type InputError =
+  | unknown_node(NodeId)
+  | unknown_edge(EdgeId)
+  | negative_cost(Int)
+  | empty_sequence
+  | edges_not_joined(first: EdgeId, second: EdgeId)
 
 InputError is Shown {
   fn text(self) -> Text {
     match self {
       :unknown_node(node) => "the network has no node {Int(node)}"
+      :unknown_edge(edge) => "the network has no edge {Int(edge)}"
       :negative_cost(cost) => "the cost {cost} is negative"
+      :empty_sequence => "a sequence needs at least one edge"
+      :edges_not_joined(first, second) =>
+        "edge {Int(second)} doesn't start where edge {Int(first)} ends"
     }
   }
 }
 
-// A directed graph. A call that's refused leaves it as it was.
-pub type Network { pub readonly nodes: List<Node> = [], pub readonly edges: List<Edge> = [] }
+// A directed graph and its rules. A call that's refused leaves it as it was.
+pub type Network {
+  pub readonly nodes: List<Node> = [],
+  pub readonly edges: List<Edge> = [],
+  pub readonly rules: List<Rule> = [],
+  rules_by_first_edge: Map<EdgeId, List<RuleId>> = Map(),
+}
+  // The index has every rule, and each of its lists is in order and has no rule twice.
+  claim every id, rule in @rules {
+    @rules_by_first_edge.get(rule.edges[0]) is some(ids) and ids.any(listed => Int(listed) == id)
+  }
+  claim every _, ids in @rules_by_first_edge { is_rising_below(ids, @rules.size) }
 
 pub fn Network.new() -> Network { Network {} }
 
@@ -58,4 +83,71 @@ pub fn Network.add_edge(edit self, from: NodeId, to: NodeId, cost: Int) -> ignor
   @edges.push(Edge { from, to, cost })
   @nodes[from].exits.push(edge)
   edge
+}
+
+// Forbids taking these edges one straight after another. A sequence of one edge closes that edge.
+pub fn Network.ban(edit self, sequence: [EdgeId]) -> ignorable RuleId fails InputError {
+  claim succeeds == @is_sequence(sequence)
+  claim if succeeds {
+    Int(result) == old @rules.size
+      and @rules == old @rules + [Rule { edges: sequence, effect: :ban }]
+  }
+
+  claim if fails { identical(self, old self) }
+
+  @add_rule(sequence, :ban)
+}
+
+// Charges `cost` each time that these edges are taken one straight after another.
+pub fn Network.penalize(edit self, sequence: [EdgeId], cost: Int) -> ignorable RuleId
+    fails InputError {
+  claim succeeds == (@is_sequence(sequence) and cost >= 0)
+  claim if succeeds {
+    Int(result) == old @rules.size
+      and @rules == old @rules + [Rule { edges: sequence, effect: :penalty(cost) }]
+  }
+
+  claim if fails { identical(self, old self) }
+
+  if cost < 0 { fail :negative_cost(cost) }
+  @add_rule(sequence, :penalty(cost))
+}
+
+fn Network.add_rule(edit self, sequence: [EdgeId], effect: Effect) -> RuleId fails InputError {
+  if sequence.is_empty() { fail :empty_sequence }
+  if sequence.first_where(edge => not @has_edge(edge)) is some(edge) { fail :unknown_edge(edge) }
+
+  // No route could take edges that don't join, so a mistyped ban would silently do nothing.
+  for at in 1..sequence.size {
+    (first, second) = (sequence[at - 1], sequence[at])
+    if first.to != second.from { fail :edges_not_joined(first, second) }
+  }
+
+  rule = RuleId(@rules.size)
+  @rules.push(Rule { edges: sequence, effect })
+  @rules_by_first_edge.get_or_insert(sequence[0], []).push(rule)
+  rule
+}
+
+// Returns the rules whose sequences begin with this edge, in the order that they were added.
+internal fn Network.rules_starting_with(self, edge: EdgeId) -> [RuleId] {
+  claim is_rising_below(result, @rules.size)
+  claim every id, rule in @rules {
+    if rule.edges[0] == edge { result.any(listed => Int(listed) == id) }
+  }
+
+  if @rules_by_first_edge.get(edge) is some(ids) { ids } else { [] }
+}
+
+// There's at least one edge, and each is in the network and starts where the one before it ends.
+pub spec fn Network.is_sequence(self, edges: [EdgeId]) -> Bool {
+  edges.size > 0
+    and (every edge in edges { Int(edge) < @edges.size })
+    and every at in 1..edges.size { @edges[edges[at - 1]].to == @edges[edges[at]].from }
+}
+
+internal spec fn is_rising_below(ids: [RuleId], limit: Int) -> Bool {
+  every j, id in ids {
+    Int(id) < limit and every i in 0..j { ids[i] < id }
+  }
 }

@@ -15,3 +15,25 @@ test "an edge needs two known nodes and a cost of zero or more" {
   expect network.add_edge(a, a, -1) fails :negative_cost(-1)
   expect network.edges.is_empty()
 }
+
+test "bans and penalties share one run of ids, and are found by their first edge" {
+  var network = Network.new()
+  (a, b) = (network.add_node(), network.add_node())
+  (out, back) = (network.add_edge(a, b, 1), network.add_edge(b, a, 1))
+  rules = [network.ban([out, back]), network.penalize([back], 2), network.penalize([out], 0)]
+  expect rules.map(rule => Int(rule)) == [0, 1, 2]
+  expect network.rules_starting_with(out) == [rules[0], rules[2]]
+  expect network.rules[rules[1]] == Rule { edges: [back], effect: :penalty(2) }
+}
+
+test "a rule that no route could trigger is refused, and so is a negative penalty" {
+  var network = Network.new()
+  (a, b) = (network.add_node(), network.add_node())
+  (out, back) = (network.add_edge(a, b, 1), network.add_edge(b, a, 1))
+  expect network.ban([]) fails :empty_sequence
+  expect network.ban([out, EdgeId(2)]) fails :unknown_edge(_)
+  expect network.ban([out, back, back]) fails :edges_not_joined(_, _)
+  expect network.penalize([out, out], 1) fails :edges_not_joined(_, _)
+  expect network.penalize([out], -1) fails :negative_cost(-1)
+  expect network.rules.is_empty()
+}
