@@ -1,18 +1,26 @@
 // Says whether a route is legal, and what it costs. Only this module can make a Route.
 
-import ./networks { Cost, EdgeId, Network, NodeId }
+import ./networks { Cost, EdgeId, Network, NodeId, Rule, RuleId }
 
 // A legal route and its cost.
 pub type Route {
   pub readonly edges: List<EdgeId>,
-  pub readonly nodes: List<NodeId>,  // The start, and then the end of each edge.
-  pub readonly cost: Cost,
+  pub readonly nodes: List<NodeId>,       // The start, and then the end of each edge.
+  pub readonly penalties: List<Penalty>,  // In order of step, and then of rule.
+  pub readonly cost: Cost,                // The sum of the edges and the penalties.
 }
 
 Route is Equal
 
+// One charge. The rule's sequence begins at `route.edges[step]`.
+pub data Penalty { rule: RuleId, step: Size, cost: Cost }
+
 // Why some edges aren't a legal route. A `step` is a position among those edges, from 0.
-pub type Violation = unknown_start | unknown_edge(step: Size) | gap(step: Size)
+pub type Violation =
+  | unknown_start
+  | unknown_edge(step: Size)
+  | gap(step: Size)
+  | banned(rule: RuleId, step: Size)
 
 Violation is Shown {
   fn text(self) -> Text {
@@ -20,6 +28,7 @@ Violation is Shown {
       :unknown_start => "the route starts at a node that isn't in the network"
       :unknown_edge(step) => "the edge at step {step} isn't in the network"
       :gap(step) => "the edge at step {step} doesn't start at the node that the route has reached"
+      :banned(rule, step) => "rule {Int(rule)} bans the sequence that begins at step {step}"
     }
   }
 }
@@ -34,17 +43,22 @@ CostOverflow is Shown {
 // Checks the route that follows `edges` from `start`, and prices it.
 pub fn assess(network: Network, start: NodeId, edges: [EdgeId]) -> Route
     fails Violation | CostOverflow {
-  spec is_legal = is_walk(network, start, edges)
+  spec is_legal = is_walk(network, start, edges) and avoids_bans(network, edges)
 
   claim if is_legal { succeeds or fails CostOverflow } else { fails Violation }
   claim if succeeds {
     result.edges == edges and result.nodes == nodes_along(network, start, edges)
   }
 
-  claim if succeeds { result.cost == cost_of_edges(network, edges) }
+  claim if succeeds { itemizes(network, edges, result.penalties) }
+  claim if succeeds {
+    result.cost == cost_of_edges(network, edges) + result.penalties.sum(penalty => penalty.cost)
+  }
 
   nodes = follow(network, start, edges)
-  Route { edges, nodes, cost: total_cost(network, edges) }
+  penalties = apply_rules(network, edges)
+  cost = total_cost(network, edges, penalties)
+  Route { edges, nodes, penalties, cost }
 }
 
 // Returns the nodes that the edges lead through.
@@ -65,12 +79,68 @@ fn follow(network: Network, start: NodeId, edges: [EdgeId]) -> List<NodeId> fail
   nodes
 }
 
-fn total_cost(network: Network, edges: [EdgeId]) -> Cost fails CostOverflow {
-  spec exact = cost_of_edges(network, edges)
+// Returns the penalties that the edges trigger, or fails at the first ban.
+fn apply_rules(network: Network, edges: [EdgeId]) -> List<Penalty> fails Violation {
+  claim succeeds == avoids_bans(network, edges)
+  claim if succeeds { itemizes(network, edges, result) }
+
+  var penalties = List<Penalty>()
+  for step in 0..edges.size {
+    invariant every done in 0..step {
+      is_free_of_bans_at(network, edges, done) and lists_all_at(network, edges, done, penalties)
+    }
+
+    invariant every penalty in penalties { penalty.step < step and is_due(network, edges, penalty) }
+    invariant is_in_order(penalties)
+
+    penalties.append(apply_rules_at(network, edges, step))
+  }
+
+  penalties
+}
+
+// Applies the rules whose sequences begin at one step.
+fn apply_rules_at(network: Network, edges: [EdgeId], step: Size) -> List<Penalty> fails Violation {
+  require step < edges.size
+
+  claim succeeds == is_free_of_bans_at(network, edges, step)
+  claim if succeeds {
+    lists_all_at(network, edges, step, result) and is_in_order(result)
+  }
+
+  claim if succeeds {
+    every penalty in result { penalty.step == step and is_due(network, edges, penalty) }
+  }
+
+  var penalties = List<Penalty>()
+  candidates = network.rules_starting_with(edges[step])
+  for at, rule in candidates {
+    invariant every done in candidates[..at] {
+      lists_if_due(network, edges, step, Int(done), penalties)
+    }
+
+    invariant every penalty in penalties {
+      penalty.step == step and at > 0 and penalty.rule <= candidates[at - 1]
+    }
+
+    invariant is_in_order(penalties)
+
+    if not edges[step..].starts_with(rule.edges) { continue }
+    match rule.effect {
+      :ban => fail :banned(rule, step)
+      :penalty(cost) => penalties.push(Penalty { rule, step, cost })
+    }
+  }
+
+  penalties
+}
+
+fn total_cost(network: Network, edges: [EdgeId], penalties: [Penalty]) -> Cost fails CostOverflow {
+  spec exact = cost_of_edges(network, edges) + penalties.sum(penalty => penalty.cost)
 
   claim if exact <= Int.max_value() { succeeds and result == exact } else { fails }
 
-  total = edges.sum(edge => i128(edge.cost))
+  total = edges.sum(edge => i128(edge.cost)) + penalties.sum(penalty => i128(penalty.cost))
   Int.of(total) else fail CostOverflow {}
 }
 
@@ -90,4 +160,57 @@ pub spec fn nodes_along(network: Network, start: NodeId, edges: [EdgeId]) -> [No
 
 pub spec fn cost_of_edges(network: Network, edges: [EdgeId]) -> Int {
   edges.sum(id => network.edges.get(Int(id))?.cost else 0)
+}
+
+pub spec fn occurs_at(rule: Rule, edges: [EdgeId], step: Int) -> Bool {
+  0 <= step <= edges.size - rule.edges.size and edges[step..step + rule.edges.size] == rule.edges
+}
+
+pub spec fn avoids_bans(network: Network, edges: [EdgeId]) -> Bool {
+  every step in 0..edges.size { is_free_of_bans_at(network, edges, step) }
+}
+
+spec fn is_free_of_bans_at(network: Network, edges: [EdgeId], step: Int) -> Bool {
+  every rule in network.rules { not (rule.effect is :ban and occurs_at(rule, edges, step)) }
+}
+
+// The list has each penalty that the edges trigger, just once, and nothing else.
+pub spec fn itemizes(network: Network, edges: [EdgeId], penalties: [Penalty]) -> Bool {
+  (every step in 0..edges.size { lists_all_at(network, edges, step, penalties) })
+    and is_in_order(penalties)
+    and every penalty in penalties { is_due(network, edges, penalty) }
+}
+
+spec fn lists_all_at(network: Network, edges: [EdgeId], step: Int, penalties: [Penalty]) -> Bool {
+  every id in 0..network.rules.size { lists_if_due(network, edges, step, id, penalties) }
+}
+
+spec fn lists_if_due(
+  network: Network,
+  edges: [EdgeId],
+  step: Int,
+  id: Int,
+  penalties: [Penalty],
+) -> Bool {
+  if network.rules.get(id) is some(rule)
+      and rule.effect is :penalty(_)
+      and occurs_at(rule, edges, step) {
+    any penalty in penalties { Int(penalty.rule) == id and penalty.step == step }
+  }
+}
+
+spec fn is_due(network: Network, edges: [EdgeId], penalty: Penalty) -> Bool {
+  network.rules.get(Int(penalty.rule)) is some(rule)
+    and rule.effect == :penalty(penalty.cost)
+    and occurs_at(rule, edges, penalty.step)
+}
+
+// The order is strict, so no charge is there twice.
+spec fn is_in_order(penalties: [Penalty]) -> Bool {
+  every j, later in penalties {
+    every i in 0..j {
+      penalties[i].step < later.step
+        or (penalties[i].step == later.step and penalties[i].rule < later.rule)
+    }
+  }
 }

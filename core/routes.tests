@@ -4,6 +4,11 @@ fn drive(network: Network, start: Int, edges: [Int]) -> Route {
   assess(network, NodeId(start), edge_ids(edges))
 }
 
+fn violation_of(network: Network, start: Int, edges: [Int]) -> Violation? {
+  _ = drive(network, start, edges) catch Violation(violation) { return violation }
+  none
+}
+
 // Edge n starts at node n.
 fn triangle() -> Network { network_of(3, [(0, 1, 1), (1, 2, 2), (2, 0, 4)]) }
 
@@ -30,4 +35,35 @@ test "a cost may reach the largest Int, and is refused above it" {
   network = network_of(1, [(0, 0, Int.max_value() - 1), (0, 0, 1)])
   expect drive(network, 0, [0, 1]).cost == Int.max_value()
   expect drive(network, 0, [0, 1, 1]) fails CostOverflow {}
+}
+
+test "a ban needs all of its edges, one straight after another" {
+  var network = network_of(1, [(0, 0, 1), (0, 0, 1), (0, 0, 1)])
+  ban = network.ban(edge_ids([0, 0, 1]))
+  expect drive(network, 0, [0, 1, 0, 0]).cost == 4
+  expect drive(network, 0, [0, 0, 2, 1]).cost == 4
+  expect violation_of(network, 0, [0, 0, 0, 1]) == :banned(ban, 1)
+}
+
+test "overlapping, nested and repeated penalties are each itemized" {
+  var network = triangle()
+  lap = network.penalize(edge_ids([0, 1, 2, 0]), 100)
+  turn = network.penalize(edge_ids([0, 1]), 10)
+  same_turn = network.penalize(edge_ids([0, 1]), 0)
+  route = drive(network, 0, [0, 1, 2, 0, 1, 2, 0])
+  expect route.penalties.map(penalty => (penalty.step, penalty.rule, penalty.cost)) == [
+    (0, lap, 100),
+    (0, turn, 10),
+    (0, same_turn, 0),
+    (3, lap, 100),
+    (3, turn, 10),
+    (3, same_turn, 0),
+  ]
+  expect route.cost == 15 + 220
+}
+
+test "penalties count toward an overflow" {
+  var network = triangle()
+  network.penalize(edge_ids([0]), Int.max_value())
+  expect drive(network, 0, [0]) fails CostOverflow {}
 }
