@@ -1,0 +1,114 @@
+// Turns a network's rules into a larger graph that needs none.
+//
+// A state is a node together with the history that still matters there: the longest run of latest
+// edges that begins some rule's sequence without finishing it. This is an Aho-Corasick automaton
+// laid over the network, so a node that no rule leads through has just one state.
+
+import ./networks { EdgeId, Effect, Network, NodeId, RuleId }
+
+pub type StateId = index of StateGraph.states
+
+// A state has one move for each exit of its node, in the same order. They are `moves[first..end]`.
+pub type State { first: Size, end: Size }
+
+// What happens when an edge is taken from one state.
+pub data Move {
+  edge: EdgeId,
+  target: StateId,
+  price: Price,  // The edge's cost, and the penalties for all the sequences that it completes.
+  is_banned: Bool = false,
+}
+
+// A sum of costs. It's exact as far as twice the largest Cost, and stays at its limit from there.
+// So a route whose cost overflows loses to any other, and is reported if it's the only one.
+pub type Price = u64
+
+pub fn add_prices(a: Price, b: Price) -> Price {
+  claim result == a + b or Int.max_value() < result < a + b
+
+  a.saturating_add(b)
+}
+
+pub type StateGraph { pub readonly states: List<State> = [], moves: List<Move> = [] }
+
+// A rule, and the state that its first few edges lead to.
+type Progress { rule: RuleId, state: StateId }
+
+// The state of being at a node with no history that matters.
+pub fn fresh_state(node: NodeId) -> StateId { StateId(Int(node)) }
+
+pub fn StateGraph.new(network: Network) -> StateGraph {
+  var graph = StateGraph {}
+  var exit_numbers = SideTable<EdgeId, Size>.filled(network.edges, 0)
+  for node in network.nodes {
+    first = graph.moves.size
+    for number, edge in node.exits {
+      exit_numbers[edge] = number
+      graph.moves.push(Move { edge, target: fresh_state(edge.to), price: Price(edge.cost) })
+    }
+
+    graph.states.push(State { first, end: graph.moves.size })
+  }
+
+  var unfinished = List<Progress>()
+  for id: RuleId, rule in network.rules {
+    unfinished.push(Progress { rule: id, state: fresh_state(rule.edges[0].from) })
+  }
+
+  var depth: Size = 0
+  while not unfinished.is_empty() {
+    unfinished = graph.advance_rules(network, exit_numbers, unfinished, depth)
+    depth += 1
+  }
+
+  graph
+}
+
+pub fn StateGraph.moves_from(self, state: StateId) -> [Move] { @moves[state.first..state.end] }
+
+// Follows each rule along its edge at `depth`, and returns those that have further to go.
+fn StateGraph.advance_rules(
+  edit self,
+  network: Network,
+  exit_numbers: SideTable<EdgeId, Size>,
+  rules: [Progress],
+  depth: Size,
+) -> List<Progress> {
+  var unfinished = List<Progress>(), to_copy = List<StateId>()
+  first_copy = @states.size
+  for Progress { rule, state } in rules {
+    edit move = @moves[state.first + exit_numbers[rule.edges[depth]]]
+    if depth == rule.edges.size - 1 {
+      move.apply(rule.effect)
+      continue
+    }
+
+    // The rule has to remember this move, so the move gets its own copy of its target. Rules that
+    // begin alike share that copy.
+    if Int(move.target) < first_copy {
+      to_copy.push(move.target)
+      move.target = StateId(first_copy + to_copy.size - 1)
+    }
+
+    unfinished.push(Progress { rule, state: move.target })
+  }
+
+  // A copy inherits the rules of a shorter history, which is how overlapping rules are noticed. It
+  // has to be made after the loop above, which may still change the original's moves.
+  for original in to_copy { @add_copy_of(original) }
+
+  unfinished
+}
+
+fn StateGraph.add_copy_of(edit self, original: StateId) {
+  first = @moves.size
+  for at in original.first..original.end { @moves.push(@moves[at]) }
+  @states.push(State { first, end: @moves.size })
+}
+
+fn Move.apply(edit self, effect: Effect) {
+  match effect {
+    :ban => @is_banned = true
+    :penalty(cost) => @price = add_prices(@price, Price(cost))
+  }
+}
