@@ -4,6 +4,9 @@
 pub module
 
 import ./core/networks
+import ./core/routes
+import ./core/search
+import ./core/states { StateGraph }
 
 pub type Network = networks.Network
 pub type NodeId = networks.NodeId
@@ -15,3 +18,53 @@ pub type Rule = networks.Rule
 pub type Effect = networks.Effect
 pub type Cost = networks.Cost
 pub type InputError = networks.InputError
+pub type Route = routes.Route
+pub type Penalty = routes.Penalty
+pub type Violation = routes.Violation
+pub type CostOverflow = routes.CostOverflow
+
+// A network that's ready to be searched. Make one, and ask it for any number of routes.
+pub type Router { pub readonly network: Network, graph: StateGraph }
+
+pub fn Router.new(take network: Network) -> Router {
+  claim identical(result.network, old network)
+
+  graph = StateGraph.new(network)
+  Router { network, graph }
+}
+
+// Returns the cheapest legal route, or none if there's no legal one. Of equally cheap routes, it
+// returns one with the fewest edges.
+pub fn Router.cheapest(self, start: NodeId, finish: NodeId) -> Route? fails CostOverflow {
+  require @network.has_node(start), @network.has_node(finish)
+
+  // This holds because the search's answer is assessed on every call.
+  claim if succeeds and result is some(route) {
+    routes.is_legal(@network, start, route.edges)
+      and routes.is_accurate(@network, start, route)
+      and route.nodes.last() == finish
+  }
+
+  edges = try search.cheapest_edges(@graph, start, finish)
+  route = @assess(start, edges) catch Violation(violation) {
+    panic("the search found an illegal route: {violation}")
+  }
+
+  if route.nodes.last() != finish { panic("the search found a route to the wrong node") }
+  route
+}
+
+// Prices a route of your own, or says why it isn't legal.
+pub fn Router.assess(self, start: NodeId, edges: [EdgeId]) -> Route fails Violation | CostOverflow {
+  claim if routes.is_legal(@network, start, edges) {
+    succeeds or fails CostOverflow
+  } else {
+    fails Violation
+  }
+
+  claim if succeeds {
+    result.edges == edges and routes.is_accurate(@network, start, result)
+  }
+
+  routes.assess(@network, start, edges)
+}

@@ -43,16 +43,14 @@ CostOverflow is Shown {
 // Checks the route that follows `edges` from `start`, and prices it.
 pub fn assess(network: Network, start: NodeId, edges: [EdgeId]) -> Route
     fails Violation | CostOverflow {
-  spec is_legal = is_walk(network, start, edges) and avoids_bans(network, edges)
-
-  claim if is_legal { succeeds or fails CostOverflow } else { fails Violation }
-  claim if succeeds {
-    result.edges == edges and result.nodes == nodes_along(network, start, edges)
+  claim if is_legal(network, start, edges) {
+    succeeds or fails CostOverflow
+  } else {
+    fails Violation
   }
 
-  claim if succeeds { itemizes(network, edges, result.penalties) }
   claim if succeeds {
-    result.cost == cost_of_edges(network, edges) + result.penalties.sum(penalty => penalty.cost)
+    result.edges == edges and is_accurate(network, start, result)
   }
 
   nodes = follow(network, start, edges)
@@ -136,7 +134,7 @@ fn apply_rules_at(network: Network, edges: [EdgeId], step: Size) -> List<Penalty
 }
 
 fn total_cost(network: Network, edges: [EdgeId], penalties: [Penalty]) -> Cost fails CostOverflow {
-  spec exact = cost_of_edges(network, edges) + penalties.sum(penalty => penalty.cost)
+  spec exact = exact_cost(network, edges, penalties)
 
   claim if exact <= Int.max_value() { succeeds and result == exact } else { fails }
 
@@ -146,27 +144,38 @@ fn total_cost(network: Network, edges: [EdgeId], penalties: [Penalty]) -> Cost f
 
 // The claims above are written in these terms.
 
+pub spec fn is_legal(network: Network, start: NodeId, edges: [EdgeId]) -> Bool {
+  is_walk(network, start, edges) and avoids_bans(network, edges)
+}
+
+// The route's nodes, penalties and cost are the right ones for its edges.
+pub spec fn is_accurate(network: Network, start: NodeId, route: Route) -> Bool {
+  route.nodes == nodes_along(network, start, route.edges)
+    and itemizes(network, route.edges, route.penalties)
+    and route.cost == exact_cost(network, route.edges, route.penalties)
+}
+
 // Each edge starts where the one before it ends, and the first starts at `start`.
-pub spec fn is_walk(network: Network, start: NodeId, edges: [EdgeId]) -> Bool {
+spec fn is_walk(network: Network, start: NodeId, edges: [EdgeId]) -> Bool {
   network.has_node(start) and every step, id in edges {
     network.edges.get(Int(id)) is some(edge)
       and edge.from == nodes_along(network, start, edges)[step]
   }
 }
 
-pub spec fn nodes_along(network: Network, start: NodeId, edges: [EdgeId]) -> [NodeId] {
+spec fn nodes_along(network: Network, start: NodeId, edges: [EdgeId]) -> [NodeId] {
   [start] + edges.map(id => network.edges.get(Int(id))?.to else start)
 }
 
-pub spec fn cost_of_edges(network: Network, edges: [EdgeId]) -> Int {
-  edges.sum(id => network.edges.get(Int(id))?.cost else 0)
+spec fn exact_cost(network: Network, edges: [EdgeId], penalties: [Penalty]) -> Int {
+  edges.sum(id => network.edges.get(Int(id))?.cost else 0) + penalties.sum(penalty => penalty.cost)
 }
 
-pub spec fn occurs_at(rule: Rule, edges: [EdgeId], step: Int) -> Bool {
+spec fn occurs_at(rule: Rule, edges: [EdgeId], step: Int) -> Bool {
   0 <= step <= edges.size - rule.edges.size and edges[step..step + rule.edges.size] == rule.edges
 }
 
-pub spec fn avoids_bans(network: Network, edges: [EdgeId]) -> Bool {
+spec fn avoids_bans(network: Network, edges: [EdgeId]) -> Bool {
   every step in 0..edges.size { is_free_of_bans_at(network, edges, step) }
 }
 
@@ -175,7 +184,7 @@ spec fn is_free_of_bans_at(network: Network, edges: [EdgeId], step: Int) -> Bool
 }
 
 // The list has each penalty that the edges trigger, just once, and nothing else.
-pub spec fn itemizes(network: Network, edges: [EdgeId], penalties: [Penalty]) -> Bool {
+spec fn itemizes(network: Network, edges: [EdgeId], penalties: [Penalty]) -> Bool {
   (every step in 0..edges.size { lists_all_at(network, edges, step, penalties) })
     and is_in_order(penalties)
     and every penalty in penalties { is_due(network, edges, penalty) }

@@ -9,7 +9,7 @@ import ./networks { EdgeId, Effect, Network, NodeId, RuleId }
 pub type StateId = index of StateGraph.states
 
 // A state has one move for each exit of its node, in the same order. They are `moves[first..end]`.
-pub type State { first: Size, end: Size }
+pub type State { pub readonly node: NodeId, first: Size, end: Size }
 
 // What happens when an edge is taken from one state.
 pub data Move {
@@ -40,14 +40,14 @@ pub fn fresh_state(node: NodeId) -> StateId { StateId(Int(node)) }
 pub fn StateGraph.new(network: Network) -> StateGraph {
   var graph = StateGraph {}
   var exit_numbers = SideTable<EdgeId, Size>.filled(network.edges, 0)
-  for node in network.nodes {
+  for id: NodeId, node in network.nodes {
     first = graph.moves.size
     for number, edge in node.exits {
       exit_numbers[edge] = number
       graph.moves.push(Move { edge, target: fresh_state(edge.to), price: Price(edge.cost) })
     }
 
-    graph.states.push(State { first, end: graph.moves.size })
+    graph.states.push(State { node: id, first, end: graph.moves.size })
   }
 
   var unfinished = List<Progress>()
@@ -103,7 +103,7 @@ fn StateGraph.advance_rules(
 fn StateGraph.add_copy_of(edit self, original: StateId) {
   first = @moves.size
   for at in original.first..original.end { @moves.push(@moves[at]) }
-  @states.push(State { first, end: @moves.size })
+  @states.push(State { node: original.node, first, end: @moves.size })
 }
 
 fn Move.apply(edit self, effect: Effect) {
