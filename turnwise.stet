@@ -12,10 +12,12 @@ pub type Network = networks.Network
 pub type NodeId = networks.NodeId
 pub type EdgeId = networks.EdgeId
 pub type RuleId = networks.RuleId
+pub type ZoneId = networks.ZoneId
 pub type Node = networks.Node
 pub type Edge = networks.Edge
 pub type Rule = networks.Rule
 pub type Effect = networks.Effect
+pub type Zone = networks.Zone
 pub type Cost = networks.Cost
 pub type InputError = networks.InputError
 pub type Route = routes.Route
@@ -45,7 +47,7 @@ pub fn Router.cheapest(self, start: NodeId, finish: NodeId) -> Route? fails Cost
       and route.nodes.last() == finish
   }
 
-  edges = try search.cheapest_edges(@graph, start, finish)
+  edges = try search.cheapest_edges(@network, @graph, start, finish)
   route = @assess(start, edges) catch Violation(violation) {
     panic("the search found an illegal route: {violation}")
   }

@@ -78,3 +78,37 @@ test "a router keeps the network as it was given" {
   expect router.assess(NodeId(0), edge_ids([0, 1])).cost == 2
   expect Router.new(network).assess(NodeId(0), edge_ids([0, 1])) fails :banned(_, 0)
 }
+
+test "a zone is no shortcut, but routes may start or finish deep inside it" {
+  var network = network_of(4, [(0, 1, 1), (1, 2, 1), (2, 3, 1), (0, 3, 9)])
+  network.add_zone(node_ids([1, 2]))
+  expect cheapest(network, 0, 3)?.cost == 9
+  expect cheapest(network, 0, 2)?.cost == 2
+  expect cheapest(network, 1, 3)?.cost == 2
+}
+
+test "a route may leave its own zone and come back, but only once" {
+  var network = network_of(5, [(0, 1, 1), (1, 2, 1), (2, 3, 1), (3, 4, 1)])
+  network.add_zone(node_ids([0, 2, 4]))
+  expect cheapest(network, 0, 2)?.cost == 2
+  expect cheapest(network, 0, 4) is none
+
+  // This way to node 2 costs more, but it saves the trip outside for later.
+  network.add_edge(NodeId(0), NodeId(2), 9)
+  expect cheapest(network, 0, 4)?.nodes == node_ids([0, 2, 3, 4])
+}
+
+test "finishing in a zone doesn't open a smaller zone inside it" {
+  var network = network_of(4, [(0, 1, 1), (1, 2, 1), (2, 3, 1), (1, 3, 9)])
+  network.add_zone(node_ids([1, 2, 3]))
+  network.add_zone(node_ids([2]))
+  expect cheapest(network, 0, 3)?.nodes == node_ids([0, 1, 3])
+  expect cheapest(network, 0, 2)?.nodes == node_ids([0, 1, 2])
+}
+
+test "a zone can't be used to get around a ban" {
+  var network = block()
+  network.ban(edge_ids([0, 1]))
+  network.add_zone(node_ids([2, 3]))
+  expect cheapest(network, 0, 2) is none
+}

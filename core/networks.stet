@@ -5,12 +5,14 @@
 pub type NodeId = index of Network.nodes
 pub type EdgeId = index of Network.edges
 pub type RuleId = index of Network.rules
+pub type ZoneId = index of Network.zones
 
 // A whole number of any unit. With a negative cost, there might be no cheapest route.
 pub type Cost = Int where it >= 0
 
 pub data Node {
   exits: List<EdgeId> = [],  // The edges that start here.
+  zones: List<ZoneId> = [],  // The zones that it's in.
 }
 
 pub data Edge { from: NodeId, to: NodeId, cost: Cost }
@@ -19,6 +21,9 @@ pub type Effect = ban | penalty(Cost)
 
 // A rule applies each time that a route takes all of its edges, one straight after another.
 pub data Rule { edges: List<EdgeId>, effect: Effect } where edges.size > 0
+
+// An area that's closed to through traffic.
+pub data Zone { nodes: List<NodeId> }
 
 // Why something couldn't be added to a network.
 pub type InputError =
@@ -46,6 +51,7 @@ pub type Network {
   pub readonly nodes: List<Node> = [],
   pub readonly edges: List<Edge> = [],
   pub readonly rules: List<Rule> = [],
+  pub readonly zones: List<Zone> = [],
   rules_by_first_edge: Map<EdgeId, List<RuleId>> = Map(),
 }
   // The index has every rule, and each of its lists is in order and has no rule twice.
@@ -53,6 +59,19 @@ pub type Network {
     @rules_by_first_edge.get(rule.edges[0]) is some(ids) and ids.any(listed => Int(listed) == id)
   }
   claim every _, ids in @rules_by_first_edge { is_rising_below(ids, @rules.size) }
+  // A node lists exactly the zones that list it.
+  claim every id: ZoneId, zone in @zones {
+    every member in zone.nodes { Int(member) < @nodes.size and @nodes[member].zones.has(id) }
+  }
+  claim every id: NodeId, node in @nodes {
+    every zone in node.zones { Int(zone) < @zones.size and @zones[zone].nodes.has(id) }
+  }
+  // Nothing that has been added is ever changed or lost.
+  claim every method {
+    (old @edges).is_prefix_of(@edges)
+      and (old @rules).is_prefix_of(@rules)
+      and (old @zones).is_prefix_of(@zones)
+  }
 
 pub fn Network.new() -> Network { Network {} }
 
@@ -127,6 +146,24 @@ fn Network.add_rule(edit self, sequence: [EdgeId], effect: Effect) -> RuleId fai
   @rules.push(Rule { edges: sequence, effect })
   @rules_by_first_edge.get_or_insert(sequence[0], []).push(rule)
   rule
+}
+
+// Closes some nodes to through traffic: a route that enters them from outside has to stay among
+// them until it ends. Zones may nest or overlap, and each applies by itself.
+pub fn Network.add_zone(edit self, members: [NodeId]) -> ignorable ZoneId fails InputError {
+  claim succeeds == members.all(node => @has_node(node))
+  claim if succeeds {
+    Int(result) == old @zones.size and @zones == old @zones + [Zone { nodes: members }]
+  }
+
+  claim if fails { identical(self, old self) }
+
+  if members.first_where(node => not @has_node(node)) is some(node) { fail :unknown_node(node) }
+
+  zone = ZoneId(@zones.size)
+  @zones.push(Zone { nodes: members })
+  for node in members { @nodes[node].zones.push_unique(zone) }
+  zone
 }
 
 // Returns the rules whose sequences begin with this edge, in the order that they were added.

@@ -37,3 +37,11 @@ test "a rule that no route could trigger is refused, and so is a negative penalt
   expect network.penalize([out], -1) fails :negative_cost(-1)
   expect network.rules.is_empty()
 }
+
+test "a node may be in several zones, and a zone with an unknown node is refused whole" {
+  var network = Network.new()
+  (a, b) = (network.add_node(), network.add_node())
+  expect network.add_zone([a, NodeId(2)]) fails :unknown_node(_)
+  (outer, inner) = (network.add_zone([a, b, a]), network.add_zone([b]))
+  expect network.nodes[a].zones == [outer] and network.nodes[b].zones == [outer, inner]
+}

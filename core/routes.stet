@@ -1,6 +1,6 @@
 // Says whether a route is legal, and what it costs. Only this module can make a Route.
 
-import ./networks { Cost, EdgeId, Network, NodeId, Rule, RuleId }
+import ./networks { Cost, EdgeId, Network, NodeId, Rule, RuleId, ZoneId }
 
 // A legal route and its cost.
 pub type Route {
@@ -21,6 +21,7 @@ pub type Violation =
   | unknown_edge(step: Size)
   | gap(step: Size)
   | banned(rule: RuleId, step: Size)
+  | through_zone(zone: ZoneId, step: Size)
 
 Violation is Shown {
   fn text(self) -> Text {
@@ -29,6 +30,7 @@ Violation is Shown {
       :unknown_edge(step) => "the edge at step {step} isn't in the network"
       :gap(step) => "the edge at step {step} doesn't start at the node that the route has reached"
       :banned(rule, step) => "rule {Int(rule)} bans the sequence that begins at step {step}"
+      :through_zone(zone, step) => "the route enters zone {Int(zone)}, and leaves it at step {step}"
     }
   }
 }
@@ -54,6 +56,7 @@ pub fn assess(network: Network, start: NodeId, edges: [EdgeId]) -> Route
   }
 
   nodes = follow(network, start, edges)
+  check_zones(network, nodes)
   penalties = apply_rules(network, edges)
   cost = total_cost(network, edges, penalties)
   Route { edges, nodes, penalties, cost }
@@ -75,6 +78,30 @@ fn follow(network: Network, start: NodeId, edges: [EdgeId]) -> List<NodeId> fail
   }
 
   nodes
+}
+
+fn check_zones(network: Network, nodes: [NodeId]) fails Violation {
+  require nodes.size > 0
+
+  claim succeeds == respects_zones(network, nodes)
+
+  var entered = List<ZoneId>()
+  for step in 0..nodes.size - 1 {
+    invariant every zone: ZoneId {
+      entered.has(zone)
+        == (is_in(network, zone, nodes[step])
+          and any earlier in 0..step { not is_in(network, zone, nodes[earlier]) })
+    }
+
+    invariant respects_zones(network, nodes[..step + 1])
+
+    (from, to) = (nodes[step], nodes[step + 1])
+    if entered.first_where(zone => not to.zones.has(zone)) is some(zone) {
+      fail :through_zone(zone, step)
+    }
+
+    entered.append(to.zones.filter(zone => not from.zones.has(zone)))
+  }
 }
 
 // Returns the penalties that the edges trigger, or fails at the first ban.
@@ -145,7 +172,9 @@ fn total_cost(network: Network, edges: [EdgeId], penalties: [Penalty]) -> Cost f
 // The claims above are written in these terms.
 
 pub spec fn is_legal(network: Network, start: NodeId, edges: [EdgeId]) -> Bool {
-  is_walk(network, start, edges) and avoids_bans(network, edges)
+  is_walk(network, start, edges)
+    and avoids_bans(network, edges)
+    and respects_zones(network, nodes_along(network, start, edges))
 }
 
 // The route's nodes, penalties and cost are the right ones for its edges.
@@ -181,6 +210,23 @@ spec fn avoids_bans(network: Network, edges: [EdgeId]) -> Bool {
 
 spec fn is_free_of_bans_at(network: Network, edges: [EdgeId], step: Int) -> Bool {
   every rule in network.rules { not (rule.effect is :ban and occurs_at(rule, edges, step)) }
+}
+
+spec fn respects_zones(network: Network, nodes: [NodeId]) -> Bool {
+  every zone: ZoneId { not passes_through(network, zone, nodes) }
+}
+
+// The route is outside the zone, later inside it, and later still outside it again.
+spec fn passes_through(network: Network, zone: ZoneId, nodes: [NodeId]) -> Bool {
+  any at, node in nodes {
+    is_in(network, zone, node)
+      and (any earlier in 0..at { not is_in(network, zone, nodes[earlier]) })
+      and any later in at + 1..nodes.size { not is_in(network, zone, nodes[later]) }
+  }
+}
+
+spec fn is_in(network: Network, zone: ZoneId, node: NodeId) -> Bool {
+  Int(zone) < network.zones.size and network.zones[zone].nodes.has(node)
 }
 
 // The list has each penalty that the edges trigger, just once, and nothing else.

@@ -67,3 +67,18 @@ test "penalties count toward an overflow" {
   network.penalize(edge_ids([0]), Int.max_value())
   expect drive(network, 0, [0]) fails CostOverflow {}
 }
+
+test "a route may start in a zone, finish in it or both, but not pass through" {
+  var network = triangle()
+  zone = network.add_zone(node_ids([1]))
+  expect violation_of(network, 1, [1, 2]) is none
+  expect violation_of(network, 2, [2, 0]) is none
+  expect violation_of(network, 1, [1, 2, 0]) is none
+  expect violation_of(network, 0, [0, 1]) == :through_zone(zone, 1)
+}
+
+test "starting and finishing in a zone doesn't allow passing through it in between" {
+  var network = triangle()
+  zone = network.add_zone(node_ids([0, 1]))
+  expect violation_of(network, 0, [0, 1, 2, 0, 1, 2]) == :through_zone(zone, 4)
+}

@@ -17,6 +17,7 @@ pub data Move {
   target: StateId,
   price: Price,  // The edge's cost, and the penalties for all the sequences that it completes.
   is_banned: Bool = false,
+  crosses_border: Bool,  // Whether the edge enters or leaves any zone.
 }
 
 // A sum of costs. It's exact as far as twice the largest Cost, and stays at its limit from there.
@@ -44,7 +45,7 @@ pub fn StateGraph.new(network: Network) -> StateGraph {
     first = graph.moves.size
     for number, edge in node.exits {
       exit_numbers[edge] = number
-      graph.moves.push(Move { edge, target: fresh_state(edge.to), price: Price(edge.cost) })
+      graph.moves.push(Move.along(network, edge))
     }
 
     graph.states.push(State { node: id, first, end: graph.moves.size })
@@ -104,6 +105,16 @@ fn StateGraph.add_copy_of(edit self, original: StateId) {
   first = @moves.size
   for at in original.first..original.end { @moves.push(@moves[at]) }
   @states.push(State { node: original.node, first, end: @moves.size })
+}
+
+// The move for an edge, before any rule applies to it.
+fn Move.along(network: Network, edge: EdgeId) -> Move {
+  Move {
+    edge,
+    target: fresh_state(edge.to),
+    price: Price(edge.cost),
+    crosses_border: edge.from.zones != edge.to.zones,
+  }
 }
 
 fn Move.apply(edit self, effect: Effect) {
