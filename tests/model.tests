@@ -1,0 +1,172 @@
+// Compares the package with a slow model, on small networks that are crowded with rules and zones.
+// The model has its own copy of the input, and calls nothing of the package's.
+
+import random { Rng }
+import turnwise { EdgeId, Network, NodeId, Router }
+
+const longest_rule = 4
+
+data Link { from: Int, to: Int, cost: Int }
+data Sequence { links: List<Int>, penalty: Int? }  // With no penalty, it's a ban.
+
+data World {
+  node_count: Int,
+  links: List<Link> = [],
+  rules: List<Sequence> = [],
+  zones: List<List<Int>> = [],
+}
+
+fn World.crowded(seed: u64) -> World {
+  var rng = random.new(seed)
+  size = 2 + rng.below(7)
+  var world = World { node_count: size }
+  for _ in 0..size + rng.below(size + 4) {
+    // Short links make for long routes.
+    from = rng.below(size)
+    to = (from + rng.below(4) - 1).floor_mod(size)
+    world.links.push(Link { from, to, cost: rng.below(6) })
+  }
+
+  for _ in 0..rng.below(20) {
+    links = world.random_walk(edit rng, 1 + max(rng.below(longest_rule), rng.below(3)))
+    world.rules.push(Sequence {
+      links,
+      penalty: if rng.below(3) == 0 { none } else { rng.below(20) },
+    })
+  }
+
+  for _ in 0..rng.below(4) {
+    world.zones.push(List.filled_by(rng.below(2 * size), _ => rng.below(size)))
+  }
+
+  world
+}
+
+// Each zone has all but a few nodes, so a route has to choose where to make its one trip outside.
+fn World.with_wide_zones(seed: u64) -> World {
+  var rng = random.new(seed)
+  size = 12
+  var world = World { node_count: size }
+  for from in 0..size {
+    for to in from + 1..min(from + 3, size) {
+      world.links.push(Link { from, to, cost: rng.below(6) })
+    }
+  }
+
+  for _ in 0..4 {
+    world.zones.push(List.filled_by(size, node => node).filter(_ => rng.below(4) > 0))
+  }
+
+  world
+}
+
+fn World.random_walk(self, edit rng: Rng, max_size: Int) -> List<Int> {
+  var walk: List<Int> = [rng.below(@links.size)]
+  while walk.size < max_size {
+    exits = @exits(@links[walk[walk.size - 1]].to)
+    if exits.is_empty() { break }
+    walk.push(exits[rng.below(exits.size)])
+  }
+
+  walk
+}
+
+fn World.exits(self, node: Int) -> List<Int> {
+  List.filled_by(@links.size, link => link).filter(link => @links[link].from == node)
+}
+
+fn World.router(self) -> Router {
+  var network = Network.new()
+  for _ in 0..@node_count { _ = network.add_node() }
+  for link in @links {
+    network.add_edge(NodeId(link.from), NodeId(link.to), link.cost)
+  }
+
+  for zone in @zones { network.add_zone(zone.map(node => NodeId(node))) }
+  for rule in @rules {
+    edges = rule.links.map(link => EdgeId(link))
+    if rule.penalty is some(cost) { network.penalize(edges, cost) } else { network.ban(edges) }
+  }
+
+  Router.new(network)
+}
+
+// All of a route's past that any rule could ask about, whether or not one does. For each zone,
+// `stays` says in turn whether each stretch of the route was inside it.
+data Past { node: Int, latest_links: List<Int>, stays: List<List<Bool>> }
+
+// Returns the new past and what the step costs, or none if it's illegal.
+fn World.step(self, past: Past, link: Int) -> (Past, Int)? {
+  taken = past.latest_links + [link]
+  var cost = @links[link].cost
+  for rule in @rules {
+    if taken.ends_with(rule.links) { cost += try rule.penalty }
+  }
+
+  node = @links[link].to
+  var stays = past.stays
+  for at, zone in @zones {
+    stays[at].push(zone.has(node))
+    stays[at].dedup()
+    if stays[at].ends_with([false, true, false]) { return none }
+  }
+
+  (Past { node, latest_links: taken.last_items(longest_rule - 1), stays }, cost)
+}
+
+// Returns the least (cost, number of links) for each node that a legal route reaches.
+fn World.best_from(self, start: Int) -> Map<Int, (Int, Int)> {
+  var by_past = Map<Past, (Int, Int)>(), by_node = Map<Int, (Int, Int)>()
+  var waiting = Deque<(Past, (Int, Int))>()
+  waiting.push_back(
+    (Past { node: start, latest_links: [], stays: @zones.map(zone => [zone.has(start)]) }, (0, 0))
+  )
+  while waiting.pop_front() is some((past, score)) {
+    if by_past.get(past) is some(best) and best <= score { continue }
+    by_past[past] = score
+    if score < by_node.get_or_insert(past.node, score) { by_node[past.node] = score }
+    for link in @exits(past.node) {
+      (next, cost) = @step(past, link) else continue
+      waiting.push_back((next, (score.0 + cost, score.1 + 1)))
+    }
+  }
+
+  by_node
+}
+
+// Returns the routes between all pairs of nodes, once they have matched the model.
+fn compared_routes(world: World) -> List<turnwise.Route> {
+  var routes = List<turnwise.Route>()
+  router = world.router()
+  for start in 0..world.node_count {
+    best = world.best_from(start)
+    for finish in 0..world.node_count {
+      found = router.cheapest(NodeId(start), NodeId(finish))
+      expect found.map(route => (Int(route.cost), Int(route.edges.size))) == best.get(finish)
+      if found is some(route) { routes.push(route) }
+    }
+  }
+
+  routes
+}
+
+test "a route is found whenever there is one, and none is cheaper" (seed: u64) {
+  _ = compared_routes(World.crowded(seed))
+  _ = compared_routes(World.with_wide_zones(seed))
+}
+
+test "the model agrees on 10,000 fixed networks, which have plenty of hard cases" {
+  set_time_limit(120s)
+  var passing_twice = 0, penalized_twice = 0
+  for seed in 0..10_000 {
+    routes = compared_routes(World.crowded(u64(seed)))
+    passing_twice += routes.count(route => Set.of(route.nodes).size < route.nodes.size)
+    penalized_twice += routes.count(route => route.penalties.size > 1)
+  }
+
+  expect passing_twice > 500 and penalized_twice > 500
+}
+
+test "the model agrees on 500 fixed networks whose zones overlap widely" {
+  for seed in 0..500 { _ = compared_routes(World.with_wide_zones(u64(seed))) }
+}
