@@ -112,3 +112,23 @@ test "a zone can't be used to get around a ban" {
   network.add_zone(node_ids([2, 3]))
   expect cheapest(network, 0, 2) is none
 }
+
+test "rules may be 20,000 edges long, and may overlap for all but one of them" {
+  size = 20_000
+  var network = network_of(size + 2, List.filled_by(size + 1, at => (at, at + 1, 1)))
+  road = List.filled_by(size + 1, at => EdgeId(at))
+  last_resort = network.add_edge(NodeId(size), NodeId(size + 1), 7)
+  rule = network.penalize(road[..size], 100)
+  network.ban(road[1..])
+
+  route = cheapest(network, 0, size + 1)
+  expect route?.edges == road[..size] + [last_resort]
+  expect route?.penalties == [Penalty { rule, step: 0, cost: 100 }]
+  expect cheapest(network, 2, size + 1)?.cost == size - 1
+}
+
+test "a route may leave and enter again a hundred nested zones" {
+  var network = network_of(101, List.filled_by(101, at => (at, (at + 1) % 101, 1)))
+  for size in 2..=101 { network.add_zone(List.filled_by(size, at => NodeId(at))) }
+  expect cheapest(network, 1, 0)?.cost == 100
+}
