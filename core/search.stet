@@ -63,7 +63,9 @@ pub fn cheapest_edges(
         arrival: Arrival { previous, edge: move.edge },
       }
 
-      if not search.is_outdone(next) { search.queue.push(next, is_better) }
+      if search.is_outdone(next) { continue }
+      graph.prefetch_moves(next.state)
+      search.queue.push(next, is_better)
     }
   }
 

@@ -67,6 +67,12 @@ pub fn StateGraph.new(network: Network) -> StateGraph {
 
 pub fn StateGraph.moves_from(self, state: StateId) -> [Move] { @moves[state.first..state.end] }
 
+// Starts loading a state's moves into the cache, since a large search mostly waits for memory.
+pub fn StateGraph.prefetch_moves(self, state: StateId) {
+  @moves.prefetch(state.first)
+  @moves.prefetch(state.end - 1)
+}
+
 // Follows each rule along its edge at `depth`, and returns those that have further to go.
 fn StateGraph.advance_rules(
   edit self,
