@@ -37,14 +37,17 @@ pub fn Router.new(take network: Network) -> Router {
 
 // Returns the cheapest legal route, or none if there's no legal one. Of equally cheap routes, it
 // returns one with the fewest edges.
-pub fn Router.cheapest(self, start: NodeId, finish: NodeId) -> Route? fails CostOverflow {
-  require @network.has_node(start), @network.has_node(finish)
-
+pub fn Router.cheapest(self, start: NodeId, finish: NodeId) -> Route?
+    fails InputError | CostOverflow {
   // This holds because the search's answer is assessed on every call.
   claim if succeeds and result is some(route) {
     routes.is_legal(@network, start, route.edges)
       and routes.is_accurate(@network, start, route)
       and route.nodes.last() == finish
+  }
+
+  for node in [start, finish] {
+    if not @network.has_node(node) { fail InputError.unknown_node(node) }
   }
 
   edges = try search.cheapest_edges(@network, @graph, start, finish)

@@ -19,6 +19,12 @@ test "the route from a node to itself is empty" {
   expect cheapest(block(), 1, 1)?.nodes == node_ids([1])
 }
 
+test "an unknown start or finish is refused, and isn't mistaken for having no route" {
+  expect cheapest(block(), 5, 0) fails :unknown_node(_)
+  expect cheapest(block(), 0, 5) fails :unknown_node(_)
+  expect cheapest(Network.new(), 0, 0) fails :unknown_node(_)
+}
+
 test "a banned turn is avoided by passing its junction twice" {
   var network = block()
   network.ban(edge_ids([0, 1]))

@@ -25,7 +25,7 @@ pub data Rule { edges: List<EdgeId>, effect: Effect } where edges.size > 0
 // An area that's closed to through traffic.
 pub data Zone { nodes: List<NodeId> }
 
-// Why something couldn't be added to a network.
+// Why a caller's input was refused.
 pub type InputError =
   | unknown_node(NodeId)
   | unknown_edge(EdgeId)
