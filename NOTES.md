@@ -12,3 +12,11 @@
 4. I pay exactly for my edges and for the penalties that I trigger, and every penalty is itemized.
 5. No legal route is cheaper than mine, even one that passes a node twice.
 6. I'm told that there's no route only when there's no legal one.
+
+## Other rules
+- The route from a node to itself has no edges and costs nothing.
+- A route starts with no history, so a sequence counts only if all of it is in the route.
+- Two penalties on the same sequence are both charged. If it's also banned, the ban wins.
+- A penalty of 0 is still itemized.
+- Starting or finishing in one zone doesn't open another, even one that lies inside it.
+- A zone may be empty, name a node twice, or be in several pieces. Its pieces count as one zone.

@@ -1,2 +1,74 @@
 # turnwise
-A Stet package that finds cheapest routes when some sequences of edges are banned or cost extra, and some zones are closed to through traffic.
+A Stet package that finds cheapest routes when some sequences of edges are banned or cost extra, and some zones are closed to through traffic. It suits road maps, rail yards and process plans, where the next legal step depends on the last few.
+
+Add it to your project with `stet add DIR local/turnwise`, where DIR is this folder.
+
+```stet
+import local/turnwise { Network, Router }
+
+fn main() {
+  var network = Network.new()
+  (home, junction) = (network.add_node(), network.add_node())
+  (roundabout, shop) = (network.add_node(), network.add_node())
+  approach = network.add_edge(home, junction, 10)
+  side_street = network.add_edge(junction, shop, 10)
+  onward = network.add_edge(junction, roundabout, 5)
+  back = network.add_edge(roundabout, junction, 5)
+
+  network.ban([approach, side_street])  // No left turn.
+  network.penalize([onward, back], 3)   // Turning around takes time.
+
+  router = Router.new(network)
+  route = router.cheapest(home, shop) else {
+    Console.print("no legal route")
+    return
+  }
+
+  Console.print("edges {route.edges.map(edge => Int(edge))} cost {route.cost}")
+  for penalty in route.penalties {
+    Console.print("including {penalty.cost} for rule {Int(penalty.rule)} at step {penalty.step}")
+  }
+}
+```
+
+The route passes the junction twice:
+
+    edges [0, 2, 3, 1] cost 33
+    including 3 for rule 1 at step 1
+
+demo/main.stet is a longer example, with named places and a zone. Build and run it with `stet build demo/main.stet -o tmp/demo && tmp/demo`.
+
+## The calls
+| Call | What it does |
+|-|-|
+| `network.add_node()` | Adds a node. |
+| `network.add_edge(from, to, cost)` | Adds a one-way edge. Loops and parallel edges are fine. |
+| `network.ban(edges)` | Forbids taking these edges, one or more, straight after each other. |
+| `network.penalize(edges, cost)` | Charges for such a sequence each time that it occurs, even where occurrences overlap. |
+| `network.add_zone(nodes)` | Closes these nodes to through traffic. A route may start among them, but once it enters from outside, it has to stay until it ends. Zones may nest or overlap. |
+| `Router.new(network)` | Prepares the network as it is now. Keep the router for as many searches as you like. |
+| `router.cheapest(start, finish)` | Returns the cheapest legal `Route`, or none if there's no legal one. A tie goes to the fewest edges. |
+| `router.assess(start, edges)` | Prices a route of your own, or fails with a `Violation` that says what's wrong and where. |
+
+A `Route` has its `edges`, its `nodes`, its `penalties` and its total `cost`. Each penalty has its `rule`, its `cost`, and the `step` at which its sequence begins, as a position in `edges`.
+
+The first five calls each return an id. Nodes, edges, rules and zones each count from 0 in the order that you add them, so `Int(id)` can index your own list of names, and `NodeId(7)` is the eighth node. Look an id up as in `router.network.edges[id]`, and use it only with the network that it came from.
+
+Costs are whole numbers from 0 up. A negative cost, an unknown id, or a sequence that's empty or whose edges don't join fails with an `InputError`, and changes nothing. If the cheapest route costs more than an Int holds, the search fails with `CostOverflow`.
+
+## How sure it is
+**Proved:**
+- A network stores exactly the edges, rules and zones that it accepts, and never changes or loses one.
+- `assess` reports a violation exactly when the edges don't lead on from the start, contain a banned sequence or pass through a zone.
+- A route that it returns lists every penalty that it triggers, each once, and no others. Its cost is exactly the sum of its edges and those penalties.
+
+**Checked on every call:** `cheapest` passes what it finds through `assess`, and checks that it ends at the finish. So a bug in the search would panic, and couldn't return an illegal or mispriced route.
+
+**Only tested:** that the search's route passes that check, that it's the cheapest, and that the search finds one whenever there is one. Tests compare it with a separate, slow model on over 10,000 small networks. The rule and step that a violation names are only tested too, and so is when `CostOverflow` is reported.
+
+## Speed
+The search is Dijkstra's, over each node together with the history that some rule could still complete. Each distinct beginning of a rule adds one such state, with a move for each exit of its node. So a node with d ways in and d ways out, and turn rules on all of them, takes d² moves.
+
+bench/main.stet times a grid with a million junctions, 4 million edges, 4.5 million rules and 1,600 zones. On one core, it took 2 s to add them and 1.5 s to prepare the router, and the run used 1.3 GB. A trip of 20 blocks took under 1 ms, and one across the whole map took 1.3 s.
+
+If many zones contain both the start and the finish, and overlap without nesting, the search may have to try each combination of them that a route could leave and enter again, which grows exponentially. Separate or nested zones don't cause that.
