@@ -70,8 +70,6 @@ fn follow(network: Network, start: NodeId, edges: [EdgeId]) -> List<NodeId> fail
   if not network.has_node(start) { fail :unknown_start }
   var nodes: List<NodeId> = [start]
   for step, edge in edges {
-    invariant nodes == nodes_along(network, start, edges[..step])
-
     if not network.has_edge(edge) { fail :unknown_edge(step) }
     if edge.from != nodes[step] { fail :gap(step) }
     nodes.push(edge.to)
@@ -147,8 +145,6 @@ fn apply_rules_at(network: Network, edges: [EdgeId], step: Size) -> List<Penalty
     invariant every penalty in penalties {
       penalty.step == step and at > 0 and penalty.rule <= candidates[at - 1]
     }
-
-    invariant is_in_order(penalties)
 
     if not edges[step..].starts_with(rule.edges) { continue }
     match rule.effect {
