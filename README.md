@@ -58,11 +58,11 @@ Costs are whole numbers from 0 up. A negative cost, an unknown id, or a sequence
 
 ## How sure it is
 **Proved:**
-- A network stores exactly the edges, rules and zones that it accepts, and never changes or loses one.
+- A network stores each edge, rule and zone that it accepts just as it was given, and never changes or loses one.
 - `assess` reports a violation exactly when the edges don't lead on from the start, contain a banned sequence or pass through a zone.
 - A route that it returns lists every penalty that it triggers, each once, and no others. Its cost is exactly the sum of its edges and those penalties.
 
-**Checked on every call:** `cheapest` passes what it finds through `assess`, and checks that it ends at the finish. So a bug in the search would panic, and couldn't return an illegal or mispriced route.
+**Checked on every call:** `cheapest` passes what it finds through `assess`, and checks that it ends at the finish. It would panic before it returned an illegal route, and the cost and penalties are the ones that `assess` works out.
 
 **Only tested:** that the search's route passes that check, that it's the cheapest, and that the search finds one whenever there is one. Tests compare it with a separate, slow model on over 10,000 small networks. The rule and step that a violation names are only tested too, and so is when `CostOverflow` is reported.
 
