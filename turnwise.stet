@@ -39,6 +39,13 @@ pub fn Router.new(take network: Network) -> Router {
 // returns one with the fewest edges.
 pub fn Router.cheapest(self, start: NodeId, finish: NodeId) -> Route?
     fails InputError | CostOverflow {
+  claim (fails InputError) == not (@network.has_node(start) and @network.has_node(finish))
+  claim if fails InputError(error) {
+    error is :unknown_node(node)
+      and (node == start or node == finish)
+      and not @network.has_node(node)
+  }
+
   // This holds because the search's answer is assessed on every call.
   claim if succeeds and result is some(route) {
     routes.is_legal(@network, start, route.edges)

@@ -20,9 +20,10 @@ test "the route from a node to itself is empty" {
 }
 
 test "an unknown start or finish is refused, and isn't mistaken for having no route" {
-  expect cheapest(block(), 5, 0) fails :unknown_node(_)
-  expect cheapest(block(), 0, 5) fails :unknown_node(_)
-  expect cheapest(Network.new(), 0, 0) fails :unknown_node(_)
+  expect cheapest(block(), 5, 0) fails :unknown_node(node) and Int(node) == 5
+  expect cheapest(block(), 0, 5) fails :unknown_node(node) and Int(node) == 5
+  expect cheapest(block(), 7, 6) fails :unknown_node(node) and Int(node) == 7
+  expect cheapest(Network.new(), 0, 0) fails :unknown_node(node) and Int(node) == 0
 }
 
 test "a banned turn is avoided by passing its junction twice" {

@@ -93,6 +93,13 @@ pub fn Network.add_edge(edit self, from: NodeId, to: NodeId, cost: Int) -> ignor
   }
 
   claim if fails { identical(self, old self) }
+  claim if fails error {
+    match error {
+      :unknown_node(node) => (node == from or node == to) and not @has_node(node)
+      :negative_cost(named) => named == cost and cost < 0
+      else => false
+    }
+  }
 
   if not @has_node(from) { fail :unknown_node(from) }
   if not @has_node(to) { fail :unknown_node(to) }
@@ -113,6 +120,7 @@ pub fn Network.ban(edit self, sequence: [EdgeId]) -> ignorable RuleId fails Inpu
   }
 
   claim if fails { identical(self, old self) }
+  claim if fails error { @is_flaw_of(sequence, error) }
 
   @add_rule(sequence, :ban)
 }
@@ -127,6 +135,9 @@ pub fn Network.penalize(edit self, sequence: [EdgeId], cost: Int) -> ignorable R
   }
 
   claim if fails { identical(self, old self) }
+  claim if fails error {
+    if cost < 0 { error == :negative_cost(cost) } else { @is_flaw_of(sequence, error) }
+  }
 
   if cost < 0 { fail :negative_cost(cost) }
   @add_rule(sequence, :penalty(cost))
@@ -157,6 +168,9 @@ pub fn Network.add_zone(edit self, members: [NodeId]) -> ignorable ZoneId fails 
   }
 
   claim if fails { identical(self, old self) }
+  claim if fails error {
+    error is :unknown_node(node) and members.has(node) and not @has_node(node)
+  }
 
   if members.first_where(node => not @has_node(node)) is some(node) { fail :unknown_node(node) }
 
@@ -181,6 +195,21 @@ pub spec fn Network.is_sequence(self, edges: [EdgeId]) -> Bool {
   edges.size > 0
     and (every edge in edges { Int(edge) < @edges.size })
     and every at in 1..edges.size { @edges[edges[at - 1]].to == @edges[edges[at]].from }
+}
+
+// What the error says is true of these edges.
+pub spec fn Network.is_flaw_of(self, edges: [EdgeId], error: InputError) -> Bool {
+  match error {
+    :empty_sequence => edges.size == 0
+    :unknown_edge(edge) => edges.has(edge) and Int(edge) >= @edges.size
+    :edges_not_joined(first, second) => (any at in 1..edges.size {
+      edges[at - 1] == first and edges[at] == second
+    })
+      and @edges.get(Int(first)) is some(earlier)
+      and @edges.get(Int(second)) is some(later)
+      and earlier.to != later.from
+    :unknown_node(_) | :negative_cost(_) => false
+  }
 }
 
 internal spec fn is_rising_below(ids: [RuleId], limit: Int) -> Bool {
