@@ -78,5 +78,7 @@ pub fn Router.assess(self, start: NodeId, edges: [EdgeId]) -> Route fails Violat
     result.edges == edges and routes.is_accurate(@network, start, result)
   }
 
+  claim if fails Violation(violation) { routes.violates(@network, start, edges, violation) }
+
   routes.assess(@network, start, edges)
 }

@@ -55,6 +55,8 @@ pub fn assess(network: Network, start: NodeId, edges: [EdgeId]) -> Route
     result.edges == edges and is_accurate(network, start, result)
   }
 
+  claim if fails Violation(violation) { violates(network, start, edges, violation) }
+
   nodes = follow(network, start, edges)
   check_zones(network, nodes)
   penalties = apply_rules(network, edges)
@@ -66,6 +68,7 @@ pub fn assess(network: Network, start: NodeId, edges: [EdgeId]) -> Route
 fn follow(network: Network, start: NodeId, edges: [EdgeId]) -> List<NodeId> fails Violation {
   claim succeeds == is_walk(network, start, edges)
   claim if succeeds { result == nodes_along(network, start, edges) }
+  claim if fails violation { violates(network, start, edges, violation) }
 
   if not network.has_node(start) { fail :unknown_start }
   var nodes: List<NodeId> = [start]
@@ -82,6 +85,9 @@ fn check_zones(network: Network, nodes: [NodeId]) fails Violation {
   require nodes.size > 0
 
   claim succeeds == respects_zones(network, nodes)
+  claim if fails violation {
+    violation is :through_zone(zone, step) and leaves_again_at(network, zone, nodes, step)
+  }
 
   var entered = List<ZoneId>()
   for step in 0..nodes.size - 1 {
@@ -106,6 +112,9 @@ fn check_zones(network: Network, nodes: [NodeId]) fails Violation {
 fn apply_rules(network: Network, edges: [EdgeId]) -> List<Penalty> fails Violation {
   claim succeeds == avoids_bans(network, edges)
   claim if succeeds { itemizes(network, edges, result) }
+  claim if fails violation {
+    violation is :banned(rule, step) and bans_at(network, rule, edges, step)
+  }
 
   var penalties = List<Penalty>()
   for step in 0..edges.size {
@@ -133,6 +142,10 @@ fn apply_rules_at(network: Network, edges: [EdgeId], step: Size) -> List<Penalty
 
   claim if succeeds {
     every penalty in result { penalty.step == step and is_due(network, edges, penalty) }
+  }
+
+  claim if fails violation {
+    violation is :banned(rule, named) and named == step and bans_at(network, rule, edges, step)
   }
 
   var penalties = List<Penalty>()
@@ -178,6 +191,37 @@ pub spec fn is_accurate(network: Network, start: NodeId, route: Route) -> Bool {
   route.nodes == nodes_along(network, start, route.edges)
     and itemizes(network, route.edges, route.penalties)
     and route.cost == exact_cost(network, route.edges, route.penalties)
+}
+
+// What the violation says is true of these edges.
+pub spec fn violates(
+  network: Network,
+  start: NodeId,
+  edges: [EdgeId],
+  violation: Violation,
+) -> Bool {
+  nodes = nodes_along(network, start, edges)
+  match violation {
+    :unknown_start => not network.has_node(start)
+    :unknown_edge(step) => step < edges.size and Int(edges[step]) >= network.edges.size
+    :gap(step) => step < edges.size
+      and network.edges.get(Int(edges[step])) is some(edge)
+      and edge.from != nodes[step]
+    :banned(rule, step) => bans_at(network, rule, edges, step)
+    :through_zone(zone, step) => leaves_again_at(network, zone, nodes, step)
+  }
+}
+
+spec fn bans_at(network: Network, id: RuleId, edges: [EdgeId], step: Int) -> Bool {
+  network.rules.get(Int(id)) is some(rule) and rule.effect is :ban and occurs_at(rule, edges, step)
+}
+
+// The edge at `step` leads out of the zone, and the route has been outside it before.
+spec fn leaves_again_at(network: Network, zone: ZoneId, nodes: [NodeId], step: Int) -> Bool {
+  0 <= step < nodes.size - 1
+    and is_in(network, zone, nodes[step])
+    and not is_in(network, zone, nodes[step + 1])
+    and any earlier in 0..step { not is_in(network, zone, nodes[earlier]) }
 }
 
 // Each edge starts where the one before it ends, and the first starts at `start`.

@@ -82,3 +82,34 @@ test "starting and finishing in a zone doesn't allow passing through it in betwe
   zone = network.add_zone(node_ids([0, 1]))
   expect violation_of(network, 0, [0, 1, 2, 0, 1, 2]) == :through_zone(zone, 4)
 }
+
+test "the ban that's named is the earliest to occur, and not another rule that begins alike" {
+  var network = triangle()
+  network.ban(edge_ids([2]))
+  network.penalize(edge_ids([1]), 5)
+  network.ban(edge_ids([1, 2, 0]))
+  ban = network.ban(edge_ids([1, 2]))
+  expect violation_of(network, 0, [0, 1, 2]) == :banned(ban, 1)
+}
+
+test "the zone that's named is the one that was left, and not another that was entered" {
+  var network = triangle()
+  network.add_zone(node_ids([1, 2]))
+  inner = network.add_zone(node_ids([1]))
+  network.add_zone(node_ids([1, 2]))
+  expect violation_of(network, 0, [0, 1, 2]) == :through_zone(inner, 1)
+}
+
+fn message(violation: Violation) -> Text { "{violation}" }
+
+test message {
+  :unknown_start              => "the route starts at a node that isn't in the network"
+  :unknown_edge(4)            => "the edge at step 4 isn't in the network"
+  :gap(5)                     => "the edge at step 5 doesn't start at the node that the route has reached"
+  :banned(RuleId(2), 6)       => "rule 2 bans the sequence that begins at step 6"
+  :through_zone(ZoneId(3), 7) => "the route enters zone 3, and leaves it at step 7"
+}
+
+test "an overflow's message gives the largest cost" {
+  expect "{CostOverflow {}}" == "the route costs more than 9223372036854775807"
+}
