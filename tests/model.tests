@@ -2,9 +2,7 @@
 // The model has its own copy of the input, and calls nothing of the package's.
 
 import random { Rng }
-import turnwise { EdgeId, Network, NodeId, Router }
-
-const longest_rule = 4
+import turnwise { CostOverflow, EdgeId, Network, NodeId, Route, Router }
 
 data Link { from: Int, to: Int, cost: Int }
 data Sequence { links: List<Int>, penalty: Int? }  // With no penalty, it's a ban.
@@ -27,14 +25,7 @@ fn World.crowded(seed: u64) -> World {
     world.links.push(Link { from, to, cost: rng.below(6) })
   }
 
-  for _ in 0..rng.below(20) {
-    links = world.random_walk(edit rng, 1 + max(rng.below(longest_rule), rng.below(3)))
-    world.rules.push(Sequence {
-      links,
-      penalty: if rng.below(3) == 0 { none } else { rng.below(20) },
-    })
-  }
-
+  world.add_short_rules(edit rng)
   for _ in 0..rng.below(4) {
     world.zones.push(List.filled_by(rng.below(2 * size), _ => rng.below(size)))
   }
@@ -58,6 +49,57 @@ fn World.with_wide_zones(seed: u64) -> World {
   }
 
   world
+}
+
+fn World.with_wide_zones_and_rules(seed: u64) -> World {
+  var world = World.with_wide_zones(seed), rng = random.new(~seed)
+  world.add_short_rules(edit rng)
+  world
+}
+
+// A ring with a few extra links. It has so few forks that routes often meet a long rule.
+fn World.with_long_rules(seed: u64) -> World {
+  var rng = random.new(seed)
+  size = 6 + rng.below(8)
+  var world = World { node_count: size }
+  for from in 0..size {
+    world.links.push(Link { from, to: (from + 1) % size, cost: rng.below(4) })
+  }
+
+  for _ in 0..3 {
+    from = rng.below(size)
+    world.links.push(Link {
+      from,
+      to: (from + 1 + rng.below(size - 2)) % size,
+      cost: rng.below(12),
+    })
+  }
+
+  for _ in 0..rng.below(40) { world.add_rule(edit rng, 3 + rng.below(10)) }
+  world.zones.push(List.filled_by(rng.below(3), _ => rng.below(size)))
+  world
+}
+
+// Sums of these costs fall on both sides of the largest Int, and of the largest u64.
+fn World.with_huge_costs(seed: u64) -> World {
+  var world = World.crowded(seed), rng = random.new(~seed)
+  most = Int.max_value()
+  costs = [0, 1, 2, most / 3, most / 2, most / 2 + 1, most - 1, most]
+  for edit link in world.links { link.cost = costs[rng.below(costs.size)] }
+  for edit rule in world.rules {
+    if rule.penalty is not none { rule.penalty = costs[rng.below(costs.size)] }
+  }
+
+  world
+}
+
+fn World.add_short_rules(edit self, edit rng: Rng) {
+  for _ in 0..rng.below(20) { @add_rule(edit rng, 1 + max(rng.below(4), rng.below(3))) }
+}
+
+fn World.add_rule(edit self, edit rng: Rng, max_size: Int) {
+  links = @random_walk(edit rng, max_size)
+  @rules.push(Sequence { links, penalty: if rng.below(3) == 0 { none } else { rng.below(20) } })
 }
 
 fn World.random_walk(self, edit rng: Rng, max_size: Int) -> List<Int> {
@@ -96,10 +138,11 @@ fn World.router(self) -> Router {
 data Past { node: Int, latest_links: List<Int>, stays: List<List<Bool>> }
 
 // Returns the new past and what the step costs, or none if it's illegal.
-fn World.step(self, past: Past, link: Int) -> (Past, Int)? {
+fn World.step(self, past: Past, link: Int) -> (Past, i128)? {
   taken = past.latest_links + [link]
-  var cost = @links[link].cost
+  var cost = i128(@links[link].cost), longest_rule = 1
   for rule in @rules {
+    longest_rule = max(longest_rule, rule.links.size)
     if taken.ends_with(rule.links) { cost += try rule.penalty }
   }
 
@@ -114,10 +157,12 @@ fn World.step(self, past: Past, link: Int) -> (Past, Int)? {
   (Past { node, latest_links: taken.last_items(longest_rule - 1), stays }, cost)
 }
 
-// Returns the least (cost, number of links) for each node that a legal route reaches.
-fn World.best_from(self, start: Int) -> Map<Int, (Int, Int)> {
-  var by_past = Map<Past, (Int, Int)>(), by_node = Map<Int, (Int, Int)>()
-  var waiting = Deque<(Past, (Int, Int))>()
+type Score = (i128, Int)  // A route's cost, and its number of links.
+
+// Returns the least score for each node that a legal route reaches.
+fn World.best_from(self, start: Int) -> Map<Int, Score> {
+  var by_past = Map<Past, Score>(), by_node = Map<Int, Score>()
+  var waiting = Deque<(Past, Score)>()
   waiting.push_back(
     (Past { node: start, latest_links: [], stays: @zones.map(zone => [zone.has(start)]) }, (0, 0))
   )
@@ -135,14 +180,19 @@ fn World.best_from(self, start: Int) -> Map<Int, (Int, Int)> {
 }
 
 // Returns the routes between all pairs of nodes, once they have matched the model.
-fn compared_routes(world: World) -> List<turnwise.Route> {
-  var routes = List<turnwise.Route>()
+fn compared_routes(world: World) -> List<Route> {
+  var routes = List<Route>()
   router = world.router()
   for start in 0..world.node_count {
     best = world.best_from(start)
     for finish in 0..world.node_count {
+      if best.get(finish) is some((cost, _)) and cost > Int.max_value() {
+        expect router.cheapest(NodeId(start), NodeId(finish)) fails CostOverflow {}
+        continue
+      }
+
       found = router.cheapest(NodeId(start), NodeId(finish))
-      expect found.map(route => (Int(route.cost), Int(route.edges.size))) == best.get(finish)
+      expect found.map(route => (i128(route.cost), Int(route.edges.size))) == best.get(finish)
       if found is some(route) { routes.push(route) }
     }
   }
@@ -153,6 +203,9 @@ fn compared_routes(world: World) -> List<turnwise.Route> {
 test "a route is found whenever there is one, and none is cheaper" (seed: u64) {
   _ = compared_routes(World.crowded(seed))
   _ = compared_routes(World.with_wide_zones(seed))
+  _ = compared_routes(World.with_wide_zones_and_rules(seed))
+  _ = compared_routes(World.with_long_rules(seed))
+  _ = compared_routes(World.with_huge_costs(seed))
 }
 
 test "the model agrees on 10,000 fixed networks, which have plenty of hard cases" {
@@ -169,4 +222,46 @@ test "the model agrees on 10,000 fixed networks, which have plenty of hard cases
 
 test "the model agrees on 500 fixed networks whose zones overlap widely" {
   for seed in 0..500 { _ = compared_routes(World.with_wide_zones(u64(seed))) }
+}
+
+test "the model agrees on 500 fixed networks that have rules among their wide zones" {
+  set_time_limit(120s)
+  var penalized = 0
+  for seed in 0..500 {
+    routes = compared_routes(World.with_wide_zones_and_rules(u64(seed)))
+    penalized += routes.count(route => not route.penalties.is_empty())
+  }
+
+  expect penalized > 500
+}
+
+test "the model agrees on 2,000 fixed networks with rules of up to 12 edges" {
+  set_time_limit(120s)
+  var sizes_charged = List<Int>()
+  for seed in 0..2000 {
+    world = World.with_long_rules(u64(seed))
+    for route in compared_routes(world) {
+      for penalty in route.penalties {
+        sizes_charged.push(world.rules[Int(penalty.rule)].links.size)
+      }
+    }
+  }
+
+  expect sizes_charged.count(size => size > 4) > 500
+  expect sizes_charged.count(size => size > 8) > 50
+}
+
+test "the model agrees on 4,000 fixed networks whose costs are near overflow" {
+  set_time_limit(120s)
+  var costs = List<i128>()
+  for seed in 0..4000 {
+    world = World.with_huge_costs(u64(seed))
+    _ = compared_routes(world)
+    for _, (cost, _) in world.best_from(0) { costs.push(cost) }
+  }
+
+  most = i128(Int.max_value())
+  expect costs.has(most) and costs.has(most + 1)
+  expect costs.count(cost => most < cost < u64.max_value()) > 100
+  expect costs.count(cost => cost > u64.max_value()) > 100
 }
