@@ -54,6 +54,19 @@ pub type Network {
   pub readonly zones: List<Zone> = [],
   rules_by_first_edge: Map<EdgeId, List<RuleId>> = Map(),
 }
+  // A node's exits are exactly the edges that start there, each once and in order.
+  claim every id: EdgeId, edge in @edges {
+    Int(edge.from) < @nodes.size and Int(edge.to) < @nodes.size and @nodes[edge.from].exits.has(id)
+  }
+  claim every id: NodeId, node in @nodes {
+    every j, exit in node.exits {
+      Int(exit) < @edges.size
+        and @edges[exit].from == id
+        and every i in 0..j { node.exits[i] < exit }
+    }
+  }
+  // Each rule's edges are in the network, and join.
+  claim every rule in @rules { are_joined(@edges, rule.edges) }
   // The index has every rule, and each of its lists is in order and has no rule twice.
   claim every id, rule in @rules {
     @rules_by_first_edge.get(rule.edges[0]) is some(ids) and ids.any(listed => Int(listed) == id)
@@ -80,6 +93,8 @@ pub fn Network.has_node(self, node: NodeId) -> Bool { Int(node) < @nodes.size }
 pub fn Network.has_edge(self, edge: EdgeId) -> Bool { Int(edge) < @edges.size }
 
 pub fn Network.add_node(edit self) -> NodeId {
+  claim Int(result) == old @nodes.size and @nodes == old @nodes + [Node {}]
+
   @nodes.push(Node {})
   NodeId(@nodes.size - 1)
 }
@@ -190,11 +205,14 @@ internal fn Network.rules_starting_with(self, edge: EdgeId) -> [RuleId] {
   if @rules_by_first_edge.get(edge) is some(ids) { ids } else { [] }
 }
 
-// There's at least one edge, and each is in the network and starts where the one before it ends.
 pub spec fn Network.is_sequence(self, edges: [EdgeId]) -> Bool {
-  edges.size > 0
-    and (every edge in edges { Int(edge) < @edges.size })
-    and every at in 1..edges.size { @edges[edges[at - 1]].to == @edges[edges[at]].from }
+  edges.size > 0 and are_joined(@edges, edges)
+}
+
+// Each id is that of one of the edges, and each of those starts where the one before it ends.
+pub spec fn are_joined(edges: [Edge], ids: [EdgeId]) -> Bool {
+  (every id in ids { Int(id) < edges.size })
+    and every at in 1..ids.size { edges[Int(ids[at - 1])].to == edges[Int(ids[at])].from }
 }
 
 // What the error says is true of these edges.
