@@ -69,7 +69,11 @@ pub fn Router.cheapest(self, start: NodeId, finish: NodeId) -> Route?
 // Prices a route of your own, or says why it isn't legal.
 pub fn Router.assess(self, start: NodeId, edges: [EdgeId]) -> Route fails Violation | CostOverflow {
   claim if routes.is_legal(@network, start, edges) {
-    succeeds or fails CostOverflow
+    if routes.cost_of(@network, edges) <= Int.max_value() {
+      succeeds and result.cost == routes.cost_of(@network, edges)
+    } else {
+      fails CostOverflow
+    }
   } else {
     fails Violation
   }

@@ -1,5 +1,7 @@
 // Says whether a route is legal, and what it costs. Only this module can make a Route.
 
+part proofs/routes
+
 import ./networks { Cost, EdgeId, Network, NodeId, Rule, RuleId, ZoneId }
 
 // A legal route and its cost.
@@ -46,7 +48,11 @@ CostOverflow is Shown {
 pub fn assess(network: Network, start: NodeId, edges: [EdgeId]) -> Route
     fails Violation | CostOverflow {
   claim if is_legal(network, start, edges) {
-    succeeds or fails CostOverflow
+    if cost_of(network, edges) <= Int.max_value() {
+      succeeds and result.cost == cost_of(network, edges)
+    } else {
+      fails CostOverflow
+    }
   } else {
     fails Violation
   }
@@ -60,6 +66,7 @@ pub fn assess(network: Network, start: NodeId, edges: [EdgeId]) -> Route
   nodes = follow(network, start, edges)
   check_zones(network, nodes)
   penalties = apply_rules(network, edges)
+  proof itemized_cost_is_right(network, edges, penalties)
   cost = total_cost(network, edges, penalties)
   Route { edges, nodes, penalties, cost }
 }
@@ -191,6 +198,30 @@ pub spec fn is_accurate(network: Network, start: NodeId, route: Route) -> Bool {
   route.nodes == nodes_along(network, start, route.edges)
     and itemizes(network, route.edges, route.penalties)
     and route.cost == exact_cost(network, route.edges, route.penalties)
+}
+
+// Each edge adds its own cost, and the penalty for every sequence that it completes.
+pub spec fn cost_of(network: Network, edges: [EdgeId]) -> Int {
+  claim result >= 0
+
+  last = edges.last() else return 0
+  cost_of(network, edges[..edges.size - 1])
+    + (network.edges.get(Int(last))?.cost else 0)
+    + charges_at_end(network, edges)
+}
+
+pub spec fn charges_at_end(network: Network, edges: [EdgeId]) -> Int {
+  claim result >= 0
+
+  range_list(0, network.rules.size).sum(id => charge_at_end(network.rules[id], edges))
+}
+
+pub spec fn charge_at_end(rule: Rule, edges: [EdgeId]) -> Int {
+  if rule.effect is :penalty(cost) and occurs_at_end(rule, edges) { cost } else { 0 }
+}
+
+pub spec fn occurs_at_end(rule: Rule, edges: [EdgeId]) -> Bool {
+  occurs_at(rule, edges, edges.size - rule.edges.size)
 }
 
 // What the violation says is true of these edges.

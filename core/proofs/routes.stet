@@ -1,0 +1,100 @@
+// Shows that a list of itemized penalties adds up to what `cost_of` charges an edge at a time.
+
+part of routes
+
+proof fn itemized_cost_is_right(network: Network, edges: [EdgeId], penalties: [Penalty]) {
+  require itemizes(network, edges, penalties)
+
+  claim exact_cost(network, edges, penalties) == cost_of(network, edges)
+
+  first_edges_add_up(network, edges, penalties, edges.size)
+  sum_same(
+    penalties,
+    penalty => cost_if_before(network, penalty, edges.size + 1, 0),
+    penalty => penalty.cost,
+  )
+}
+
+// This orders penalties by where their sequences end, and then by rule.
+spec fn cost_if_before(network: Network, penalty: Penalty, end: Int, id: Int) -> Int {
+  own_end = penalty.step + (network.rules.get(Int(penalty.rule))?.edges.size else 0)
+  if own_end < end or (own_end == end and Int(penalty.rule) < id) { penalty.cost } else { 0 }
+}
+
+spec fn paid_before(network: Network, penalties: [Penalty], end: Int, id: Int) -> Int {
+  penalties.sum(penalty => cost_if_before(network, penalty, end, id))
+}
+
+proof fn first_edges_add_up(network: Network, edges: [EdgeId], penalties: [Penalty], end: Int) {
+  require itemizes(network, edges, penalties), 0 <= end <= edges.size
+  decreases end
+
+  claim cost_of(network, edges[..end])
+    == exact_cost(network, edges[..end], []) + paid_before(network, penalties, end + 1, 0)
+
+  if end == 0 {
+    sum_same(penalties, penalty => cost_if_before(network, penalty, 1, 0), _ => 0)
+  } else {
+    first_edges_add_up(network, edges, penalties, end - 1)
+    first_rules_add_up(network, edges, penalties, end, network.rules.size)
+    sum_same(
+      penalties,
+      penalty => cost_if_before(network, penalty, end, network.rules.size),
+      penalty => cost_if_before(network, penalty, end + 1, 0),
+    )
+    prove edges[..end][..end - 1] == edges[..end - 1]
+  }
+}
+
+proof fn first_rules_add_up(
+  network: Network,
+  edges: [EdgeId],
+  penalties: [Penalty],
+  end: Int,
+  count: Int,
+) {
+  require itemizes(network, edges, penalties), 0 <= end <= edges.size
+  require 0 <= count <= network.rules.size
+  decreases count
+
+  claim paid_before(network, penalties, end, count)
+    == paid_before(network, penalties, end, 0)
+      + range_list(0, count).sum(id => charge_at_end(network.rules[id], edges[..end]))
+
+  if count > 0 {
+    first_rules_add_up(network, edges, penalties, end, count - 1)
+    one_rule_adds_up(network, edges, penalties, end, count - 1)
+  }
+}
+
+proof fn one_rule_adds_up(
+  network: Network,
+  edges: [EdgeId],
+  penalties: [Penalty],
+  end: Int,
+  id: Int,
+) {
+  require itemizes(network, edges, penalties), 0 <= end <= edges.size, 0 <= id < network.rules.size
+
+  claim paid_before(network, penalties, end, id + 1)
+    == paid_before(network, penalties, end, id) + charge_at_end(network.rules[id], edges[..end])
+
+  rule = network.rules[id]
+  step = end - rule.edges.size
+  prove occurs_at(rule, edges[..end], step) == occurs_at(rule, edges, step)
+  if penalties.find_where(penalty => Int(penalty.rule) == id and penalty.step == step) is some(at) {
+    sum_differs_at(
+      penalties,
+      at,
+      penalty => cost_if_before(network, penalty, end, id + 1),
+      penalty => cost_if_before(network, penalty, end, id),
+    )
+  } else {
+    prove lists_if_due(network, edges, step, id, penalties)
+    sum_same(
+      penalties,
+      penalty => cost_if_before(network, penalty, end, id + 1),
+      penalty => cost_if_before(network, penalty, end, id),
+    )
+  }
+}
