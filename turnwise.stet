@@ -27,6 +27,7 @@ pub type CostOverflow = routes.CostOverflow
 
 // A network that's ready to be searched. Make one, and ask it for any number of routes.
 pub type Router { pub readonly network: Network, graph: StateGraph }
+  claim @graph.agrees_with(@network)
 
 pub fn Router.new(take network: Network) -> Router {
   claim identical(result.network, old network)

@@ -200,6 +200,13 @@ pub spec fn is_accurate(network: Network, start: NodeId, route: Route) -> Bool {
     and route.cost == exact_cost(network, route.edges, route.penalties)
 }
 
+pub spec fn end_of(network: Network, start: NodeId, edges: [EdgeId]) -> NodeId {
+  claim result == nodes_along(network, start, edges)[edges.size]
+
+  last = edges.last() else return start
+  network.edges.get(Int(last))?.to else start
+}
+
 // Each edge adds its own cost, and the penalty for every sequence that it completes.
 pub spec fn cost_of(network: Network, edges: [EdgeId]) -> Int {
   claim result >= 0

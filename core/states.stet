@@ -4,9 +4,13 @@
 // edges that begins some rule's sequence without finishing it. This is an Aho-Corasick automaton
 // laid over the network, so a node that no rule leads through has just one state.
 
-part proofs/states
+part proofs/layout, proofs/rules
 
 import ./networks { EdgeId, Effect, Network, NodeId, RuleId }
+import ./proofs/histories {
+  agree_on, agree_on_one_more, are_alike, begun_with_one_more, ends_with_ban, has_begun, stay_alike,
+}
+import ./routes { charge_at_end, cost_of, end_of, occurs_at_end }
 
 pub type StateId = index of StateGraph.states
 
@@ -28,8 +32,11 @@ pub data Move {
 // So a route whose cost overflows loses to any other, and is reported if it's the only one.
 pub type Price = u64
 
+pub spec fn capped(cost: Int) -> Int { min(cost, u64.max_value()) }
+
 pub fn add_prices(a: Price, b: Price) -> Price {
   claim result == a + b or Int.max_value() < result < a + b
+  claim result == capped(a + b)
 
   a.saturating_add(b)
 }
@@ -38,6 +45,7 @@ pub type StateGraph {
   pub readonly states: List<State> = [],
   moves: List<Move> = [],
   histories: ProofOnly<List<List<EdgeId>>>,  // One for each state.
+  followed: ProofOnly<List<Int>>,            // How many of each rule's edges have been built in.
 }
 
 // A rule, and the state that its first few edges lead to.
@@ -49,10 +57,15 @@ pub fn fresh_state(node: NodeId) -> StateId { StateId(Int(node)) }
 pub fn StateGraph.new(network: Network) -> StateGraph {
   claim result.agrees_with(network)
 
-  var graph = StateGraph { histories: proof_only(network.nodes.map(_ => List<EdgeId>())) }
+  var graph = StateGraph {
+    histories: proof_only(network.nodes.map(_ => List<EdgeId>())),
+    followed: proof_only(network.rules.map(_ => 0)),
+  }
+
   var exit_numbers = SideTable<EdgeId, Size>.filled(network.edges, 0)
   for id: NodeId, node in network.nodes {
-    invariant graph.states.size == Int(id)
+    invariant graph.states.size == Int(id) and numbers_exits(network, exit_numbers.items, Int(id))
+    invariant every move in graph.moves { move.is_plain(network) }
     invariant every done, state in graph.states {
       Int(state.node) == done and has_its_moves(network, graph.moves, done, state)
     }
@@ -66,6 +79,8 @@ pub fn StateGraph.new(network: Network) -> StateGraph {
     first = graph.moves.size
     spec earlier = graph.moves
     for number, edge in node.exits {
+      invariant numbers_exits(network, exit_numbers.items, Int(id))
+      invariant every done in 0..number { exit_numbers.items[Int(node.exits[done])] == done }
       invariant graph.moves.size == first + number and earlier.is_prefix_of(graph.moves)
       invariant every at in first..graph.moves.size {
         graph.moves[at].edge == node.exits[at - first] and graph.moves[at].is_plain(network)
@@ -80,12 +95,22 @@ pub fn StateGraph.new(network: Network) -> StateGraph {
 
   var unfinished = List<Progress>()
   for id: RuleId, rule in network.rules {
+    invariant unfinished.size == Int(id)
+    invariant every done, progress in unfinished {
+      Int(progress.rule) == done and progress.is_at(network, graph.histories, 0)
+    }
+
     unfinished.push(Progress { rule: id, state: fresh_state(rule.edges[0].from) })
+  }
+
+  proof plain_moves_obey(graph, network)
+  prove every id in 0..network.rules.size {
+    Int(unfinished[id].rule) == id and any listed in unfinished { Int(listed.rule) == id }
   }
 
   var depth: Size = 0
   while not unfinished.is_empty() {
-    invariant graph.agrees_with(network)
+    invariant graph.has_reached(network, depth, unfinished)
 
     unfinished = graph.advance_rules(network, exit_numbers, unfinished, depth)
     depth += 1
@@ -110,47 +135,113 @@ fn StateGraph.advance_rules(
   rules: [Progress],
   depth: Size,
 ) -> List<Progress> {
-  proved require @agrees_with(network)
-  claim @agrees_with(network)
+  proved require @has_reached(network, depth, rules)
+  proved require numbers_exits(network, exit_numbers.items, network.nodes.size)
+  claim @has_reached(network, depth + 1, result)
 
   var unfinished = List<Progress>(), to_copy = List<StateId>()
-  first_copy = @states.size
-  for Progress { rule, state } in rules {
-    invariant @is_laid_out(network) and @histories.size == first_copy + to_copy.size
-    invariant every at, original in to_copy { @can_copy(network, original, first_copy + at) }
+  spec first_copy = @states.size
+  for done, Progress { rule, state } in rules {
+    invariant @is_laid_out(network)
+    invariant @obeys_rules(network)
+    invariant @has_grown_from(old self) and @awaits_copies(network, depth, to_copy)
+    invariant @has_followed(network, depth, rules, done)
+    invariant lists_rules_at(network, @followed, depth + 1, unfinished)
+    invariant every progress in unfinished { done > 0 and progress.rule <= rules[done - 1].rule }
+    invariant every progress in unfinished { progress.is_ready(self, network, depth + 1) }
 
-    edit move = @moves[state.first + exit_numbers[rule.edges[depth]]]
+    number = exit_numbers[rule.edges[depth]]
+    proof only_one_move_continues(old self, network, rules[done], depth, number)
     if depth == rule.edges.size - 1 {
-      move.apply(rule.effect)
-      continue
+      @finish_rule(network, rule, state.first + number)
+    } else {
+      target =
+        @continue_rule(proof_only(network), proof_only(rule), state.first + number, edit to_copy)
+      unfinished.push(Progress { rule, state: target })
     }
-
-    // The rule has to remember this move, so the move gets its own copy of its target. Rules that
-    // begin alike share that copy.
-    if Int(move.target) < first_copy {
-      to_copy.push(move.target)
-      @histories = proof_only(@histories + [move.history])
-      move.target = StateId(first_copy + to_copy.size - 1)
-    }
-
-    unfinished.push(Progress { rule, state: move.target })
   }
 
   // A copy inherits the rules of a shorter history, which is how overlapping rules are noticed. It
   // has to be made after the loop above, which may still change the original's moves.
+  prove every id, rule in network.rules { @followed[id] == min(depth + 1, rule.edges.size) }
   for done, original in to_copy {
-    invariant @is_laid_out(network) and @states.size == first_copy + done
-    invariant every at in done..to_copy.size { @can_copy(network, to_copy[at], first_copy + at) }
+    invariant @is_laid_out(network) and @obeys_rules(network) and @states.size == first_copy + done
+    invariant every at in done..to_copy.size {
+      @can_copy(network, depth, to_copy[at], first_copy + at)
+    }
 
-    @add_copy_of(proof_only(network), original)
+    @add_copy_of(proof_only(network), proof_only(depth), original)
   }
 
   unfinished
 }
 
-fn StateGraph.add_copy_of(edit self, network: ProofOnly<Network>, original: StateId) {
-  proved require @is_laid_out(network) and @can_copy(network, original, @states.size)
+// Applies a rule to the move that completes its sequence.
+fn StateGraph.finish_rule(edit self, network: Network, rule: RuleId, at: Int) {
+  proved require @is_laid_out(network)
+    and @obeys_rules(network)
+    and @is_next_move(network, rule, at)
+  proved require @followed[Int(rule)] == network.rules[rule].edges.size - 1
   claim @is_laid_out(network)
+  claim @obeys_rules(network)
+  claim @has_grown_from(old self) and @histories == old @histories
+  claim every i, move in @moves { move.target == (old @moves)[i].target }
+  claim @followed == (old @followed).with_item_at(Int(rule), network.rules[rule].edges.size)
+
+  @moves[at].apply(rule.effect)
+  @followed = proof_only(@followed.with_item_at(Int(rule), network.rules[rule].edges.size))
+  proof obeys_after_following(old self, self, network, rule, at)
+}
+
+// A rule has to remember this move, so the move gets its own copy of its target, which is returned.
+// Rules that begin alike share that copy.
+fn StateGraph.continue_rule(
+  edit self,
+  network: ProofOnly<Network>,
+  rule: ProofOnly<RuleId>,
+  at: Int,
+  edit to_copy: List<StateId>,
+) -> StateId {
+  spec depth = (old @followed)[Int(rule)]
+  proved require @is_laid_out(network)
+    and @obeys_rules(network)
+    and @is_next_move(network, rule, at)
+  proved require depth < network.rules[Int(rule)].edges.size - 1
+    and @awaits_copies(network, depth, to_copy)
+  claim @is_laid_out(network)
+  claim @obeys_rules(network)
+  claim @has_grown_from(old self) and @awaits_copies(network, depth, to_copy)
+  claim @followed == (old @followed).with_item_at(Int(rule), depth + 1)
+  claim Progress { rule, state: result }.is_ready(self, network, depth + 1)
+  claim every other: Progress {
+    if other.is_ready(old self, network, depth + 1) { other.is_ready(self, network, depth + 1) }
+  }
+
+  edit move = @moves[at]
+  if Int(move.target) < @states.size {
+    proof target_is_alike(network, @followed, depth, move.history, @histories[Int(move.target)])
+    to_copy.push(move.target)
+    @histories = proof_only(@histories + [move.history])
+    move.target = StateId(@states.size + to_copy.size - 1)
+  }
+
+  target = move.target
+  @followed = proof_only(@followed.with_item_at(Int(rule), depth + 1))
+  proof obeys_after_following(old self, self, network, rule, at)
+  target
+}
+
+fn StateGraph.add_copy_of(
+  edit self,
+  network: ProofOnly<Network>,
+  depth: ProofOnly<Size>,
+  original: StateId,
+) {
+  proved require @is_laid_out(network) and @obeys_rules(network)
+  proved require @can_copy(network, depth, original, @states.size)
+  proved require every count in @followed { count <= depth + 1 }
+  claim @is_laid_out(network)
+  claim @obeys_rules(network)
   claim @states.size == old @states.size + 1 and (old @states).is_prefix_of(@states)
 
   first = @moves.size
@@ -168,6 +259,7 @@ fn StateGraph.add_copy_of(edit self, network: ProofOnly<Network>, original: Stat
     })
   }
 
+  proof copies_obey(old self, network, depth, original, @moves[first..])
   @states.push(State { node: original.node, first, end: @moves.size })
 }
 
@@ -192,6 +284,67 @@ fn Move.apply(edit self, effect: Effect) {
   }
 }
 
+// Every rule has been built in to its end. `moves_are_right` says what that means for a route.
 pub spec fn StateGraph.agrees_with(self, network: Network) -> Bool {
-  @is_laid_out(network) and @histories.size == @states.size
+  @is_laid_out(network)
+    and @obeys_rules(network)
+    and @histories.size == @states.size
+    and every id, rule in network.rules { @followed[id] == rule.edges.size }
+}
+
+// The state is at the route's end, and has all of the route's history that any rule can tell.
+pub spec fn StateGraph.stands_for(
+  self,
+  network: Network,
+  state: StateId,
+  start: NodeId,
+  route: [EdgeId],
+) -> Bool {
+  Int(state) < min(@states.size, @histories.size)
+    and @states[state].node == end_of(network, start, route)
+    and are_alike(network, @histories[Int(state)], route)
+}
+
+// The move says just what the network does about taking its edge at the end of this route.
+pub spec fn StateGraph.is_right_after(
+  self,
+  network: Network,
+  move: Move,
+  start: NodeId,
+  route: [EdgeId],
+) -> Bool {
+  longer = route + [move.edge]
+  network.edges.get(Int(move.edge)) is some(edge)
+    and move.is_banned == ends_with_ban(network, longer)
+    and move.price == capped(cost_of(network, longer) - cost_of(network, route))
+    and move.crosses_border == (network.nodes[edge.from].zones != network.nodes[edge.to].zones)
+    and @stands_for(network, move.target, start, longer)
+}
+
+pub proof fn fresh_state_is_right(graph: StateGraph, network: Network, start: NodeId) {
+  require graph.agrees_with(network), network.has_node(start)
+
+  claim graph.stands_for(network, fresh_state(start), start, [])
+}
+
+// However long the route and however the rules overlap, its state has the right move for each exit.
+pub proof fn moves_are_right(
+  graph: StateGraph,
+  network: Network,
+  state: StateId,
+  start: NodeId,
+  route: [EdgeId],
+) {
+  require graph.agrees_with(network), graph.stands_for(network, state, start, route)
+
+  claim network.nodes.get(Int(end_of(network, start, route))) is some(node)
+    and graph.moves_from(state).map(move => move.edge) == node.exits
+  claim every move in graph.moves_from(state) { graph.is_right_after(network, move, start, route) }
+
+  prove has_its_moves(network, graph.moves, Int(state), graph.states[state])
+  prove every at in graph.states[state].first..graph.states[state].end {
+    graph.is_right_after(network, graph.moves[at], start, route)
+  } by {
+    finished_move_is_right(graph, network, at, start, route)
+  }
 }

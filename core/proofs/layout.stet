@@ -45,13 +45,6 @@ spec fn follows_its_edge(network: Network, histories: [List<EdgeId>], move: Move
     and move.crosses_border == (network.nodes[edge.from].zones != network.nodes[edge.to].zones)
 }
 
-// A state with this history may be made by copying the original.
-spec fn StateGraph.can_copy(self, network: Network, original: StateId, id: Int) -> Bool {
-  Int(original) < @states.size
-    and 0 <= id < @histories.size
-    and Int(@states[original].node) == node_after(network, @histories[id], id)
-}
-
 // The move is a fresh state's, and no rule has touched it.
 spec fn Move.is_plain(self, network: Network) -> Bool {
   network.edges.get(Int(@edge)) is some(edge)
