@@ -47,7 +47,6 @@ pub fn Router.cheapest(self, start: NodeId, finish: NodeId) -> Route?
       and not @network.has_node(node)
   }
 
-  // This holds because the search's answer is assessed on every call.
   claim if succeeds and result is some(route) {
     routes.is_legal(@network, start, route.edges)
       and routes.is_accurate(@network, start, route)
@@ -59,6 +58,9 @@ pub fn Router.cheapest(self, start: NodeId, finish: NodeId) -> Route?
   }
 
   edges = try search.cheapest_edges(@network, @graph, start, finish)
+
+  // So neither panic below can happen. Assessing the route is what itemizes its penalties.
+  prove routes.is_legal(@network, start, edges) and routes.end_of(@network, start, edges) == finish
   route = @assess(start, edges) catch Violation(violation) {
     panic("the search found an illegal route: {violation}")
   }

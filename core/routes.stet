@@ -263,14 +263,14 @@ spec fn leaves_again_at(network: Network, zone: ZoneId, nodes: [NodeId], step: I
 }
 
 // Each edge starts where the one before it ends, and the first starts at `start`.
-spec fn is_walk(network: Network, start: NodeId, edges: [EdgeId]) -> Bool {
+pub spec fn is_walk(network: Network, start: NodeId, edges: [EdgeId]) -> Bool {
   network.has_node(start) and every step, id in edges {
     network.edges.get(Int(id)) is some(edge)
       and edge.from == nodes_along(network, start, edges)[step]
   }
 }
 
-spec fn nodes_along(network: Network, start: NodeId, edges: [EdgeId]) -> [NodeId] {
+pub spec fn nodes_along(network: Network, start: NodeId, edges: [EdgeId]) -> [NodeId] {
   [start] + edges.map(id => network.edges.get(Int(id))?.to else start)
 }
 
@@ -278,11 +278,11 @@ spec fn exact_cost(network: Network, edges: [EdgeId], penalties: [Penalty]) -> I
   edges.sum(id => network.edges.get(Int(id))?.cost else 0) + penalties.sum(penalty => penalty.cost)
 }
 
-spec fn occurs_at(rule: Rule, edges: [EdgeId], step: Int) -> Bool {
+pub spec fn occurs_at(rule: Rule, edges: [EdgeId], step: Int) -> Bool {
   0 <= step <= edges.size - rule.edges.size and edges[step..step + rule.edges.size] == rule.edges
 }
 
-spec fn avoids_bans(network: Network, edges: [EdgeId]) -> Bool {
+pub spec fn avoids_bans(network: Network, edges: [EdgeId]) -> Bool {
   every step in 0..edges.size { is_free_of_bans_at(network, edges, step) }
 }
 
@@ -295,7 +295,7 @@ spec fn respects_zones(network: Network, nodes: [NodeId]) -> Bool {
 }
 
 // The route is outside the zone, later inside it, and later still outside it again.
-spec fn passes_through(network: Network, zone: ZoneId, nodes: [NodeId]) -> Bool {
+pub spec fn passes_through(network: Network, zone: ZoneId, nodes: [NodeId]) -> Bool {
   any at, node in nodes {
     is_in(network, zone, node)
       and (any earlier in 0..at { not is_in(network, zone, nodes[earlier]) })
@@ -303,7 +303,7 @@ spec fn passes_through(network: Network, zone: ZoneId, nodes: [NodeId]) -> Bool 
   }
 }
 
-spec fn is_in(network: Network, zone: ZoneId, node: NodeId) -> Bool {
+pub spec fn is_in(network: Network, zone: ZoneId, node: NodeId) -> Bool {
   Int(zone) < network.zones.size and network.zones[zone].nodes.has(node)
 }
 

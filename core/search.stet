@@ -3,8 +3,12 @@
 // Zones aren't part of a state, since what they allow depends on the finish. Instead, each visit
 // remembers the zones that it has entered, and so may no longer leave.
 
+part proofs/visits
+
 import ./networks { EdgeId, Network, NodeId, ZoneId }
-import ./states { Price, StateGraph, StateId, add_prices, fresh_state }
+import ./proofs/trips { Trip, entered_with_one_more, viable_with_one_more }
+import ./routes { cost_of, end_of, is_in }
+import ./states { Move, Price, StateGraph, StateId, add_prices, capped, fresh_state }
 
 type VisitId = index of Search.visits
 type ZoneSetId = index of Search.zone_sets
@@ -18,11 +22,13 @@ type Visit {
   edge_count: u32 = 0,
   entered: ZoneSetId = no_zones,
   arrival: Arrival? = none,
+  route: ProofOnly<List<EdgeId>> = proof_only([]),
 }
 
 type Arrival { previous: VisitId, edge: EdgeId }
 
 type Search {
+  trip: ProofOnly<Trip>,
   queue: Heap<Visit> = Heap(),
   visits: List<Visit> = [],  // Those that are known to be the best.
   zone_sets: List<List<ZoneId>> = [[]],
@@ -41,35 +47,73 @@ pub fn cheapest_edges(
   start: NodeId,
   finish: NodeId,
 ) -> List<EdgeId>? {
-  var search = Search { is_settled_free: SideTable.filled(graph.states, false) }
+  spec trip = Trip { network, start, finish }
+
+  proved require graph.agrees_with(network) and network.has_node(start)
+  claim if result is some(edges) { trip.is_made_by(edges) }
+
+  var search = Search {
+    trip: proof_only(trip),
+    is_settled_free: SideTable.filled(graph.states, false),
+  }
+
+  proof states.fresh_state_is_right(graph, network, start)
   search.queue.push(Visit { state: fresh_state(start) }, is_better)
   while search.queue.pop(is_better) is some(visit) {
+    invariant search.is_sound(graph)
+
+    prove search.describes(graph, visit)
     if search.is_outdone(visit) { continue }
     if graph.states[visit.state].node == finish { return search.edges_to(visit) }
 
     previous = search.settle(visit)
+    proof states.moves_are_right(graph, network, visit.state, start, visit.route)
     for move in graph.moves_from(visit.state) {
-      if move.is_banned { continue }
-      var entered = visit.entered
-      if move.crosses_border {
-        entered = search.cross_border(network, entered, move.edge, finish) else continue
-      }
+      invariant search.is_sound(graph)
 
-      next = Visit {
-        state: move.target,
-        price: add_prices(visit.price, move.price),
-        edge_count: visit.edge_count + 1,
-        entered,
-        arrival: Arrival { previous, edge: move.edge },
-      }
-
-      if search.is_outdone(next) { continue }
-      graph.prefetch_moves(next.state)
-      search.queue.push(next, is_better)
+      search.try_move(network, graph, visit, previous, move, finish)
     }
   }
 
   none
+}
+
+// Queues the visit that this move leads to, unless it's illegal or can't be the best.
+inline fn Search.try_move(
+  edit self,
+  network: Network,
+  graph: StateGraph,
+  visit: Visit,
+  previous: VisitId,
+  move: Move,
+  finish: NodeId,
+) {
+  proved require identical(@trip.network, network) and @trip.finish == finish
+  proved require @is_sound(graph) and visit.can_try(@trip, graph, move)
+  proved require Int(previous) < @visits.size and identical(@visits[previous], visit)
+  claim @is_sound(graph)
+
+  proof viable_with_one_more(@trip, visit.route, move.edge)
+  proof entered_with_one_more(@trip, visit.route, move.edge)
+  if move.is_banned { return }
+  var entered = visit.entered
+  if move.crosses_border {
+    entered = @cross_border(network, entered, move.edge, finish, visit.route) else return
+  }
+
+  next = Visit {
+    state: move.target,
+    price: add_prices(visit.price, move.price),
+    edge_count: visit.edge_count + 1,
+    entered,
+    arrival: Arrival { previous, edge: move.edge },
+    route: proof_only(visit.route + [move.edge]),
+  }
+
+  prove @describes(graph, next)
+  if @is_outdone(next) { return }
+  graph.prefetch_moves(next.state)
+  @queue.push(next, is_better)
 }
 
 // Breaking ties by length keeps pointless loops of free edges out of a route.
@@ -82,9 +126,32 @@ fn Search.cross_border(
   entered: ZoneSetId,
   edge: EdgeId,
   finish: NodeId,
+  route: ProofOnly<List<EdgeId>>,
 ) -> ZoneSetId? {
+  proved require identical(@trip.network, network) and @trip.finish == finish
+  proved require network.edges.get(Int(edge))?.from == end_of(network, @trip.start, route)
+  proved require @zone_sets.get(Int(entered)) is some(zones) and lists_entered(@trip, route, zones)
+  claim (result is not none) == @trip.zones_allow(route, edge)
+  claim if result is some(id) {
+    @zone_sets.get(Int(id)) is some(zones) and lists_entered(@trip, route + [edge], zones)
+  }
+
+  claim (old @zone_sets).is_prefix_of(@zone_sets)
+
+  proof entered_with_one_more(@trip, route, edge)
+  prove every zone: ZoneId {
+    network.nodes[network.edges[edge].to].zones.has(zone)
+      == is_in(network, zone, network.edges[edge].to)
+  }
+
   if not is_subset(@zone_sets[entered], edge.to.zones) { return none }
   entering = edge.to.zones.filter(zone => not edge.from.zones.has(zone))
+  prove every zone: ZoneId {
+    entering.has(zone)
+      == (is_in(network, zone, network.edges[edge].to)
+        and not is_in(network, zone, network.edges[edge].from))
+  }
+
   if entering.is_empty() { return entered }
   if not is_subset(entering, finish.zones) { return none }
 
@@ -114,8 +181,13 @@ fn Search.settle(edit self, visit: Visit) -> VisitId {
 }
 
 fn Search.edges_to(self, last: Visit) -> List<EdgeId> {
+  proved require last.is_linked(@visits) and every visit in @visits { visit.is_linked(@visits) }
+  claim result == last.route
+
   var edges = List<EdgeId>(), visit = last
   while visit.arrival is some(arrival) {
+    invariant visit.is_linked(@visits) and visit.route + edges.reversed() == last.route
+
     edges.push(arrival.edge)
     visit = @visits[arrival.previous]
   }
