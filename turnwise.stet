@@ -53,6 +53,24 @@ pub fn Router.cheapest(self, start: NodeId, finish: NodeId) -> Route?
       and route.nodes.last() == finish
   }
 
+  // If any legal route makes the trip, the answer isn't none, and that route is no better.
+  claim every other: List<EdgeId> {
+    if routes.is_legal_between(@network, start, finish, other) {
+      cost = routes.cost_of(@network, other)
+      if succeeds {
+        result is some(route)
+          and (route.cost < cost or (route.cost == cost and route.edges.size <= other.size))
+      } else {
+        fails CostOverflow and cost > Int.max_value()
+      }
+    }
+  }
+
+  // An overflow isn't reported in place of none.
+  claim if fails CostOverflow(_) {
+    any edges: List<EdgeId> { routes.is_legal_between(@network, start, finish, edges) }
+  }
+
   for node in [start, finish] {
     if not @network.has_node(node) { fail InputError.unknown_node(node) }
   }
@@ -60,7 +78,7 @@ pub fn Router.cheapest(self, start: NodeId, finish: NodeId) -> Route?
   edges = try search.cheapest_edges(@network, @graph, start, finish)
 
   // So neither panic below can happen. Assessing the route is what itemizes its penalties.
-  prove routes.is_legal(@network, start, edges) and routes.end_of(@network, start, edges) == finish
+  prove routes.is_legal_between(@network, start, finish, edges)
   route = @assess(start, edges) catch Violation(violation) {
     panic("the search found an illegal route: {violation}")
   }

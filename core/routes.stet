@@ -193,6 +193,15 @@ pub spec fn is_legal(network: Network, start: NodeId, edges: [EdgeId]) -> Bool {
     and respects_zones(network, nodes_along(network, start, edges))
 }
 
+pub spec fn is_legal_between(
+  network: Network,
+  start: NodeId,
+  finish: NodeId,
+  edges: [EdgeId],
+) -> Bool {
+  is_legal(network, start, edges) and end_of(network, start, edges) == finish
+}
+
 // The route's nodes, penalties and cost are the right ones for its edges.
 pub spec fn is_accurate(network: Network, start: NodeId, route: Route) -> Bool {
   route.nodes == nodes_along(network, start, route.edges)

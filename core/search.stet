@@ -6,6 +6,7 @@
 part proofs/visits
 
 import ./networks { EdgeId, Network, NodeId, ZoneId }
+import ./proofs/cheapest { Frontier, is_no_worse, outdoes, some_waiting_route_is_no_worse }
 import ./proofs/trips { Trip, entered_with_one_more, viable_with_one_more }
 import ./routes { cost_of, end_of, is_in }
 import ./states { Move, Price, StateGraph, StateId, add_prices, capped, fresh_state }
@@ -51,6 +52,9 @@ pub fn cheapest_edges(
 
   proved require graph.agrees_with(network) and network.has_node(start)
   claim if result is some(edges) { trip.is_made_by(edges) }
+  claim every other: List<EdgeId> {
+    if trip.is_made_by(other) { result is some(edges) and is_no_worse(trip, edges, other) }
+  }
 
   var search = Search {
     trip: proof_only(trip),
@@ -59,23 +63,48 @@ pub fn cheapest_edges(
 
   proof states.fresh_state_is_right(graph, network, start)
   search.queue.push(Visit { state: fresh_state(start) }, is_better)
-  while search.queue.pop(is_better) is some(visit) {
-    invariant search.is_sound(graph)
+  while search.take_best(proof_only(graph)) is some(visit) {
+    invariant search.is_sound(graph) and search.is_in_order() and search.frontier().is_closed()
 
-    prove search.describes(graph, visit)
+    proof outdone_by_a_settled_route(search, graph, visit)
     if search.is_outdone(visit) { continue }
     if graph.states[visit.state].node == finish { return search.edges_to(visit) }
 
-    previous = search.settle(visit)
+    previous = search.settle(proof_only(graph), visit)
     proof states.moves_are_right(graph, network, visit.state, start, visit.route)
-    for move in graph.moves_from(visit.state) {
-      invariant search.is_sound(graph)
+    moves = graph.moves_from(visit.state)
+    for done, move in moves {
+      invariant search.is_sound(graph) and search.is_in_order() and search.is_extending(visit)
+      invariant every at in 0..done { search.frontier().covers(visit.route + [moves[at].edge]) }
 
       search.try_move(network, graph, visit, previous, move, finish)
     }
+
+    proof only_exits_are_viable(search.frontier(), visit.route, moves)
   }
 
   none
+}
+
+inline fn Search.take_best(edit self, graph: ProofOnly<StateGraph>) -> Visit? {
+  proved require @is_sound(graph) and @is_in_order() and @frontier().is_closed()
+  claim @is_sound(graph) and @is_in_order()
+  claim if result is some(best) { @describes(graph, best) and @has_just_taken(best) }
+
+  claim every other: List<EdgeId> {
+    if @trip.is_made_by(other) {
+      result is some(best) and is_no_worse(@trip, best.route, other)
+    }
+  } by {
+    some_waiting_route_is_no_worse((old self).frontier(), other)
+  }
+
+  taken = try @queue.pop(is_better)
+  prove every route in (old self).frontier().waiting {
+    route == taken.route or @frontier().waiting.has(route)
+  }
+
+  taken
 }
 
 // Queues the visit that this move leads to, unless it's illegal or can't be the best.
@@ -91,7 +120,10 @@ inline fn Search.try_move(
   proved require identical(@trip.network, network) and @trip.finish == finish
   proved require @is_sound(graph) and visit.can_try(@trip, graph, move)
   proved require Int(previous) < @visits.size and identical(@visits[previous], visit)
-  claim @is_sound(graph)
+  proved require @is_in_order() and @has_settled_none_worse_than(visit)
+  claim @is_sound(graph) and @is_in_order()
+  claim every route in (old self).frontier().waiting { @frontier().waiting.has(route) }
+  claim @frontier().covers(visit.route + [move.edge])
 
   proof viable_with_one_more(@trip, visit.route, move.edge)
   proof entered_with_one_more(@trip, visit.route, move.edge)
@@ -110,7 +142,8 @@ inline fn Search.try_move(
     route: proof_only(visit.route + [move.edge]),
   }
 
-  prove @describes(graph, next)
+  prove @describes(graph, next) and is_no_worse(@trip, visit.route, next.route)
+  proof outdone_by_a_settled_route(self, graph, next)
   if @is_outdone(next) { return }
   graph.prefetch_moves(next.state)
   @queue.push(next, is_better)
@@ -169,7 +202,15 @@ fn Search.is_outdone(self, visit: Visit) -> Bool {
   rivals.any(rival => is_subset(@zone_sets[rival], @zone_sets[visit.entered]))
 }
 
-fn Search.settle(edit self, visit: Visit) -> VisitId {
+fn Search.settle(edit self, graph: ProofOnly<StateGraph>, visit: Visit) -> VisitId {
+  proved require @is_sound(graph) and @is_in_order()
+  proved require @describes(graph, visit) and @has_just_taken(visit)
+  claim Int(result) == old @visits.size and identical(@visits, old @visits + [visit])
+  claim @indexes_only_settled_visits()
+  claim @is_sound(graph)
+  claim @is_in_order() and @has_settled_none_worse_than(visit)
+  claim @is_extending(visit)
+
   if visit.entered == no_zones {
     @is_settled_free[visit.state] = true
   } else {
@@ -177,6 +218,7 @@ fn Search.settle(edit self, visit: Visit) -> VisitId {
   }
 
   @visits.push(visit)
+  proof settling_keeps_cover(old self, self, visit)
   VisitId(@visits.size - 1)
 }
 

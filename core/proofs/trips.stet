@@ -9,7 +9,7 @@ import ./histories { ends_with_ban }
 pub spec data Trip { network: Network, start: NodeId, finish: NodeId }
 
 pub spec fn Trip.is_made_by(self, route: [EdgeId]) -> Bool {
-  is_legal(@network, @start, route) and end_of(@network, @start, route) == @finish
+  routes.is_legal_between(@network, @start, @finish, route)
 }
 
 // The route ends in the zone, and has been outside it.

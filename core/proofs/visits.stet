@@ -5,6 +5,7 @@ part of search
 spec fn Search.is_sound(self, graph: StateGraph) -> Bool {
   @zone_sets.size > 0
     and @zone_sets[0].size == 0
+    and @indexes_only_settled_visits()
     and (every visit in @visits { @describes(graph, visit) })
     and every visit in @queue.items() { @describes(graph, visit) }
 }
@@ -40,4 +41,99 @@ spec fn Visit.is_linked(self, visits: [Visit]) -> Bool {
 spec fn Visit.can_try(self, trip: Trip, graph: StateGraph, move: Move) -> Bool {
   graph.is_right_after(trip.network, move, trip.start, @route)
     and trip.network.edges.get(Int(move.edge))?.from == end_of(trip.network, trip.start, @route)
+}
+
+spec fn Search.indexes_only_settled_visits(self) -> Bool {
+  (every id, is_free in @is_settled_free.items {
+    if is_free { has_visit(@visits, id, no_zones) }
+  })
+    and every state, sets in @confinements {
+      every entered in sets { has_visit(@visits, Int(state), entered) }
+    }
+}
+
+spec fn has_visit(visits: [Visit], state: Int, entered: ZoneSetId) -> Bool {
+  any visit in visits { Int(visit.state) == state and visit.entered == entered }
+}
+
+// Visits are settled from the best to the worst.
+spec fn Search.is_in_order(self) -> Bool {
+  is_heap(@queue.items(), is_better)
+    and every visit in @queue.items() { @has_settled_none_worse_than(visit) }
+}
+
+spec fn Search.has_settled_none_worse_than(self, visit: Visit) -> Bool {
+  every settled in @visits { is_no_worse(@trip, settled.route, visit.route) }
+}
+
+spec fn Search.frontier(self) -> Frontier {
+  Frontier {
+    trip: @trip,
+    settled: @visits.map(visit => visit.route),
+    waiting: @queue.items().map(visit => visit.route),
+  }
+}
+
+// This visit was the best in the queue, and the frontier would be closed if it were put back.
+spec fn Search.has_just_taken(self, visit: Visit) -> Bool {
+  @has_settled_none_worse_than(visit)
+    and (every waiting in @queue.items() { is_no_worse(@trip, visit.route, waiting.route) })
+    and @frontier_with(visit).is_closed()
+}
+
+spec fn Search.frontier_with(self, visit: Visit) -> Frontier {
+  Frontier { ..@frontier(), waiting: @frontier().waiting + [visit.route] }
+}
+
+// This visit was the last to be settled, and the frontier is closed but for its moves.
+spec fn Search.is_extending(self, visit: Visit) -> Bool {
+  @visits.last() is some(last)
+    and identical(last, visit)
+    and @frontier().covers([])
+    and every at in 0..@visits.size - 1 { @frontier().has_extended(@visits[at].route) }
+}
+
+proof fn outdone_by_a_settled_route(search: Search, graph: StateGraph, visit: Visit) {
+  require search.is_sound(graph),
+    search.describes(graph, visit),
+    search.has_settled_none_worse_than(visit)
+
+  claim if search.is_outdone(visit) returns true { search.frontier().has_outdone(visit.route) }
+
+  prove every rival in search.visits {
+    if rival.state == visit.state
+        and is_subset(search.zone_sets[rival.entered], search.zone_sets[visit.entered]) {
+      outdoes(search.trip, rival.route, visit.route)
+    }
+  } by {
+    unfold outdoes(search.trip, rival.route, visit.route)
+  }
+}
+
+proof fn settling_keeps_cover(was: Search, now: Search, visit: Visit) {
+  require was.frontier_with(visit).is_closed(), identical(now.visits, was.visits + [visit])
+  require identical(now.trip, was.trip), identical(now.queue, was.queue)
+
+  claim now.is_extending(visit)
+
+  (before, after) = (was.frontier_with(visit), now.frontier())
+  prove after.settled == before.settled + [visit.route]
+  prove outdoes(now.trip, after.settled[was.visits.size], visit.route)
+  prove every known in before.settled {
+    every edge: EdgeId {
+      before.covers(known + [edge]) and after.covers(known + [edge])
+    }
+  }
+}
+
+proof fn only_exits_are_viable(frontier: Frontier, route: [EdgeId], moves: [Move]) {
+  spec trip = frontier.trip
+
+  require trip.network.nodes.get(Int(end_of(trip.network, trip.start, route))) is some(node)
+    and moves.map(move => move.edge) == node.exits
+  require every move in moves { frontier.covers(route + [move.edge]) }
+
+  claim every edge: EdgeId { frontier.covers(route + [edge]) } by {
+    viable_with_one_more(trip, route, edge)
+  }
 }
