@@ -3,6 +3,8 @@
 
 pub module
 
+must only panic explicitly
+
 import ./core/networks
 import ./core/routes
 import ./core/search
@@ -77,13 +79,9 @@ pub fn Router.cheapest(self, start: NodeId, finish: NodeId) -> Route?
 
   edges = try search.cheapest_edges(@network, @graph, start, finish)
 
-  // So neither panic below can happen. Assessing the route is what itemizes its penalties.
-  prove routes.is_legal_between(@network, start, finish, edges)
-  route = @assess(start, edges) catch Violation(violation) {
-    panic("the search found an illegal route: {violation}")
-  }
-
-  if route.nodes.last() != finish { panic("the search found a route to the wrong node") }
+  // The search is proved to find a legal route. Assessing it is what itemizes the penalties.
+  route = @assess(start, edges) catch Violation(_) { never }
+  if route.nodes.last() != finish { never }
   route
 }
 

@@ -95,8 +95,9 @@ pub fn Network.has_edge(self, edge: EdgeId) -> Bool { Int(edge) < @edges.size }
 pub fn Network.add_node(edit self) -> NodeId {
   claim Int(result) == old @nodes.size and @nodes == old @nodes + [Node {}]
 
+  node = NodeId(@nodes.size)
   @nodes.push(Node {})
-  NodeId(@nodes.size - 1)
+  node
 }
 
 // Adds a one-way edge. It may be a loop, or run beside another edge.

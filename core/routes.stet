@@ -90,6 +90,7 @@ fn follow(network: Network, start: NodeId, edges: [EdgeId]) -> List<NodeId> fail
 
 fn check_zones(network: Network, nodes: [NodeId]) fails Violation {
   require nodes.size > 0
+  proved require every node in nodes { network.has_node(node) }
 
   claim succeeds == respects_zones(network, nodes)
   claim if fails violation {
@@ -179,6 +180,7 @@ fn apply_rules_at(network: Network, edges: [EdgeId], step: Size) -> List<Penalty
 fn total_cost(network: Network, edges: [EdgeId], penalties: [Penalty]) -> Cost fails CostOverflow {
   spec exact = exact_cost(network, edges, penalties)
 
+  proved require every edge in edges { network.has_edge(edge) }
   claim if exact <= Int.max_value() { succeeds and result == exact } else { fails }
 
   total = edges.sum(edge => i128(edge.cost)) + penalties.sum(penalty => i128(penalty.cost))

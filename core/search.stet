@@ -50,7 +50,7 @@ pub fn cheapest_edges(
 ) -> List<EdgeId>? {
   spec trip = Trip { network, start, finish }
 
-  proved require graph.agrees_with(network) and network.has_node(start)
+  proved require graph.agrees_with(network) and network.has_node(start) and network.has_node(finish)
   claim if result is some(edges) { trip.is_made_by(edges) }
   claim every other: List<EdgeId> {
     if trip.is_made_by(other) { result is some(edges) and is_no_worse(trip, edges, other) }
@@ -118,7 +118,7 @@ inline fn Search.try_move(
   finish: NodeId,
 ) {
   proved require identical(@trip.network, network) and @trip.finish == finish
-  proved require @is_sound(graph) and visit.can_try(@trip, graph, move)
+  proved require network.has_node(finish) and @is_sound(graph) and visit.can_try(@trip, graph, move)
   proved require Int(previous) < @visits.size and identical(@visits[previous], visit)
   proved require @is_in_order() and @has_settled_none_worse_than(visit)
   claim @is_sound(graph) and @is_in_order()
@@ -136,7 +136,7 @@ inline fn Search.try_move(
   next = Visit {
     state: move.target,
     price: add_prices(visit.price, move.price),
-    edge_count: visit.edge_count + 1,
+    edge_count: visit.edge_count.checked_add(1) else panic("a route has under 2^32 edges"),
     entered,
     arrival: Arrival { previous, edge: move.edge },
     route: proof_only(visit.route + [move.edge]),
@@ -162,6 +162,7 @@ fn Search.cross_border(
   route: ProofOnly<List<EdgeId>>,
 ) -> ZoneSetId? {
   proved require identical(@trip.network, network) and @trip.finish == finish
+  proved require network.has_node(finish)
   proved require network.edges.get(Int(edge))?.from == end_of(network, @trip.start, route)
   proved require @zone_sets.get(Int(entered)) is some(zones) and lists_entered(@trip, route, zones)
   claim (result is not none) == @trip.zones_allow(route, edge)
@@ -188,14 +189,19 @@ fn Search.cross_border(
   if entering.is_empty() { return entered }
   if not is_subset(entering, finish.zones) { return none }
 
+  wider = ZoneSetId(@zone_sets.size)
   @zone_sets.push(@zone_sets[entered] + entering)
-  ZoneSetId(@zone_sets.size - 1)
+  wider
 }
 
 fn is_subset(part: [ZoneId], whole: [ZoneId]) -> Bool { part.all(zone => whole.has(zone)) }
 
 // Whether a settled visit, which can't have cost more, may go everywhere that this one may.
 fn Search.is_outdone(self, visit: Visit) -> Bool {
+  proved require Int(visit.state) < @is_settled_free.items.size and @indexes_only_settled_visits()
+  proved require Int(visit.entered) < @zone_sets.size
+  proved require every settled in @visits { Int(settled.entered) < @zone_sets.size }
+
   if @is_settled_free[visit.state] { return true }
   if visit.entered == no_zones { return false }
   rivals = @confinements.get(visit.state) else return false
@@ -217,9 +223,10 @@ fn Search.settle(edit self, graph: ProofOnly<StateGraph>, visit: Visit) -> Visit
     @confinements.get_or_insert(visit.state, []).push(visit.entered)
   }
 
+  id = VisitId(@visits.size)
   @visits.push(visit)
   proof settling_keeps_cover(old self, self, visit)
-  VisitId(@visits.size - 1)
+  id
 }
 
 fn Search.edges_to(self, last: Visit) -> List<EdgeId> {

@@ -119,10 +119,16 @@ pub fn StateGraph.new(network: Network) -> StateGraph {
   graph
 }
 
-pub fn StateGraph.moves_from(self, state: StateId) -> [Move] { @moves[state.first..state.end] }
+pub fn StateGraph.moves_from(self, state: StateId) -> [Move] {
+  proved require @states.get(Int(state)) is some(found) and found.first <= found.end <= @moves.size
+
+  @moves[state.first..state.end]
+}
 
 // Starts loading a state's moves into the cache, since a large search mostly waits for memory.
 pub fn StateGraph.prefetch_moves(self, state: StateId) {
+  proved require Int(state) < @states.size
+
   @moves.prefetch(state.first)
   @moves.prefetch(state.end - 1)
 }
@@ -222,7 +228,8 @@ fn StateGraph.continue_rule(
     proof target_is_alike(network, @followed, depth, move.history, @histories[Int(move.target)])
     to_copy.push(move.target)
     @histories = proof_only(@histories + [move.history])
-    move.target = StateId(@states.size + to_copy.size - 1)
+    number = u32.of(@states.size + to_copy.size - 1) else panic("there are under 2^32 states")
+    move.target = StateId(number)
   }
 
   target = move.target
@@ -265,6 +272,7 @@ fn StateGraph.add_copy_of(
 
 // The move for an edge, before any rule applies to it.
 fn Move.along(network: Network, edge: EdgeId) -> Move {
+  proved require network.has_edge(edge)
   claim result.edge == edge and result.is_plain(network)
 
   Move {

@@ -117,9 +117,11 @@ spec fn StateGraph.has_followed(
 
 // Just this move takes the rule one edge further than it has been followed.
 spec fn StateGraph.is_next_move(self, network: Network, id: RuleId, at: Int) -> Bool {
-  Int(id) < min(@followed.size, network.rules.size) and every i, move in @moves {
-    has_begun(move.history, network.rules[id], @followed[Int(id)] + 1) == (i == at)
-  }
+  Int(id) < min(@followed.size, network.rules.size)
+    and 0 <= at < @moves.size
+    and every i, move in @moves {
+      has_begun(move.history, network.rules[id], @followed[Int(id)] + 1) == (i == at)
+    }
 }
 
 spec fn StateGraph.has_grown_from(self, earlier: StateGraph) -> Bool {
@@ -235,7 +237,7 @@ proof fn obeys_after_following(
   id: RuleId,
   at: Int,
 ) {
-  require was.obeys_rules(network), was.is_next_move(network, id, at), 0 <= at < was.moves.size
+  require was.obeys_rules(network), was.is_next_move(network, id, at)
 
   spec rule = network.rules[id]
   spec count = was.followed[Int(id)] + 1

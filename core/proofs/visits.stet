@@ -5,6 +5,7 @@ part of search
 spec fn Search.is_sound(self, graph: StateGraph) -> Bool {
   @zone_sets.size > 0
     and @zone_sets[0].size == 0
+    and @is_settled_free.items.size == graph.states.size
     and @indexes_only_settled_visits()
     and (every visit in @visits { @describes(graph, visit) })
     and every visit in @queue.items() { @describes(graph, visit) }
