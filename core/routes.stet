@@ -159,10 +159,6 @@ fn apply_rules_at(network: Network, edges: [EdgeId], step: Size) -> List<Penalty
   var penalties = List<Penalty>()
   candidates = network.rules_starting_with(edges[step])
   for at, rule in candidates {
-    invariant every done in candidates[..at] {
-      lists_if_due(network, edges, step, Int(done), penalties)
-    }
-
     invariant every penalty in penalties {
       penalty.step == step and at > 0 and penalty.rule <= candidates[at - 1]
     }

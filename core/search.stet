@@ -61,6 +61,7 @@ pub fn cheapest_edges(
     is_settled_free: SideTable.filled(graph.states, false),
   }
 
+  // The first visit stands for the route with no edges.
   proof states.fresh_state_is_right(graph, network, start)
   search.queue.push(Visit { state: fresh_state(start) }, is_better)
   while search.take_best(proof_only(graph)) is some(visit) {

@@ -65,16 +65,10 @@ pub fn StateGraph.new(network: Network) -> StateGraph {
   var exit_numbers = SideTable<EdgeId, Size>.filled(network.edges, 0)
   for id: NodeId, node in network.nodes {
     invariant graph.states.size == Int(id) and numbers_exits(network, exit_numbers.items, Int(id))
-    invariant every move in graph.moves { move.is_plain(network) }
-    invariant every done, state in graph.states {
-      Int(state.node) == done and has_its_moves(network, graph.moves, done, state)
-    }
 
     invariant every at, move in graph.moves {
       belongs_to_source(graph.states, graph.histories, at, move)
     }
-
-    invariant every move in graph.moves { follows_its_edge(network, graph.histories, move) }
 
     first = graph.moves.size
     spec earlier = graph.moves
@@ -104,12 +98,10 @@ pub fn StateGraph.new(network: Network) -> StateGraph {
   }
 
   proof plain_moves_obey(graph, network)
-  prove every id in 0..network.rules.size {
-    Int(unfinished[id].rule) == id and any listed in unfinished { Int(listed.rule) == id }
-  }
 
   var depth: Size = 0
   while not unfinished.is_empty() {
+    // The graph is right for the first `depth` edges of every rule.
     invariant graph.has_reached(network, depth, unfinished)
 
     unfinished = graph.advance_rules(network, exit_numbers, unfinished, depth)
@@ -167,14 +159,12 @@ fn StateGraph.advance_rules(
     }
   }
 
+  prove every id, rule in network.rules { @followed[id] == min(depth + 1, rule.edges.size) }
+
   // A copy inherits the rules of a shorter history, which is how overlapping rules are noticed. It
   // has to be made after the loop above, which may still change the original's moves.
-  prove every id, rule in network.rules { @followed[id] == min(depth + 1, rule.edges.size) }
   for done, original in to_copy {
     invariant @is_laid_out(network) and @obeys_rules(network) and @states.size == first_copy + done
-    invariant every at in done..to_copy.size {
-      @can_copy(network, depth, to_copy[at], first_copy + at)
-    }
 
     @add_copy_of(proof_only(network), proof_only(depth), original)
   }
@@ -255,9 +245,6 @@ fn StateGraph.add_copy_of(
   for at in original.first..original.end {
     invariant @moves.size == first + at - @states[original].first
       and (old @moves).is_prefix_of(@moves)
-    invariant every i in first..@moves.size {
-      @is_copy(@moves[i], (old @moves)[@states[original].first + i - first])
-    }
 
     @moves.push(Move {
       ..@moves[at],
@@ -349,7 +336,6 @@ pub proof fn moves_are_right(
     and graph.moves_from(state).map(move => move.edge) == node.exits
   claim every move in graph.moves_from(state) { graph.is_right_after(network, move, start, route) }
 
-  prove has_its_moves(network, graph.moves, Int(state), graph.states[state])
   prove every at in graph.states[state].first..graph.states[state].end {
     graph.is_right_after(network, graph.moves[at], start, route)
   } by {

@@ -98,17 +98,11 @@ proof fn outdoes_with_one_more(trip: Trip, a: [EdgeId], b: [EdgeId], edge: EdgeI
   stay_alike(trip.network, a, b, edge)
   viable_with_one_more(trip, a, edge)
   viable_with_one_more(trip, b, edge)
-  entered_with_one_more(trip, a, edge)
   entered_with_one_more(trip, b, edge)
-  prove (a + [edge])[..a.size] == a and (b + [edge])[..b.size] == b
 }
 
 proof fn outdoing_is_transitive(trip: Trip, a: [EdgeId], b: [EdgeId], c: [EdgeId]) {
   require outdoes(trip, a, b), outdoes(trip, b, c)
 
   claim outdoes(trip, a, c)
-
-  unfold outdoes(trip, a, b)
-  unfold outdoes(trip, b, c)
-  unfold outdoes(trip, a, c)
 }

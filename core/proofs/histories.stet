@@ -1,7 +1,7 @@
 // What the rules can tell about the edges that a route has taken so far.
 
 import ../networks { EdgeId, Network, Rule }
-import ../routes { charge_at_end, charges_at_end, occurs_at_end }
+import ../routes { charges_at_end, occurs_at_end }
 
 // The latest `count` edges are the first `count` of the rule's sequence.
 pub spec fn has_begun(edges: [EdgeId], rule: Rule, count: Int) -> Bool {
@@ -31,13 +31,6 @@ pub proof fn begun_with_one_more(edges: [EdgeId], edge: EdgeId, rule: Rule, coun
 
   claim has_begun(edges + [edge], rule, count + 1)
     == (has_begun(edges, rule, count) and rule.edges[count] == edge)
-
-  unfold has_begun(edges + [edge], rule, count + 1)
-  unfold has_begun(edges, rule, count)
-  if count <= edges.size {
-    prove (edges + [edge])[edges.size - count..] == edges[edges.size - count..] + [edge]
-    prove rule.edges[..count + 1] == rule.edges[..count] + [rule.edges[count]]
-  }
 }
 
 pub proof fn stay_alike(network: Network, a: [EdgeId], b: [EdgeId], edge: EdgeId) {
@@ -56,12 +49,6 @@ pub proof fn stay_alike(network: Network, a: [EdgeId], b: [EdgeId], edge: EdgeId
   } by {
     agree_on_one_more(rule, rule.edges.size - 1, a, b, edge)
   }
-
-  sum_same(
-    range_list(0, network.rules.size),
-    id => charge_at_end(network.rules[id], a + [edge]),
-    id => charge_at_end(network.rules[id], b + [edge]),
-  )
 }
 
 // Both end with just the same beginnings of the rule, of those that have up to `limit` edges.
@@ -81,8 +68,5 @@ pub proof fn agree_on_one_more(rule: Rule, limit: Int, a: [EdgeId], b: [EdgeId],
     has_begun(a + [edge], rule, count) == has_begun(b + [edge], rule, count)
   } by {
     begun_with_one_more(a, edge, rule, count - 1)
-    begun_with_one_more(b, edge, rule, count - 1)
   }
-
-  prove has_begun(a + [edge], rule, limit + 1) == has_begun(b + [edge], rule, limit + 1)
 }

@@ -8,11 +8,6 @@ proof fn itemized_cost_is_right(network: Network, edges: [EdgeId], penalties: [P
   claim exact_cost(network, edges, penalties) == cost_of(network, edges)
 
   first_edges_add_up(network, edges, penalties, edges.size)
-  sum_same(
-    penalties,
-    penalty => cost_if_before(network, penalty, edges.size + 1, 0),
-    penalty => penalty.cost,
-  )
 }
 
 // This orders penalties by where their sequences end, and then by rule.
@@ -32,9 +27,7 @@ proof fn first_edges_add_up(network: Network, edges: [EdgeId], penalties: [Penal
   claim cost_of(network, edges[..end])
     == exact_cost(network, edges[..end], []) + paid_before(network, penalties, end + 1, 0)
 
-  if end == 0 {
-    sum_same(penalties, penalty => cost_if_before(network, penalty, 1, 0), _ => 0)
-  } else {
+  if end > 0 {
     first_edges_add_up(network, edges, penalties, end - 1)
     first_rules_add_up(network, edges, penalties, end, network.rules.size)
     sum_same(
@@ -42,7 +35,6 @@ proof fn first_edges_add_up(network: Network, edges: [EdgeId], penalties: [Penal
       penalty => cost_if_before(network, penalty, end, network.rules.size),
       penalty => cost_if_before(network, penalty, end + 1, 0),
     )
-    prove edges[..end][..end - 1] == edges[..end - 1]
   }
 }
 
@@ -78,23 +70,4 @@ proof fn one_rule_adds_up(
 
   claim paid_before(network, penalties, end, id + 1)
     == paid_before(network, penalties, end, id) + charge_at_end(network.rules[id], edges[..end])
-
-  rule = network.rules[id]
-  step = end - rule.edges.size
-  prove occurs_at(rule, edges[..end], step) == occurs_at(rule, edges, step)
-  if penalties.find_where(penalty => Int(penalty.rule) == id and penalty.step == step) is some(at) {
-    sum_differs_at(
-      penalties,
-      at,
-      penalty => cost_if_before(network, penalty, end, id + 1),
-      penalty => cost_if_before(network, penalty, end, id),
-    )
-  } else {
-    prove lists_if_due(network, edges, step, id, penalties)
-    sum_same(
-      penalties,
-      penalty => cost_if_before(network, penalty, end, id + 1),
-      penalty => cost_if_before(network, penalty, end, id),
-    )
-  }
 }

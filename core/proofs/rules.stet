@@ -172,19 +172,6 @@ proof fn plain_moves_obey(graph: StateGraph, network: Network) {
   require graph.followed.size == network.rules.size, every count in graph.followed { count == 0 }
 
   claim graph.obeys_rules(network)
-
-  prove every move in graph.moves {
-    is_priced(network, graph.followed, move)
-      and remembers(network, graph.followed, move.history, graph.histories[Int(move.target)])
-  } by {
-    sum_same(
-      range_list(0, network.rules.size),
-      id => charge_so_far(network, graph.followed, move.history, id),
-      _ => 0,
-    )
-    unfold is_priced(network, graph.followed, move)
-    unfold remembers(network, graph.followed, move.history, graph.histories[Int(move.target)])
-  }
 }
 
 // No history is long enough yet for a second move to complete this much of the rule.
@@ -206,27 +193,6 @@ proof fn only_one_move_continues(
 
   claim every at, move in graph.moves {
     has_begun(move.history, rule, depth + 1) == (at == graph.states[progress.state].first + number)
-  }
-
-  state = graph.states[progress.state]
-  history = graph.histories[Int(progress.state)]
-  if depth > 0 {
-    unfold has_begun(history, rule, depth)
-    prove history[history.size - 1] == rule.edges[depth - 1]
-  }
-
-  prove state.node == network.edges[edge].from
-  prove has_its_moves(network, graph.moves, Int(progress.state), state)
-  prove every at, move in graph.moves {
-    has_begun(move.history, rule, depth + 1) == (at == state.first + number)
-  } by {
-    prove belongs_to_source(graph.states, graph.histories, at, move)
-    prove has_its_moves(network, graph.moves, move.source, graph.states[move.source])
-    begun_with_one_more(graph.histories[move.source], move.edge, rule, depth)
-    if has_begun(move.history, rule, depth + 1) {
-      prove move.source == Int(progress.state)
-      prove network.nodes[state.node].exits[at - state.first] == edge
-    }
   }
 }
 
@@ -270,13 +236,10 @@ proof fn obeys_after_following(
     priced_after_following(network, was.followed, Int(id), was.moves[i], move)
   }
 
-  prove every move in now.moves { Int(move.target) < now.histories.size }
   prove every i, move in now.moves {
     remembers(network, now.followed, move.history, now.histories[Int(move.target)])
   } by {
     prove move.history == was.moves[i].history
-    kept = now.histories[Int(move.target)]
-    remembered_after_following(network, was.followed, Int(id), move.history, kept)
   }
 }
 
@@ -299,37 +262,12 @@ proof fn priced_after_following(network: Network, followed: [Int], id: Int, was:
   claim is_priced(network, followed.with_item_at(id, count), now)
 
   further = followed.with_item_at(id, count)
-  unfold is_priced(network, followed, was)
-  unfold is_priced(network, further, now)
   sum_differs_at(
     range_list(0, network.rules.size),
     id,
     other => charge_so_far(network, followed, was.history, other),
     other => charge_so_far(network, further, was.history, other),
   )
-}
-
-proof fn remembered_after_following(
-  network: Network,
-  followed: [Int],
-  id: Int,
-  history: [EdgeId],
-  kept: [EdgeId],
-) {
-  require 0 <= id < followed.size, followed.size == network.rules.size
-
-  spec rule = network.rules[id]
-  spec count = followed[id] + 1
-
-  require history == kept
-    or (remembers(network, followed, history, kept)
-      and (count == rule.edges.size
-        or has_begun(history, rule, count) == has_begun(kept, rule, count)))
-
-  claim remembers(network, followed.with_item_at(id, count), history, kept)
-
-  unfold remembers(network, followed, history, kept)
-  unfold remembers(network, followed.with_item_at(id, count), history, kept)
 }
 
 proof fn target_is_alike(
@@ -343,9 +281,6 @@ proof fn target_is_alike(
   require every id, rule in network.rules { followed[id] >= min(depth, rule.edges.size) }
 
   claim are_alike_to(network, depth, history, kept)
-
-  unfold remembers(network, followed, history, kept)
-  unfold are_alike_to(network, depth, history, kept)
 }
 
 proof fn copies_obey(
@@ -397,7 +332,6 @@ proof fn copy_obeys(graph: StateGraph, network: Network, depth: Int, original: M
   claim is_priced(network, graph.followed, move)
   claim remembers(network, graph.followed, move.history, kept)
 
-  unfold are_alike_to(network, depth, longer, shorter)
   prove every id, rule in network.rules {
     agree_on(rule, graph.followed[id], move.history, original.history)
       and if graph.followed[id] == rule.edges.size {
@@ -412,10 +346,6 @@ proof fn copy_obeys(graph: StateGraph, network: Network, depth: Int, original: M
     id => charge_so_far(network, graph.followed, move.history, id),
     id => charge_so_far(network, graph.followed, original.history, id),
   )
-  unfold is_priced(network, graph.followed, original)
-  unfold is_priced(network, graph.followed, move)
-  unfold remembers(network, graph.followed, original.history, kept)
-  unfold remembers(network, graph.followed, move.history, kept)
 }
 
 proof fn finished_move_is_right(

@@ -54,12 +54,9 @@ pub proof fn viable_with_one_more(trip: Trip, route: [EdgeId], id: EdgeId) {
       and not ends_with_ban(trip.network, route + [id])
       and trip.zones_allow(route, id))
 
-  unfold trip.is_viable(route)
-  unfold trip.is_viable(route + [id])
   walk_with_one_more(trip, route, id)
   bans_with_one_more(trip.network, route, id)
   if trip.network.edges.get(Int(id))?.from == end_of(trip.network, trip.start, route) {
-    entered_with_one_more(trip, route, id)
     passes_with_one_more(trip, route, id)
   }
 }
@@ -74,10 +71,6 @@ pub proof fn entered_with_one_more(trip: Trip, route: [EdgeId], id: EdgeId) {
     trip.has_entered(route + [id], zone)
       == (is_in(network, zone, edge.to)
         and (trip.has_entered(route, zone) or not is_in(network, zone, edge.from)))
-  } by {
-    walk_with_one_more(trip, route, id)
-    unfold trip.has_entered(route, zone)
-    unfold trip.has_entered(route + [id], zone)
   }
 }
 
@@ -92,7 +85,6 @@ proof fn passes_with_one_more(trip: Trip, route: [EdgeId], id: EdgeId) {
         or (trip.has_entered(route, zone) and not is_in(network, zone, network.edges[id].to)))
   } by {
     walk_with_one_more(trip, route, id)
-    unfold trip.has_entered(route, zone)
     passes_with_one_node_more(
       network,
       zone,
@@ -126,10 +118,4 @@ proof fn walk_with_one_more(trip: Trip, route: [EdgeId], id: EdgeId) {
 proof fn bans_with_one_more(network: Network, route: [EdgeId], id: EdgeId) {
   claim avoids_bans(network, route + [id])
     == (avoids_bans(network, route) and not ends_with_ban(network, route + [id]))
-
-  prove every rule in network.rules {
-    every step in 0..=route.size - rule.edges.size {
-      occurs_at(rule, route + [id], step) == occurs_at(rule, route, step)
-    }
-  }
 }

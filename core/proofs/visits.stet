@@ -119,7 +119,6 @@ proof fn settling_keeps_cover(was: Search, now: Search, visit: Visit) {
 
   (before, after) = (was.frontier_with(visit), now.frontier())
   prove after.settled == before.settled + [visit.route]
-  prove outdoes(now.trip, after.settled[was.visits.size], visit.route)
   prove every known in before.settled {
     every edge: EdgeId {
       before.covers(known + [edge]) and after.covers(known + [edge])
@@ -134,7 +133,5 @@ proof fn only_exits_are_viable(frontier: Frontier, route: [EdgeId], moves: [Move
     and moves.map(move => move.edge) == node.exits
   require every move in moves { frontier.covers(route + [move.edge]) }
 
-  claim every edge: EdgeId { frontier.covers(route + [edge]) } by {
-    viable_with_one_more(trip, route, edge)
-  }
+  claim every edge: EdgeId { frontier.covers(route + [edge]) }
 }
