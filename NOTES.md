@@ -12,6 +12,7 @@
 4. I pay exactly for my edges and for the penalties that I trigger, and every penalty is itemized.
 5. No legal route is cheaper than mine, even one that passes a node twice.
 6. I'm told that there's no route only when there's no legal one.
+7. What an error names is really at fault, so I can mend my map or my route from it.
 
 ## Other rules
 - The route from a node to itself has no edges and costs nothing.
@@ -20,3 +21,4 @@
 - A penalty of 0 is still itemized.
 - Starting or finishing in one zone doesn't open another, even one that lies inside it.
 - A zone may be empty, name a node twice, or be in several pieces. Its pieces count as one zone.
+- If a route has several faults, one is named: an unknown edge or a gap first, then a zone, and then a ban.

@@ -100,6 +100,14 @@ test "the zone that's named is the one that was left, and not another that was e
   expect violation_of(network, 0, [0, 1, 2]) == :through_zone(inner, 1)
 }
 
+test "of several kinds of violation, a gap is named first, then a zone, and then a ban" {
+  var network = triangle()
+  network.ban(edge_ids([0]))
+  zone = network.add_zone(node_ids([1]))
+  expect violation_of(network, 0, [0, 1]) == :through_zone(zone, 1)
+  expect violation_of(network, 0, [0, 1, 0]) == :gap(2)
+}
+
 fn message(violation: Violation) -> Text { "{violation}" }
 
 test message {
