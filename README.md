@@ -57,14 +57,22 @@ The first five calls each return an id. Nodes, edges, rules and zones each count
 Costs are whole numbers from 0 up. A negative cost, an unknown id, or a sequence that's empty or whose edges don't join fails with an `InputError`, and changes nothing. If the cheapest route costs more than an Int holds, the search fails with `CostOverflow`.
 
 ## How sure it is
-**Proved:**
-- A network stores each edge, rule and zone that it accepts just as it was given, and never changes or loses one.
-- `assess` reports a violation exactly when the edges don't lead on from the start, contain a banned sequence or pass through a zone.
-- A route that it returns lists every penalty that it triggers, each once, and no others. Its cost is exactly the sum of its edges and those penalties.
+**Proved,** for every network:
+- A route from `cheapest` leads from your start to your finish, contains no banned sequence, however the rules overlap, and passes through no zone. That's proved of the search itself, and doesn't rest on a check at run time.
+- No legal route is cheaper, and none that's as cheap has fewer edges.
+- `cheapest` returns none only if there's no legal route. It fails with `CostOverflow` only if there are legal routes and each costs more than an Int holds, and with an `InputError` exactly when the start or the finish is unknown.
+- `assess` reports a violation exactly when the edges don't lead on from the start, contain a banned sequence or pass through a zone. It fails with `CostOverflow` exactly when a legal route costs more than an Int holds.
+- A route from either call lists every penalty that it triggers, each once, and no others. Its cost is exactly the sum of its edges and those penalties.
+- The node, edge, cost, rule, zone or step that an `InputError` or a `Violation` names really has the fault that it says.
+- A network stores each edge, rule and zone that it accepts just as it was given, and never changes or loses one. A node's `exits` are exactly the edges that start there.
+- No lookup inside the package is out of range.
 
-**Checked on every call:** `cheapest` passes what it finds through `assess`, and checks that it ends at the finish. It would panic before it returned an illegal route, and the cost and penalties are the ones that `assess` works out.
+**Where the proofs stop:**
+- They're about calls that come to an end. That preparing a router and searching always do is only tested.
+- Ids have 32 bits, which is checked at run time. A call panics if the nodes, edges, rules, zones or states, or what one search keeps, would number more than about 4 billion. It can also run out of memory.
+- "Legal" and "cost" mean what `is_legal` and `cost_of` say in core/routes.stet. That those match the rules above is tested, against examples and a separate, slow model. The model runs on 17,000 small networks, which include rules of up to 12 edges, rules among widely overlapping zones, and costs on both sides of overflow.
 
-**Only tested:** that the search's route passes that check, that it's the cheapest, and that the search finds one whenever there is one. Tests compare it with a separate, slow model on over 10,000 small networks. The rule and step that a violation names are only tested too, and so is when `CostOverflow` is reported.
+**Only tested:** the wording of the error messages, and which fault is named when there are several. Speed and memory are only measured, by hand.
 
 ## Speed
 The search is Dijkstra's, over each node together with the history that some rule could still complete. Each distinct beginning of a rule adds one such state, with a move for each exit of its node. So a node with d ways in and d ways out, and turn rules on all of them, takes d² moves.
