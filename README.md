@@ -74,6 +74,8 @@ Costs are whole numbers from 0 up. A negative cost, an unknown id, or a sequence
 
 **Only tested:** the wording of the error messages, and which fault is named when there are several. Speed and memory are only measured, by hand.
 
+The first `stet prove` or release of your own program proves some of these claims again, which took 15 s on four cores.
+
 ## Speed
 The search is Dijkstra's, over each node together with the history that some rule could still complete. Each distinct beginning of a rule adds one such state, with a move for each exit of its node. So a node with d ways in and d ways out, and turn rules on all of them, takes d² moves.
 
