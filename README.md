@@ -81,4 +81,6 @@ The search is Dijkstra's, over each node together with the history that some rul
 
 bench/main.stet times a grid with a million junctions, 4 million edges, 4.5 million rules and 1,600 zones. On one core, it took 2 s to add them and 1.5 s to prepare the router, and the run used 1.3 GB. A trip of 20 blocks took under 1 ms, and one across the whole map took 1.3 s.
 
-If many zones contain both the start and the finish, and overlap without nesting, the search may have to try each combination of them that a route could leave and enter again, which grows exponentially. Separate or nested zones don't cause that.
+Crossing a border takes time in proportion to the number of zones at that edge's ends. If k nested zones contain both the start and the finish, the search may also reach each state k times, once for each number of them that a route could leave and enter again. A map that was built to force that took 0.1 s with 400 zones, and 1.4 s with 1,000.
+
+If such zones overlap without nesting, the search may have to try each combination of them, which grows exponentially.

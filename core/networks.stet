@@ -12,7 +12,7 @@ pub type Cost = Int where it >= 0
 
 pub data Node {
   exits: List<EdgeId> = [],  // The edges that start here.
-  zones: List<ZoneId> = [],  // The zones that it's in.
+  zones: List<ZoneId> = [],  // The zones that it's in, in order.
 }
 
 pub data Edge { from: NodeId, to: NodeId, cost: Cost }
@@ -79,6 +79,7 @@ pub type Network {
   claim every id: NodeId, node in @nodes {
     every zone in node.zones { Int(zone) < @zones.size and @zones[zone].nodes.has(id) }
   }
+  claim every node in @nodes { are_in_order(node.zones) }
   // Nothing that has been added is ever changed or lost.
   claim every method {
     (old @edges).is_prefix_of(@edges)
@@ -192,7 +193,10 @@ pub fn Network.add_zone(edit self, members: [NodeId]) -> ignorable ZoneId fails 
 
   zone = ZoneId(@zones.size)
   @zones.push(Zone { nodes: members })
-  for node in members { @nodes[node].zones.push_unique(zone) }
+  for node in members {
+    if @nodes[node].zones.last() != zone { @nodes[node].zones.push(zone) }
+  }
+
   zone
 }
 
@@ -228,6 +232,12 @@ pub spec fn Network.is_flaw_of(self, edges: [EdgeId], error: InputError) -> Bool
       and @edges.get(Int(second)) is some(later)
       and earlier.to != later.from
     :unknown_node(_) | :negative_cost(_) => false
+  }
+}
+
+internal spec fn are_in_order(zones: [ZoneId]) -> Bool {
+  every j, zone in zones {
+    every i in 0..j { zones[i] < zone }
   }
 }
 

@@ -3,6 +3,7 @@
 part proofs/routes
 
 import ./networks { Cost, EdgeId, Network, NodeId, Rule, RuleId, ZoneId }
+import ./zone_lists { difference }
 
 // A legal route and its cost.
 pub type Route {
@@ -108,11 +109,8 @@ fn check_zones(network: Network, nodes: [NodeId]) fails Violation {
     invariant respects_zones(network, nodes[..step + 1])
 
     (from, to) = (nodes[step], nodes[step + 1])
-    if entered.first_where(zone => not to.zones.has(zone)) is some(zone) {
-      fail :through_zone(zone, step)
-    }
-
-    entered.append(to.zones.filter(zone => not from.zones.has(zone)))
+    if difference(entered, to.zones).first() is some(zone) { fail :through_zone(zone, step) }
+    entered.append(difference(to.zones, from.zones))
   }
 }
 

@@ -5,11 +5,12 @@
 
 part proofs/visits
 
-import ./networks { EdgeId, Network, NodeId, ZoneId }
+import ./networks { EdgeId, Network, NodeId, ZoneId, are_in_order }
 import ./proofs/cheapest { Frontier, is_no_worse, outdoes, some_waiting_route_is_no_worse }
 import ./proofs/trips { Trip, entered_with_one_more, viable_with_one_more }
 import ./routes { cost_of, end_of, is_in }
 import ./states { Move, Price, StateGraph, StateId, add_prices, capped, fresh_state }
+import ./zone_lists { difference, is_subset }
 
 type VisitId = index of Search.visits
 type ZoneSetId = index of Search.zone_sets
@@ -31,8 +32,8 @@ type Arrival { previous: VisitId, edge: EdgeId }
 type Search {
   trip: ProofOnly<Trip>,
   queue: Heap<Visit> = Heap(),
-  visits: List<Visit> = [],  // Those that are known to be the best.
-  zone_sets: List<List<ZoneId>> = [[]],
+  visits: List<Visit> = [],              // Those that are known to be the best.
+  zone_sets: List<List<ZoneId>> = [[]],  // Each is in order.
 
   // Whether each state has a settled visit that has entered no zone. No later visit can beat that.
   is_settled_free: SideTable<StateId, Bool>,
@@ -180,7 +181,7 @@ fn Search.cross_border(
   }
 
   if not is_subset(@zone_sets[entered], edge.to.zones) { return none }
-  entering = edge.to.zones.filter(zone => not edge.from.zones.has(zone))
+  entering = difference(edge.to.zones, edge.from.zones)
   prove every zone: ZoneId {
     entering.has(zone)
       == (is_in(network, zone, network.edges[edge].to)
@@ -190,18 +191,20 @@ fn Search.cross_border(
   if entering.is_empty() { return entered }
   if not is_subset(entering, finish.zones) { return none }
 
+  never_left = difference(edge.from.zones, @zone_sets[entered])
   wider = ZoneSetId(@zone_sets.size)
-  @zone_sets.push(@zone_sets[entered] + entering)
+  @zone_sets.push(difference(edge.to.zones, never_left))
   wider
 }
-
-fn is_subset(part: [ZoneId], whole: [ZoneId]) -> Bool { part.all(zone => whole.has(zone)) }
 
 // Whether a settled visit, which can't have cost more, may go everywhere that this one may.
 fn Search.is_outdone(self, visit: Visit) -> Bool {
   proved require Int(visit.state) < @is_settled_free.items.size and @indexes_only_settled_visits()
-  proved require Int(visit.entered) < @zone_sets.size
-  proved require every settled in @visits { Int(settled.entered) < @zone_sets.size }
+  proved require @has_zone_set(visit) and every settled in @visits { @has_zone_set(settled) }
+  proved require @zone_sets[no_zones].size == 0
+  claim if result {
+    any settled in @visits { @is_as_free(settled, visit) }
+  }
 
   if @is_settled_free[visit.state] { return true }
   if visit.entered == no_zones { return false }

@@ -101,7 +101,7 @@ fn Rings.least_cost(self, start: Int, finish: Int) -> Int? {
 
 test "trips into, out of and within many nested zones are quick, and agree with a model" {
   order = each(Order.all)
-  (count, copies, road_size) = each((300, 1, 100), (10, 2000, 10), (2, 50_000, 2))
+  (count, copies, road_size) = each((700, 1, 200), (10, 2000, 10), (2, 50_000, 2))
   rings = Rings.drawn(u64(Int(order)), count, road_size)
   router = rings.router(order, copies)
   last = rings.depths.size - 1

@@ -27,7 +27,19 @@ spec fn Visit.is_right(self, trip: Trip, graph: StateGraph) -> Bool {
 }
 
 spec fn lists_entered(trip: Trip, route: [EdgeId], zones: [ZoneId]) -> Bool {
-  every zone: ZoneId { zones.has(zone) == trip.has_entered(route, zone) }
+  are_in_order(zones) and every zone: ZoneId { zones.has(zone) == trip.has_entered(route, zone) }
+}
+
+spec fn Search.has_zone_set(self, visit: Visit) -> Bool {
+  Int(visit.entered) < @zone_sets.size and are_in_order(@zone_sets[visit.entered])
+}
+
+// Both are at the same state, and the rival is confined to no zone that the visit isn't.
+spec fn Search.is_as_free(self, rival: Visit, visit: Visit) -> Bool {
+  rival.state == visit.state
+    and @zone_sets.get(Int(rival.entered)) is some(rival_zones)
+    and @zone_sets.get(Int(visit.entered)) is some(zones)
+    and every zone in rival_zones { zones.has(zone) }
 }
 
 spec fn Visit.is_linked(self, visits: [Visit]) -> Bool {
@@ -102,10 +114,7 @@ proof fn outdone_by_a_settled_route(search: Search, graph: StateGraph, visit: Vi
   claim if search.is_outdone(visit) returns true { search.frontier().has_outdone(visit.route) }
 
   prove every rival in search.visits {
-    if rival.state == visit.state
-        and is_subset(search.zone_sets[rival.entered], search.zone_sets[visit.entered]) {
-      outdoes(search.trip, rival.route, visit.route)
-    }
+    if search.is_as_free(rival, visit) { outdoes(search.trip, rival.route, visit.route) }
   } by {
     unfold outdoes(search.trip, rival.route, visit.route)
   }
