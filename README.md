@@ -64,7 +64,7 @@ Costs are whole numbers from 0 up. A negative cost, an unknown id, or a sequence
 - `assess` reports a violation exactly when the edges don't lead on from the start, contain a banned sequence or pass through a zone. It fails with `CostOverflow` exactly when a legal route costs more than an Int holds.
 - A route from either call lists every penalty that it triggers, each once, and no others. Its cost is exactly the sum of its edges and those penalties.
 - The node, edge, cost, rule, zone or step that an `InputError` or a `Violation` names really has the fault that it says.
-- A network stores each edge, rule and zone that it accepts just as it was given, and never changes or loses one. A node's `exits` are exactly the edges that start there.
+- A network holds the nodes, edges, rules and zones that it accepted, just as they were given, and no others. A node's `exits` are exactly the edges that start there.
 - No lookup inside the package is out of range.
 
 **Where the proofs stop:**

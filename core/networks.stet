@@ -87,14 +87,23 @@ pub type Network {
       and (old @zones).is_prefix_of(@zones)
   }
 
-pub fn Network.new() -> Network { Network {} }
+pub fn Network.new() -> Network {
+  claim result.nodes == [] and result.edges == [] and result.rules == [] and result.zones == []
 
-pub fn Network.has_node(self, node: NodeId) -> Bool { Int(node) < @nodes.size }
+  Network {}
+}
+
+pub fn Network.has_node(self, node: NodeId) -> Bool {
+  claim result == (@nodes.get(Int(node)) is not none)
+
+  Int(node) < @nodes.size
+}
 
 pub fn Network.has_edge(self, edge: EdgeId) -> Bool { Int(edge) < @edges.size }
 
 pub fn Network.add_node(edit self) -> NodeId {
   claim Int(result) == old @nodes.size and @nodes == old @nodes + [Node {}]
+  claim @edges == old @edges and @rules == old @rules and @zones == old @zones
 
   node = NodeId(@nodes.size)
   @nodes.push(Node {})
@@ -109,6 +118,7 @@ pub fn Network.add_edge(edit self, from: NodeId, to: NodeId, cost: Int) -> ignor
     Int(result) == old @edges.size and @edges == old @edges + [Edge { from, to, cost }]
   }
 
+  claim @nodes.size == old @nodes.size and @rules == old @rules and @zones == old @zones
   claim if fails { identical(self, old self) }
   claim if fails error {
     match error {
@@ -136,6 +146,7 @@ pub fn Network.ban(edit self, sequence: [EdgeId]) -> ignorable RuleId fails Inpu
       and @rules == old @rules + [Rule { edges: sequence, effect: :ban }]
   }
 
+  claim @nodes == old @nodes and @edges == old @edges and @zones == old @zones
   claim if fails { identical(self, old self) }
   claim if fails error { @is_flaw_of(sequence, error) }
 
@@ -151,6 +162,7 @@ pub fn Network.penalize(edit self, sequence: [EdgeId], cost: Int) -> ignorable R
       and @rules == old @rules + [Rule { edges: sequence, effect: :penalty(cost) }]
   }
 
+  claim @nodes == old @nodes and @edges == old @edges and @zones == old @zones
   claim if fails { identical(self, old self) }
   claim if fails error {
     if cost < 0 { error == :negative_cost(cost) } else { @is_flaw_of(sequence, error) }
@@ -184,6 +196,7 @@ pub fn Network.add_zone(edit self, members: [NodeId]) -> ignorable ZoneId fails 
     Int(result) == old @zones.size and @zones == old @zones + [Zone { nodes: members }]
   }
 
+  claim @nodes.size == old @nodes.size and @edges == old @edges and @rules == old @rules
   claim if fails { identical(self, old self) }
   claim if fails error {
     error is :unknown_node(node) and members.has(node) and not @has_node(node)
