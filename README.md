@@ -68,7 +68,7 @@ Costs are whole numbers from 0 up. A negative cost, an unknown id, or a sequence
 - No lookup inside the package is out of range.
 
 **Where the proofs stop:**
-- They're about calls that come to an end. That preparing a router and searching always do is only tested.
+- They're about calls that come to an end. Preparing a router and assessing a route are proved to. That searching always does is only tested.
 - Ids have 32 bits, which is checked at run time. A call panics if the nodes, edges, rules, zones or states, or what one search keeps, would number more than about 4 billion. It can also run out of memory.
 - "Legal" and "cost" mean what `is_legal` and `cost_of` say in core/routes.stet. That those match the rules above is tested, against examples and a separate, slow model. The model runs on 17,000 small networks, which include rules of up to 12 edges, rules among widely overlapping zones, and costs on both sides of overflow.
 

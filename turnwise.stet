@@ -33,6 +33,7 @@ pub type Router { pub readonly network: Network, graph: StateGraph }
 
 pub fn Router.new(take network: Network) -> Router {
   claim identical(result.network, old network)
+  claim terminates
 
   graph = StateGraph.new(network)
   Router { network, graph }
@@ -102,6 +103,7 @@ pub fn Router.assess(self, start: NodeId, edges: [EdgeId]) -> Route fails Violat
   }
 
   claim if fails Violation(violation) { routes.violates(@network, start, edges, violation) }
+  claim terminates
 
   routes.assess(@network, start, edges)
 }

@@ -103,6 +103,7 @@ pub fn StateGraph.new(network: Network) -> StateGraph {
   while not unfinished.is_empty() {
     // The graph is right for the first `depth` edges of every rule.
     invariant graph.has_reached(network, depth, unfinished)
+    decreases network.rules.sum(rule => rule.edges.size) - depth
 
     unfinished = graph.advance_rules(network, exit_numbers, unfinished, depth)
     depth += 1
