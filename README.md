@@ -66,9 +66,10 @@ Costs are whole numbers from 0 up. A negative cost, an unknown id, or a sequence
 - The node, edge, cost, rule, zone or step that an `InputError` or a `Violation` names really has the fault that it says.
 - A network holds the nodes, edges, rules and zones that it accepted, just as they were given, and no others. A node's `exits` are exactly the edges that start there.
 - No lookup inside the package is out of range.
+- Preparing a router, searching and assessing always come to an end, even where loops are free.
 
 **Where the proofs stop:**
-- They're about calls that come to an end. Preparing a router and assessing a route are proved to. That searching always does is only tested.
+- They don't say how long a call takes. On some maps that's far too long (see Speed).
 - Ids have 32 bits, which is checked at run time. A call panics if the nodes, edges, rules, zones or states, or what one search keeps, would number more than about 4 billion. It can also run out of memory.
 - "Legal" and "cost" mean what `is_legal` and `cost_of` say in core/routes.stet. That those match the rules above is tested, against examples and a separate, slow model. The model runs on 17,000 small networks, which include rules of up to 12 edges, rules among widely overlapping zones, and costs on both sides of overflow.
 

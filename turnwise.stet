@@ -74,6 +74,8 @@ pub fn Router.cheapest(self, start: NodeId, finish: NodeId) -> Route?
     any edges: List<EdgeId> { routes.is_legal_between(@network, start, finish, edges) }
   }
 
+  claim terminates
+
   for node in [start, finish] {
     if not @network.has_node(node) { fail InputError.unknown_node(node) }
   }

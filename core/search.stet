@@ -7,6 +7,7 @@ part proofs/visits
 
 import ./networks { EdgeId, Network, NodeId, ZoneId, are_in_order }
 import ./proofs/cheapest { Frontier, is_no_worse, outdoes, some_waiting_route_is_no_worse }
+import ./proofs/labels { equal_labels_agree, label, label_count, label_is_in_range }
 import ./proofs/trips { Trip, entered_with_one_more, viable_with_one_more }
 import ./routes { cost_of, end_of, is_in }
 import ./states { Move, Price, StateGraph, StateId, add_prices, capped, fresh_state }
@@ -32,8 +33,8 @@ type Arrival { previous: VisitId, edge: EdgeId }
 type Search {
   trip: ProofOnly<Trip>,
   queue: Heap<Visit> = Heap(),
-  visits: List<Visit> = [],              // Those that are known to be the best.
-  zone_sets: List<List<ZoneId>> = [[]],  // Each is in order.
+  visits: List<Visit> = [],  // Those that are known to be the best.
+  zone_sets: List<List<ZoneId>> = [[]],
 
   // Whether each state has a settled visit that has entered no zone. No later visit can beat that.
   is_settled_free: SideTable<StateId, Bool>,
@@ -41,6 +42,9 @@ type Search {
   // The zones that each of a state's other settled visits is confined to.
   confinements: Map<StateId, List<ZoneSetId>> = Map(),
 }
+  claim every id, zones in @zone_sets { are_in_order(zones) and (zones.size == 0) == (id == 0) }
+  claim every visit in @visits { @has_indexed(visit) }
+  claim have_distinct_labels(@trip, @visits)
 
 // Returns the edges of a cheapest legal route, if there is one.
 pub fn cheapest_edges(
@@ -57,6 +61,8 @@ pub fn cheapest_edges(
     if trip.is_made_by(other) { result is some(edges) and is_no_worse(trip, edges, other) }
   }
 
+  claim terminates
+
   var search = Search {
     trip: proof_only(trip),
     is_settled_free: SideTable.filled(graph.states, false),
@@ -67,6 +73,7 @@ pub fn cheapest_edges(
   search.queue.push(Visit { state: fresh_state(start) }, is_better)
   while search.take_best(proof_only(graph)) is some(visit) {
     invariant search.is_sound(graph) and search.is_in_order() and search.frontier().is_closed()
+    decreases (search.labels_left(), search.queue.size)
 
     proof outdone_by_a_settled_route(search, graph, visit)
     if search.is_outdone(visit) { continue }
@@ -75,9 +82,11 @@ pub fn cheapest_edges(
     previous = search.settle(proof_only(graph), visit)
     proof states.moves_are_right(graph, network, visit.state, start, visit.route)
     moves = graph.moves_from(visit.state)
+    spec labels_left = search.labels_left()
     for done, move in moves {
       invariant search.is_sound(graph) and search.is_in_order() and search.is_extending(visit)
       invariant every at in 0..done { search.frontier().covers(visit.route + [moves[at].edge]) }
+      invariant search.labels_left() == labels_left
 
       search.try_move(network, graph, visit, previous, move, finish)
     }
@@ -92,6 +101,7 @@ inline fn Search.take_best(edit self, graph: ProofOnly<StateGraph>) -> Visit? {
   proved require @is_sound(graph) and @is_in_order() and @frontier().is_closed()
   claim @is_sound(graph) and @is_in_order()
   claim if result is some(best) { @describes(graph, best) and @has_just_taken(best) }
+  claim if result is not none { @queue.size < old @queue.size }
 
   claim every other: List<EdgeId> {
     if @trip.is_made_by(other) {
@@ -200,11 +210,9 @@ fn Search.cross_border(
 // Whether a settled visit, which can't have cost more, may go everywhere that this one may.
 fn Search.is_outdone(self, visit: Visit) -> Bool {
   proved require Int(visit.state) < @is_settled_free.items.size and @indexes_only_settled_visits()
-  proved require @has_zone_set(visit) and every settled in @visits { @has_zone_set(settled) }
-  proved require @zone_sets[no_zones].size == 0
-  claim if result {
-    any settled in @visits { @is_as_free(settled, visit) }
-  }
+  proved require Int(visit.entered) < @zone_sets.size
+  proved require every settled in @visits { Int(settled.entered) < @zone_sets.size }
+  claim result == any settled in @visits { @is_as_free(settled, visit) }
 
   if @is_settled_free[visit.state] { return true }
   if visit.entered == no_zones { return false }
@@ -215,12 +223,15 @@ fn Search.is_outdone(self, visit: Visit) -> Bool {
 fn Search.settle(edit self, graph: ProofOnly<StateGraph>, visit: Visit) -> VisitId {
   proved require @is_sound(graph) and @is_in_order()
   proved require @describes(graph, visit) and @has_just_taken(visit)
+  proved require not any settled in @visits { @is_as_free(settled, visit) }
   claim Int(result) == old @visits.size and identical(@visits, old @visits + [visit])
   claim @indexes_only_settled_visits()
   claim @is_sound(graph)
   claim @is_in_order() and @has_settled_none_worse_than(visit)
   claim @is_extending(visit)
+  claim @labels_left() < (old self).labels_left()
 
+  proof label_is_new(self, graph, visit)
   if visit.entered == no_zones {
     @is_settled_free[visit.state] = true
   } else {
@@ -230,6 +241,7 @@ fn Search.settle(edit self, graph: ProofOnly<StateGraph>, visit: Visit) -> Visit
   id = VisitId(@visits.size)
   @visits.push(visit)
   proof settling_keeps_cover(old self, self, visit)
+  proof labels_are_enough(@trip, @visits, @is_settled_free.items.size)
   id
 }
 
@@ -237,9 +249,11 @@ fn Search.edges_to(self, last: Visit) -> List<EdgeId> {
   proved require last.is_linked(@visits) and every visit in @visits { visit.is_linked(@visits) }
   claim result == last.route
 
+  spec size = last.route.size
   var edges = List<EdgeId>(), visit = last
   while visit.arrival is some(arrival) {
     invariant visit.is_linked(@visits) and visit.route + edges.reversed() == last.route
+    decreases size - edges.size
 
     edges.push(arrival.edge)
     visit = @visits[arrival.previous]

@@ -4,7 +4,6 @@ part of search
 
 spec fn Search.is_sound(self, graph: StateGraph) -> Bool {
   @zone_sets.size > 0
-    and @zone_sets[0].size == 0
     and @is_settled_free.items.size == graph.states.size
     and @indexes_only_settled_visits()
     and (every visit in @visits { @describes(graph, visit) })
@@ -27,11 +26,7 @@ spec fn Visit.is_right(self, trip: Trip, graph: StateGraph) -> Bool {
 }
 
 spec fn lists_entered(trip: Trip, route: [EdgeId], zones: [ZoneId]) -> Bool {
-  are_in_order(zones) and every zone: ZoneId { zones.has(zone) == trip.has_entered(route, zone) }
-}
-
-spec fn Search.has_zone_set(self, visit: Visit) -> Bool {
-  Int(visit.entered) < @zone_sets.size and are_in_order(@zone_sets[visit.entered])
+  every zone: ZoneId { zones.has(zone) == trip.has_entered(route, zone) }
 }
 
 // Both are at the same state, and the rival is confined to no zone that the visit isn't.
@@ -63,6 +58,14 @@ spec fn Search.indexes_only_settled_visits(self) -> Bool {
     and every state, sets in @confinements {
       every entered in sets { has_visit(@visits, Int(state), entered) }
     }
+}
+
+spec fn Search.has_indexed(self, visit: Visit) -> Bool {
+  if visit.entered == no_zones {
+    @is_settled_free.items.get(Int(visit.state)) == true
+  } else {
+    @confinements.get(visit.state) is some(sets) and sets.has(visit.entered)
+  }
 }
 
 spec fn has_visit(visits: [Visit], state: Int, entered: ZoneSetId) -> Bool {
@@ -143,4 +146,61 @@ proof fn only_exits_are_viable(frontier: Frontier, route: [EdgeId], moves: [Move
   require every move in moves { frontier.covers(route + [move.edge]) }
 
   claim every edge: EdgeId { frontier.covers(route + [edge]) }
+}
+
+spec fn label_of(trip: Trip, visit: Visit) -> Int {
+  label(trip, Int(visit.state), visit.route, trip.network.zones.size)
+}
+
+spec fn have_distinct_labels(trip: Trip, visits: [Visit]) -> Bool {
+  opaque
+
+  claim if visits.size == 0 { result }
+
+  visits.all_distinct(visit => label_of(trip, visit))
+}
+
+spec fn Search.labels_left(self) -> Int {
+  max(label_count(@is_settled_free.items.size, @trip.network.zones.size) - @visits.size, 0)
+}
+
+// A settled visit with the same label would have outdone this one.
+proof fn label_is_new(search: Search, graph: StateGraph, visit: Visit) {
+  spec trip = search.trip
+
+  require search.is_sound(graph), search.describes(graph, visit)
+  require not any settled in search.visits { search.is_as_free(settled, visit) }
+
+  claim have_distinct_labels(trip, search.visits + [visit])
+
+  prove every settled in search.visits { label_of(trip, settled) != label_of(trip, visit) } by {
+    equal_labels_agree(
+      trip,
+      Int(settled.state),
+      settled.route,
+      Int(visit.state),
+      visit.route,
+      trip.network.zones.size,
+    )
+    prove not search.is_as_free(settled, visit)
+  }
+
+  unfold have_distinct_labels(trip, search.visits)
+  unfold have_distinct_labels(trip, search.visits + [visit])
+}
+
+proof fn labels_are_enough(trip: Trip, visits: [Visit], state_count: Int) {
+  spec limit = label_count(state_count, trip.network.zones.size)
+
+  require have_distinct_labels(trip, visits), visits.size > 0
+  require every visit in visits { Int(visit.state) < state_count }
+
+  claim visits.size <= limit
+
+  prove every visit in visits { 0 <= label_of(trip, visit) < limit } by {
+    label_is_in_range(trip, Int(visit.state), visit.route, state_count, trip.network.zones.size)
+  }
+
+  unfold have_distinct_labels(trip, visits)
+  pigeonhole_in_range(visits, visit => label_of(trip, visit), 0, limit)
 }
