@@ -2,7 +2,7 @@
 // The model has its own copy of the input, and calls nothing of the package's.
 
 import random { Rng }
-import turnwise { CostOverflow, EdgeId, Network, NodeId, Route, Router }
+import turnwise { CostOverflow, EdgeId, Network, NodeId, Route, Router, Violation }
 
 data Link { from: Int, to: Int, cost: Int }
 data Sequence { links: List<Int>, penalty: Int? }  // With no penalty, it's a ban.
@@ -137,6 +137,10 @@ fn World.router(self) -> Router {
 // `stays` says in turn whether each stretch of the route was inside it.
 data Past { node: Int, latest_links: List<Int>, stays: List<List<Bool>> }
 
+fn World.past_at(self, start: Int) -> Past {
+  Past { node: start, latest_links: [], stays: @zones.map(zone => [zone.has(start)]) }
+}
+
 // Returns the new past and what the step costs, or none if it's illegal.
 fn World.step(self, past: Past, link: Int) -> (Past, i128)? {
   taken = past.latest_links + [link]
@@ -163,9 +167,7 @@ type Score = (i128, Int)  // A route's cost, and its number of links.
 fn World.best_from(self, start: Int) -> Map<Int, Score> {
   var by_past = Map<Past, Score>(), by_node = Map<Int, Score>()
   var waiting = Deque<(Past, Score)>()
-  waiting.push_back(
-    (Past { node: start, latest_links: [], stays: @zones.map(zone => [zone.has(start)]) }, (0, 0))
-  )
+  waiting.push_back((@past_at(start), (0, 0)))
   while waiting.pop_front() is some((past, score)) {
     if by_past.get(past) is some(best) and best <= score { continue }
     by_past[past] = score
@@ -264,4 +266,82 @@ test "the model agrees on 4,000 fixed networks whose costs are near overflow" {
   expect costs.has(most) and costs.has(most + 1)
   expect costs.count(cost => most < cost < u64.max_value()) > 100
   expect costs.count(cost => cost > u64.max_value()) > 100
+}
+
+// Each penalty is a step and a rule.
+type Verdict =
+  | priced(cost: i128, penalties: List<(Int, Int)>)
+  | overflow
+  | gap
+  | through_zone
+  | banned
+
+// Returns none if a step is illegal.
+fn World.cost_along(self, start: Int, links: [Int]) -> i128? {
+  var past = @past_at(start), total = i128(0)
+  for link in links {
+    (next, cost) = try @step(past, link)
+    past = next
+    total += cost
+  }
+
+  total
+}
+
+fn World.verdict(self, start: Int, links: [Int]) -> Verdict {
+  nodes = [start] + links.map(link => @links[link].to)
+  for step, link in links {
+    if @links[link].from != nodes[step] { return :gap }
+  }
+
+  if (World { ..self, rules: [] }).cost_along(start, links) is none { return :through_zone }
+  cost = @cost_along(start, links) else return :banned
+  if cost > Int.max_value() { return :overflow }
+
+  var penalties = List<(Int, Int)>()
+  for step in 0..links.size {
+    for id, rule in @rules {
+      if links[step..].starts_with(rule.links) { penalties.push((step, id)) }
+    }
+  }
+
+  :priced(cost, penalties)
+}
+
+fn assessed(router: Router, start: Int, links: [Int]) -> Verdict {
+  route = router.assess(NodeId(start), links.map(link => EdgeId(link))) catch e {
+    return match e {
+      CostOverflow(_) => :overflow
+      Violation(:gap(_)) => :gap
+      Violation(:through_zone(_, _)) => :through_zone
+      Violation(:banned(_, _)) => :banned
+      Violation(:unknown_start | :unknown_edge(_)) => panic("the walk is in the network")
+    }
+  }
+
+  :priced(route.cost, route.penalties.map(penalty => (Int(penalty.step), Int(penalty.rule))))
+}
+
+test "assessing any walk agrees with the model, on its cost, its penalties and its kind of fault" {
+  set_time_limit(120s)
+  var verdicts = List<Verdict>()
+  for seed in 0..u64(1000) {
+    var rng = random.new(seed)
+    for world in [World.crowded(seed), World.with_long_rules(seed), World.with_huge_costs(seed)] {
+      router = world.router()
+      for size in 1..16 {
+        var links = world.random_walk(edit rng, size)
+        start = world.links[links[0]].from
+        if rng.below(8) == 0 { links.push(rng.below(world.links.size)) }
+        verdict = world.verdict(start, links)
+        expect assessed(router, start, links) == verdict
+        verdicts.push(verdict)
+      }
+    }
+  }
+
+  expect verdicts.count(verdict => verdict is :priced(_, penalties) and penalties.size > 1) > 500
+  for fault in [Verdict.overflow, :gap, :through_zone, :banned] {
+    expect verdicts.count(verdict => verdict == fault) > 500
+  }
 }
