@@ -52,7 +52,7 @@ demo/main.stet is a longer example, with named places and a zone. Build and run 
 
 A `Route` has its `edges`, its `nodes`, its `penalties` and its total `cost`. Each penalty has its `rule`, its `cost`, and the `step` at which its sequence begins, as a position in `edges`.
 
-The first five calls each return an id. Nodes, edges, rules and zones each count from 0 in the order that you add them, so `Int(id)` can index your own list of names, and `NodeId(7)` is the eighth node. Look an id up as in `router.network.edges[id]`, and use it only with the network that it came from.
+The first five calls each return an id. Nodes, edges, rules and zones each count from 0 in the order that you add them, so `Int(id)` can index your own list of names, and `NodeId(7)` is the eighth node. Look an id up as in `router.network.edges[id]`, and use it only with the network that it came from, since in another it means whatever has that number. `NodeId(n)` and `EdgeId(n)` panic unless n is from 0 to 2³² − 1, so check a number from outside first.
 
 Costs are whole numbers from 0 up. A negative cost, an unknown id, or a sequence that's empty or whose edges don't join fails with an `InputError`, and changes nothing. If the cheapest route costs more than an Int holds, the search fails with `CostOverflow`.
 
@@ -71,17 +71,19 @@ Costs are whole numbers from 0 up. A negative cost, an unknown id, or a sequence
 **Where the proofs stop:**
 - They don't say how long a call takes. On some maps that's far too long (see Speed).
 - Ids have 32 bits, which is checked at run time. A call panics if the nodes, edges, rules, zones or states, or what one search keeps, would number more than about 4 billion. It can also run out of memory.
-- "Legal" and "cost" mean what `is_legal` and `cost_of` say in core/routes.stet. That those match the rules above is tested, against examples and a separate, slow model. The model runs on 17,000 small networks, which include rules of up to 12 edges, rules among widely overlapping zones, and costs on both sides of overflow.
+- "Legal" and "cost" mean what `is_legal` and `cost_of` say in core/routes.stet. That those match the rules above is tested, against examples and a separate, slow model. The model runs on 17,000 small networks, which include rules of up to 12 edges, rules among widely overlapping zones, and costs on both sides of overflow. It also checks `assess` on 45,000 walks, legal or not.
 
-**Only tested:** the wording of the error messages, and which fault is named when there are several. Speed and memory are only measured, by hand.
+**Only tested:** the wording of the error messages, and which fault is named when there are several. That thousands of nested zones stay quick is tested too. Other speeds, and memory, are only measured by hand.
 
 The first `stet prove` or release of your own program proves some of these claims again, which took 15 s on four cores.
 
 ## Speed
-The search is Dijkstra's, over each node together with the history that some rule could still complete. Each distinct beginning of a rule adds one such state, with a move for each exit of its node. So a node with d ways in and d ways out, and turn rules on all of them, takes d² moves.
+The search is Dijkstra's, over each node together with the history that some rule could still complete. Each distinct beginning of a rule adds one such state, with a move for each exit of its node. So a node with d ways in and d ways out, and turn rules on all of them, takes d² moves. With d = 10,000, that took 1.7 GB and 3.6 s.
+
+Pricing a route compares it, at each step, with every rule that begins with that edge. That only shows with huge rules: one that repeats a loop 100,000 times took 1.6 s on a route twice as long.
 
 bench/main.stet times a grid with a million junctions, 4 million edges, 4.5 million rules and 1,600 zones. On one core, it took 2 s to add them and 1.5 s to prepare the router, and the run used 1.3 GB. A trip of 20 blocks took under 1 ms, and one across the whole map took 1.3 s.
 
 Crossing a border takes time in proportion to the number of zones at that edge's ends. If k nested zones contain both the start and the finish, the search may also reach each state k times, once for each number of them that a route could leave and enter again. A map that was built to force that took 0.1 s with 400 zones, and 1.4 s with 1,000.
 
-If such zones overlap without nesting, the search may have to try each combination of them, which grows exponentially.
+If such zones overlap without nesting, the search may have to try each combination of them, which grows exponentially. A map of 47 nodes that was built to force that took 6 s with 30 zones, and four times as long for each two more. A search has no limit of its own, so don't give it zones from someone you don't trust.
