@@ -136,6 +136,7 @@ inline fn Search.try_move(
   claim @is_sound(graph) and @is_in_order()
   claim every route in (old self).frontier().waiting { @frontier().waiting.has(route) }
   claim @frontier().covers(visit.route + [move.edge])
+  claim if (old self).is_extending(visit) { @is_extending(visit) }
 
   proof viable_with_one_more(@trip, visit.route, move.edge)
   proof entered_with_one_more(@trip, visit.route, move.edge)

@@ -66,14 +66,9 @@ pub fn StateGraph.new(network: Network) -> StateGraph {
   for id: NodeId, node in network.nodes {
     invariant graph.states.size == Int(id) and numbers_exits(network, exit_numbers.items, Int(id))
 
-    invariant every at, move in graph.moves {
-      belongs_to_source(graph.states, graph.histories, at, move)
-    }
-
     first = graph.moves.size
     spec earlier = graph.moves
     for number, edge in node.exits {
-      invariant numbers_exits(network, exit_numbers.items, Int(id))
       invariant every done in 0..number { exit_numbers.items[Int(node.exits[done])] == done }
       invariant graph.moves.size == first + number and earlier.is_prefix_of(graph.moves)
       invariant every at in first..graph.moves.size {
@@ -160,6 +155,7 @@ fn StateGraph.advance_rules(
     }
   }
 
+  // Every rule that had further to go has now been followed for one more edge.
   prove every id, rule in network.rules { @followed[id] == min(depth + 1, rule.edges.size) }
 
   // A copy inherits the rules of a shorter history, which is how overlapping rules are noticed. It

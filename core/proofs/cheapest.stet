@@ -93,7 +93,6 @@ proof fn outdoes_with_one_more(trip: Trip, a: [EdgeId], b: [EdgeId], edge: EdgeI
 
   claim trip.is_viable(a + [edge]) and outdoes(trip, a + [edge], b + [edge])
 
-  unfold outdoes(trip, a, b)
   unfold outdoes(trip, a + [edge], b + [edge])
   stay_alike(trip.network, a, b, edge)
   viable_with_one_more(trip, a, edge)

@@ -182,11 +182,7 @@ proof fn label_is_new(search: Search, graph: StateGraph, visit: Visit) {
       visit.route,
       trip.network.zones.size,
     )
-    prove not search.is_as_free(settled, visit)
   }
-
-  unfold have_distinct_labels(trip, search.visits)
-  unfold have_distinct_labels(trip, search.visits + [visit])
 }
 
 proof fn labels_are_enough(trip: Trip, visits: [Visit], state_count: Int) {
@@ -201,6 +197,5 @@ proof fn labels_are_enough(trip: Trip, visits: [Visit], state_count: Int) {
     label_is_in_range(trip, Int(visit.state), visit.route, state_count, trip.network.zones.size)
   }
 
-  unfold have_distinct_labels(trip, visits)
   pigeonhole_in_range(visits, visit => label_of(trip, visit), 0, limit)
 }
