@@ -75,7 +75,7 @@ Costs are whole numbers from 0 up. A negative cost, an unknown id, or a sequence
 
 **Only tested:** the wording of the error messages, and which fault is named when there are several. That thousands of nested zones stay quick is tested too. Other speeds, and memory, are only measured by hand.
 
-The first `stet prove` or release of your own program proves some of these claims again, which took 15 s on four cores.
+`stet add`, and the first `stet prove` or release of your own program, prove some of these claims again. Together they took 45 s on four cores.
 
 ## Speed
 The search is Dijkstra's, over each node together with the history that some rule could still complete. Each distinct beginning of a rule adds one such state, with a move for each exit of its node. So a node with d ways in and d ways out, and turn rules on all of them, takes d² moves. With d = 10,000, that took 1.7 GB and 3.6 s.
@@ -84,6 +84,6 @@ Pricing a route compares it, at each step, with every rule that begins with that
 
 bench/main.stet times a grid with a million junctions, 4 million edges, 4.5 million rules and 1,600 zones. On one core, it took 2 s to add them and 1.5 s to prepare the router, and the run used 1.3 GB. A trip of 20 blocks took under 1 ms, and one across the whole map took 1.3 s.
 
-Crossing a border takes time in proportion to the number of zones at that edge's ends. If k nested zones contain both the start and the finish, the search may also reach each state k times, once for each number of them that a route could leave and enter again. A map that was built to force that took 0.1 s with 400 zones, and 1.4 s with 1,000.
+Crossing a border takes time roughly in proportion to the number of zones at that edge's ends. If k nested zones contain both the start and the finish, the search may also reach each state k times, once for each number of them that a route could leave and enter again. A map that was built to force that took 0.1 s with 400 zones, and 1.4 s with 1,000.
 
 If such zones overlap without nesting, the search may have to try each combination of them, which grows exponentially. A map of 47 nodes that was built to force that took 6 s with 30 zones, and four times as long for each two more. A search has no limit of its own, so don't give it zones from someone you don't trust.

@@ -42,6 +42,7 @@ type Search {
   // The zones that each of a state's other settled visits is confined to.
   confinements: Map<StateId, List<ZoneSetId>> = Map(),
 }
+  // These make `is_outdone` exact, so that no visit is settled twice and the search ends.
   claim every id, zones in @zone_sets { are_in_order(zones) and (zones.size == 0) == (id == 0) }
   claim every visit in @visits { @has_indexed(visit) }
   claim have_distinct_labels(@trip, @visits)
