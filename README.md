@@ -73,7 +73,7 @@ Costs are whole numbers from 0 up. A negative cost, an unknown id, or a sequence
 - Ids have 32 bits, which is checked at run time. A call panics if the nodes, edges, rules, zones or states, or what one search keeps, would number more than about 4 billion. It can also run out of memory.
 - "Legal" and "cost" mean what `is_legal` and `cost_of` say in core/routes.stet. That those match the rules above is tested, against examples and a separate, slow model. The model runs on 17,000 small networks, which include rules of up to 12 edges, rules among widely overlapping zones, and costs on both sides of overflow. It also checks `assess` on 45,000 walks, legal or not.
 
-**Only tested:** the wording of the error messages, and which fault is named when there are several. That thousands of nested zones stay quick is tested too. Other speeds, and memory, are only measured by hand.
+**Only tested:** the wording of the error messages, and which fault is named when there are several. That calls stay quick among 700 nested zones, or 200,000 copies of one, is tested too. Other speeds, and memory, are only measured by hand.
 
 `stet add`, and the first `stet prove` or release of your own program, prove some of these claims again. Together they took 45 s on four cores.
 
