@@ -1,27 +1,38 @@
 # Notes
 
 ## Open questions about the spec
-- **Is a zone made of nodes or of edges?** Here it's a set of nodes, since routes start and finish at nodes. A junction that through traffic may use has to be left out of the zone.
-- **May a route that starts and finishes in the same zone leave it on the way?** Here it may, once, since it enters again only to finish there. Otherwise one-way streets could cut neighbors off from each other. But it makes the problem NP-hard when many such zones overlap without nesting, and a contrived map of 50 nodes then takes half a minute. If the route had to stay inside, or such zones had to nest, no map would take exponential time.
-- **Is a penalty charged once for a route, or each time that its sequence occurs?** Here it's each time, even where two occurrences overlap.
-- **Should a search give up after too much work?** Here it never does, so it's always exact, but hostile zones can keep it busy for years. The alternative is a limit that the caller sets, and a new failure.
-- **Can a node have thousands of edges, with turn rules on them all?** Here that's assumed not to happen: memory grows with the square of that number, to 1.7 GB at 10,000. The alternative is to store only the moves that a rule changes, which means a new state graph and new proofs.
+None.
 
 ## Rules that must always hold
-1. My route leads from my start to my finish, along edges that I gave, each joined to the next.
-2. My route never contains a banned sequence, even where bans overlap.
-3. My route is in a closed zone only to start or to finish there.
-4. I pay exactly for my edges and for the penalties that I trigger, and every penalty is itemized.
-5. No legal route is cheaper than mine, even one that passes a node twice.
-6. I'm told that there's no route only when there's no legal one.
-7. What an error names is really at fault, so I can mend my map or my route from it.
+1. My route leads from my start to my finish, along edges that I gave, each joined to the next. My round also serves all my stops, in order.
+2. My route never contains a banned sequence, even where bans overlap, and even across stops.
+3. My route is in a closed zone only to start, stop or finish there.
+4. I pay exactly for my edges and for the penalties that I trigger, and every penalty is itemized. My round's legs add up to that total.
+5. No legal route or round is cheaper than mine, even one that passes a node twice or takes a dearer first leg.
+6. I'm told that there's no route or round only when there's no legal one.
+7. What an error names is really at fault, so I can mend my map, my route or my stops from it.
 8. Every call comes to an end.
 
 ## Other rules
 - The route from a node to itself has no edges and costs nothing.
 - A route starts with no history, so a sequence counts only if all of it is in the route.
+- A penalty is charged at every occurrence of its sequence, even where two overlap.
 - Two penalties on the same sequence are both charged. If it's also banned, the ban wins.
 - A penalty of 0 is still itemized.
-- Starting or finishing in one zone doesn't open another, even one that lies inside it.
+- A zone is a set of nodes. A junction that through traffic may use has to be left out of it.
+- A route or a leg with both ends in one zone may leave it once.
+- Starting, stopping or finishing in one zone doesn't open another, even one that lies inside it.
 - A zone may be empty, name a node twice, or be in several pieces. Its pieces count as one zone.
-- If a route has several faults, one is named: an unknown edge or a gap first, then a zone, and then a ban.
+- If a route has several faults, one is named: an unknown edge or a gap first, then a stop's position, then a zone, and then a ban.
+- Of several unknown nodes, the first is named, in the order of start, stops and finish.
+- A search has no limit on its work, so it's always exact. README.md has to warn that hostile zones can make it very slow.
+- A node with thousands of edges, and turn rules on them all, may take memory that grows with the square of that number. README.md has to warn of that too.
+
+## Rules for rounds
+- A round may pass a stop's node, or the finish, without stopping. A leg may be empty.
+- A penalty is charged to the leg that has its sequence's last edge. Steps count in the whole route.
+- Each leg obeys the zone rule on its own, so a stop opens its zones only for the stay in which it's served.
+- A tie goes to the fewest edges. Along those, each stop in turn is served as early as leaves the round legal.
+- With no legal round, the leg that's named is the least k for which no legal round covers legs 0 to k.
+- Overflow is reported only when legal rounds exist and every one costs too much.
+- A position outside the route, or less than the one before, is a violation that names the first such stop.
