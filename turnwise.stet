@@ -23,6 +23,7 @@ pub type Zone = networks.Zone
 pub type Cost = networks.Cost
 pub type InputError = networks.InputError
 pub type Route = routes.Route
+pub type Round = routes.Round
 pub type Penalty = routes.Penalty
 pub type Violation = routes.Violation
 pub type CostOverflow = routes.CostOverflow
@@ -108,4 +109,33 @@ pub fn Router.assess(self, start: NodeId, edges: [EdgeId]) -> Route fails Violat
   claim terminates
 
   routes.assess(@network, start, edges)
+}
+
+// Prices a round of your own, or says why it isn't legal. A stop's position is the number of edges
+// that have been driven when it's served.
+pub fn Router.assess_round(self, start: NodeId, edges: [EdgeId], positions: [Int]) -> Round
+    fails Violation | CostOverflow {
+  claim if routes.is_legal_round(@network, start, edges, positions) {
+    if routes.cost_of(@network, edges) <= Int.max_value() {
+      succeeds and result.route.cost == routes.cost_of(@network, edges)
+    } else {
+      fails CostOverflow
+    }
+  } else {
+    fails Violation
+  }
+
+  claim if succeeds {
+    result.route.edges == edges
+      and result.positions == positions
+      and routes.is_accurate_round(@network, start, result)
+  }
+
+  claim if fails Violation(violation) {
+    routes.round_violates(@network, start, edges, positions, violation)
+  }
+
+  claim terminates
+
+  routes.assess_round(@network, start, edges, positions)
 }

@@ -1,6 +1,6 @@
 // Says whether a route is legal, and what it costs. Only this module can make a Route.
 
-part proofs/routes
+part rounds, proofs/routes
 
 import ./networks { Cost, EdgeId, Network, NodeId, Rule, RuleId, ZoneId }
 import ./zone_lists { difference }
@@ -18,13 +18,15 @@ Route is Equal
 // One charge. The rule's sequence begins at `route.edges[step]`.
 pub data Penalty { rule: RuleId, step: Size, cost: Cost }
 
-// Why some edges aren't a legal route. A `step` is a position among those edges, from 0.
+// Why some edges aren't a legal route. A `step` is a position among those edges, from 0. Only
+// a round can have a misplaced stop, and its stops count from 0 too.
 pub type Violation =
   | unknown_start
   | unknown_edge(step: Size)
   | gap(step: Size)
   | banned(rule: RuleId, step: Size)
   | through_zone(zone: ZoneId, step: Size)
+  | misplaced_stop(stop: Size)
 
 Violation is Shown {
   fn text(self) -> Text {
@@ -34,6 +36,8 @@ Violation is Shown {
       :gap(step) => "the edge at step {step} doesn't start at the node that the route has reached"
       :banned(rule, step) => "rule {Int(rule)} bans the sequence that begins at step {step}"
       :through_zone(zone, step) => "the route enters zone {Int(zone)}, and leaves it at step {step}"
+      :misplaced_stop(stop) =>
+        "the position of stop {stop} is outside the route, or less than the one before"
     }
   }
 }
@@ -65,7 +69,15 @@ pub fn assess(network: Network, start: NodeId, edges: [EdgeId]) -> Route
   claim if fails Violation(violation) { violates(network, start, edges, violation) }
 
   nodes = follow(network, start, edges)
-  check_zones(network, nodes)
+  check_zones(network, nodes, 0)
+  price(network, edges, nodes)
+}
+
+// Makes the route for a walk whose zones have been checked, unless it contains a ban.
+fn price(network: Network, edges: [EdgeId], take nodes: List<NodeId>) -> Route
+    fails Violation | CostOverflow {
+  proved require every edge in edges { network.has_edge(edge) }
+
   penalties = apply_rules(network, edges)
   proof itemized_cost_is_right(network, edges, penalties)
   cost = total_cost(network, edges, penalties)
@@ -89,13 +101,16 @@ fn follow(network: Network, start: NodeId, edges: [EdgeId]) -> List<NodeId> fail
   nodes
 }
 
-fn check_zones(network: Network, nodes: [NodeId]) fails Violation {
+// Checks one leg, which begins at `first_step` of its route.
+fn check_zones(network: Network, nodes: [NodeId], first_step: Size) fails Violation {
   require nodes.size > 0
+  proved require Size.of(first_step + nodes.size) is not none
   proved require every node in nodes { network.has_node(node) }
 
   claim succeeds == respects_zones(network, nodes)
   claim if fails violation {
-    violation is :through_zone(zone, step) and leaves_again_at(network, zone, nodes, step)
+    violation is :through_zone(zone, step)
+      and leaves_again_at(network, zone, nodes, step - first_step)
   }
 
   var entered = List<ZoneId>()
@@ -109,7 +124,10 @@ fn check_zones(network: Network, nodes: [NodeId]) fails Violation {
     invariant respects_zones(network, nodes[..step + 1])
 
     (from, to) = (nodes[step], nodes[step + 1])
-    if difference(entered, to.zones).first() is some(zone) { fail :through_zone(zone, step) }
+    if difference(entered, to.zones).first() is some(zone) {
+      fail :through_zone(zone, first_step + step)
+    }
+
     entered.append(difference(to.zones, from.zones))
   }
 }
@@ -252,6 +270,7 @@ pub spec fn violates(
       and edge.from != nodes[step]
     :banned(rule, step) => bans_at(network, rule, edges, step)
     :through_zone(zone, step) => leaves_again_at(network, zone, nodes, step)
+    :misplaced_stop(_) => false
   }
 }
 

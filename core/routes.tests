@@ -116,6 +116,7 @@ test message {
   :gap(5)                     => "the edge at step 5 doesn't start at the node that the route has reached"
   :banned(RuleId(2), 6)       => "rule 2 bans the sequence that begins at step 6"
   :through_zone(ZoneId(3), 7) => "the route enters zone 3, and leaves it at step 7"
+  :misplaced_stop(8)          => "the position of stop 8 is outside the route, or less than the one before"
 }
 
 test "an overflow's message gives the largest cost" {

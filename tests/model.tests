@@ -316,6 +316,7 @@ fn assessed(router: Router, start: Int, links: [Int]) -> Verdict {
       Violation(:through_zone(_, _)) => :through_zone
       Violation(:banned(_, _)) => :banned
       Violation(:unknown_start | :unknown_edge(_)) => panic("the walk is in the network")
+      Violation(:misplaced_stop(_)) => panic("the walk has no stops")
     }
   }
 

@@ -71,3 +71,36 @@ proof fn one_rule_adds_up(
   claim paid_before(network, penalties, end, id + 1)
     == paid_before(network, penalties, end, id) + charge_at_end(network.rules[id], edges[..end])
 }
+
+spec fn is_priced(network: Network, route: Route) -> Bool {
+  (every edge in route.edges { network.has_edge(edge) })
+    and itemizes(network, route.edges, route.penalties)
+    and route.cost == cost_of(network, route.edges)
+}
+
+// The penalties whose sequences end with the edge at this step.
+spec fn paid_at(network: Network, penalties: [Penalty], step: Int) -> Int {
+  paid_before(network, penalties, step + 2, 0) - paid_before(network, penalties, step + 1, 0)
+}
+
+proof fn one_step_adds_up(network: Network, edges: [EdgeId], penalties: [Penalty], step: Int) {
+  require itemizes(network, edges, penalties), 0 <= step < edges.size
+  require network.has_edge(edges[step])
+
+  claim cost_of(network, edges[..step + 1])
+    == cost_of(network, edges[..step])
+      + network.edges[edges[step]].cost
+      + paid_at(network, penalties, step)
+
+  first_edges_add_up(network, edges, penalties, step)
+  first_edges_add_up(network, edges, penalties, step + 1)
+}
+
+proof fn cost_never_falls(network: Network, edges: [EdgeId], from: Int, to: Int) {
+  require 0 <= from <= to <= edges.size
+  decreases to
+
+  claim cost_of(network, edges[..from]) <= cost_of(network, edges[..to])
+
+  if from < to { cost_never_falls(network, edges, from, to - 1) }
+}

@@ -1,0 +1,230 @@
+// Says whether a route with stops on it is legal, and what each of its legs costs.
+
+part of routes
+
+// A legal route through some stops. They cut it into legs, so n stops make n + 1 legs.
+pub type Round {
+  pub readonly route: Route,
+  pub readonly positions: List<Int>,   // How many edges have been driven when each stop is served.
+  pub readonly leg_costs: List<Cost>,  // A penalty counts in the leg that has its last edge.
+}
+
+Round is Equal
+
+// Checks the round that follows `edges` from `start` and stops at `positions`, and prices it.
+pub fn assess_round(network: Network, start: NodeId, edges: [EdgeId], positions: [Int]) -> Round
+    fails Violation | CostOverflow {
+  claim if is_legal_round(network, start, edges, positions) {
+    if cost_of(network, edges) <= Int.max_value() {
+      succeeds and result.route.cost == cost_of(network, edges)
+    } else {
+      fails CostOverflow
+    }
+  } else {
+    fails Violation
+  }
+
+  claim if succeeds {
+    result.route.edges == edges
+      and result.positions == positions
+      and is_accurate_round(network, start, result)
+  }
+
+  claim if fails Violation(violation) {
+    round_violates(network, start, edges, positions, violation)
+  }
+
+  nodes = follow(network, start, edges)
+  check_positions(positions, edges.size)
+  check_legs(network, nodes, positions)
+  route = price(network, edges, nodes)
+  leg_costs = price_legs(network, route, positions)
+  Round { route, positions, leg_costs }
+}
+
+fn check_positions(positions: [Int], edge_count: Size) fails Violation {
+  claim succeeds == are_placed(positions, edge_count)
+  claim if fails violation {
+    violation is :misplaced_stop(stop) and is_first_misplaced(positions, edge_count, stop)
+  }
+
+  for stop, position in positions {
+    invariant are_placed(positions[..stop], edge_count)
+
+    if not leg_start(positions, stop) <= position <= edge_count { fail :misplaced_stop(stop) }
+  }
+}
+
+fn check_legs(network: Network, nodes: [NodeId], positions: [Int]) fails Violation {
+  proved require nodes.size > 0 and are_placed(positions, nodes.size - 1)
+  proved require every node in nodes { network.has_node(node) }
+
+  claim succeeds == legs_respect_zones(network, nodes, positions)
+  claim if fails violation {
+    violation is :through_zone(zone, step)
+      and a_leg_leaves_again_at(network, zone, nodes, positions, step)
+  }
+
+  for leg in 0..positions.size + 1 {
+    invariant every done in 0..leg { respects_zones(network, leg_nodes(nodes, positions, done)) }
+
+    (from, to) = (leg_start(positions, leg), positions.get(leg) else (nodes.size - 1))
+    prove nodes[from..to + 1] == leg_nodes(nodes, positions, leg)
+    check_zones(network, nodes[from..to + 1], from)
+  }
+}
+
+fn leg_start(positions: [Int], leg: Size) -> Int {
+  require leg <= positions.size
+
+  if leg == 0 { 0 } else { positions[leg - 1] }
+}
+
+fn price_legs(network: Network, route: Route, positions: [Int]) -> List<Cost> {
+  proved require is_priced(network, route) and are_placed(positions, route.edges.size)
+  claim are_leg_costs(network, route.edges, positions, result) and result.sum() == route.cost
+
+  totals = running_totals(network, route)
+  var costs = List<Cost>()
+  for leg in 0..positions.size + 1 {
+    invariant costs.size == leg
+      and costs.sum() == totals[boundary(positions, route.edges.size, leg)]
+    invariant every done, cost in costs {
+      cost
+        == totals[boundary(positions, route.edges.size, done + 1)]
+          - totals[boundary(positions, route.edges.size, done)]
+    }
+
+    (from, to) = (leg_start(positions, leg), positions.get(leg) else route.edges.size)
+    proof cost_never_falls(network, route.edges, from, to)
+    costs.push(totals[to] - totals[from])
+  }
+
+  costs
+}
+
+// Returns what the route has cost after each number of edges, from 0 up.
+fn running_totals(network: Network, route: Route) -> List<Cost> {
+  proved require is_priced(network, route)
+  claim result.size == route.edges.size + 1
+  claim every end, total in result { total == cost_of(network, route.edges[..end]) }
+
+  var charges = List.filled(route.edges.size, i128(0))
+  for done, penalty in route.penalties {
+    invariant every step, charge in charges {
+      charge == paid_at(network, route.penalties[..done], step)
+        and 0 <= charge <= done * Int.max_value()
+    }
+
+    charges[penalty.step + penalty.rule.edges.size - 1] += penalty.cost
+  }
+
+  var totals: List<Cost> = [0]
+  for step, edge in route.edges {
+    invariant totals.size == step + 1
+    invariant every end, total in totals { total == cost_of(network, route.edges[..end]) }
+
+    proof one_step_adds_up(network, route.edges, route.penalties, step)
+    proof cost_never_falls(network, route.edges, step + 1, route.edges.size)
+    totals.push(Int(charges[step] + edge.cost + totals[step]))
+  }
+
+  totals
+}
+
+// The claims about rounds are written in these terms.
+
+// Bans apply to the whole route, and zones to each leg by itself.
+pub spec fn is_legal_round(
+  network: Network,
+  start: NodeId,
+  edges: [EdgeId],
+  positions: [Int],
+) -> Bool {
+  is_walk(network, start, edges)
+    and avoids_bans(network, edges)
+    and are_placed(positions, edges.size)
+    and legs_respect_zones(network, nodes_along(network, start, edges), positions)
+}
+
+// Each position is in the route, and is no less than any before it.
+pub spec fn are_placed(positions: [Int], edge_count: Int) -> Bool {
+  every stop, position in positions {
+    0 <= position <= edge_count and every earlier in 0..stop { positions[earlier] <= position }
+  }
+}
+
+pub spec fn legs_respect_zones(network: Network, nodes: [NodeId], positions: [Int]) -> Bool {
+  every leg in 0..=positions.size { respects_zones(network, leg_nodes(nodes, positions, leg)) }
+}
+
+// The nodes of one leg, including both of its ends.
+pub spec fn leg_nodes(nodes: [NodeId], positions: [Int], leg: Int) -> [NodeId] {
+  (from, to) =
+    (boundary(positions, nodes.size - 1, leg), boundary(positions, nodes.size - 1, leg + 1))
+  if 0 <= from <= to < nodes.size { nodes[from..to + 1] } else { [] }
+}
+
+// How many edges the first `leg_count` legs have in all.
+pub spec fn boundary(positions: [Int], edge_count: Int, leg_count: Int) -> Int {
+  if leg_count <= 0 {
+    0
+  } else if leg_count > positions.size {
+    edge_count
+  } else {
+    positions[leg_count - 1]
+  }
+}
+
+// The round's route is accurate, and so are the costs of its legs, which add up to the route's.
+pub spec fn is_accurate_round(network: Network, start: NodeId, round: Round) -> Bool {
+  is_accurate(network, start, round.route)
+    and are_leg_costs(network, round.route.edges, round.positions, round.leg_costs)
+    and round.leg_costs.sum() == round.route.cost
+}
+
+// Each leg costs what it adds to the route before it.
+spec fn are_leg_costs(network: Network, edges: [EdgeId], positions: [Int], costs: [Cost]) -> Bool {
+  costs.size == positions.size + 1 and every leg, cost in costs {
+    (from, to) = (boundary(positions, edges.size, leg), boundary(positions, edges.size, leg + 1))
+    0 <= from <= to <= edges.size
+      and cost == cost_of(network, edges[..to]) - cost_of(network, edges[..from])
+  }
+}
+
+// What the violation says is true of this round.
+pub spec fn round_violates(
+  network: Network,
+  start: NodeId,
+  edges: [EdgeId],
+  positions: [Int],
+  violation: Violation,
+) -> Bool {
+  match violation {
+    :misplaced_stop(stop) => is_first_misplaced(positions, edges.size, stop)
+    :through_zone(zone, step) =>
+      a_leg_leaves_again_at(network, zone, nodes_along(network, start, edges), positions, step)
+    :unknown_start | :unknown_edge(_) | :gap(_) | :banned(_, _) =>
+      violates(network, start, edges, violation)
+  }
+}
+
+spec fn is_first_misplaced(positions: [Int], edge_count: Int, stop: Int) -> Bool {
+  0 <= stop < positions.size
+    and are_placed(positions[..stop], edge_count)
+    and not are_placed(positions[..stop + 1], edge_count)
+}
+
+// The step is counted in the whole route.
+spec fn a_leg_leaves_again_at(
+  network: Network,
+  zone: ZoneId,
+  nodes: [NodeId],
+  positions: [Int],
+  step: Int,
+) -> Bool {
+  any leg in 0..=positions.size {
+    from = boundary(positions, nodes.size - 1, leg)
+    leaves_again_at(network, zone, leg_nodes(nodes, positions, leg), step - from)
+  }
+}
