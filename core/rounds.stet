@@ -74,7 +74,7 @@ fn check_legs(network: Network, nodes: [NodeId], positions: [Int]) fails Violati
   }
 }
 
-fn leg_start(positions: [Int], leg: Size) -> Int {
+pub fn leg_start(positions: [Int], leg: Size) -> Int {
   require leg <= positions.size
 
   if leg == 0 { 0 } else { positions[leg - 1] }
@@ -133,6 +133,31 @@ fn running_totals(network: Network, route: Route) -> List<Cost> {
 }
 
 // The claims about rounds are written in these terms.
+
+// Some edges, and the positions along them at which stops are served.
+pub spec data Plan { edges: List<EdgeId>, positions: List<Int> }
+
+// The plan is a legal round that serves just these stops, in order, and ends at the finish.
+pub spec fn is_legal_through(
+  network: Network,
+  start: NodeId,
+  stops: [NodeId],
+  finish: NodeId,
+  plan: Plan,
+) -> Bool {
+  is_legal_round(network, start, plan.edges, plan.positions)
+    and serves(nodes_along(network, start, plan.edges), stops, plan.positions)
+    and end_of(network, start, plan.edges) == finish
+}
+
+pub spec fn serves(nodes: [NodeId], stops: [NodeId], positions: [Int]) -> Bool {
+  positions.size == stops.size
+    and every stop, position in positions { nodes.get(position) == stops[stop] }
+}
+
+pub spec fn are_no_later(positions: [Int], others: [Int]) -> Bool {
+  positions.size == others.size and every stop, position in positions { position <= others[stop] }
+}
 
 // Bans apply to the whole route, and zones to each leg by itself.
 pub spec fn is_legal_round(

@@ -102,7 +102,7 @@ fn follow(network: Network, start: NodeId, edges: [EdgeId]) -> List<NodeId> fail
 }
 
 // Checks one leg, which begins at `first_step` of its route.
-fn check_zones(network: Network, nodes: [NodeId], first_step: Size) fails Violation {
+pub fn check_zones(network: Network, nodes: [NodeId], first_step: Size) fails Violation {
   require nodes.size > 0
   proved require Size.of(first_step + nodes.size) is not none
   proved require every node in nodes { network.has_node(node) }
@@ -314,7 +314,7 @@ spec fn is_free_of_bans_at(network: Network, edges: [EdgeId], step: Int) -> Bool
   every rule in network.rules { not (rule.effect is :ban and occurs_at(rule, edges, step)) }
 }
 
-spec fn respects_zones(network: Network, nodes: [NodeId]) -> Bool {
+pub spec fn respects_zones(network: Network, nodes: [NodeId]) -> Bool {
   every zone: ZoneId { not passes_through(network, zone, nodes) }
 }
 
