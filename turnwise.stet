@@ -1,5 +1,5 @@
 // Finds cheapest routes when some sequences of edges are banned or cost extra, and some zones are
-// closed to through traffic.
+// closed to through traffic. A round is such a route that also serves some stops, in order.
 
 pub module
 
@@ -9,6 +9,9 @@ import ./core/networks
 import ./core/routes
 import ./core/search
 import ./core/states { StateGraph }
+import ./core/stops { earliest_positions }
+
+pub type Plan = routes.Plan
 
 pub type Network = networks.Network
 pub type NodeId = networks.NodeId
@@ -27,6 +30,7 @@ pub type Round = routes.Round
 pub type Penalty = routes.Penalty
 pub type Violation = routes.Violation
 pub type CostOverflow = routes.CostOverflow
+pub type NoRound = search.NoRound
 
 // A network that's ready to be searched. Make one, and ask it for any number of routes.
 pub type Router { pub readonly network: Network, graph: StateGraph }
@@ -81,12 +85,75 @@ pub fn Router.cheapest(self, start: NodeId, finish: NodeId) -> Route?
     if not @network.has_node(node) { fail InputError.unknown_node(node) }
   }
 
-  edges = try search.cheapest_edges(@network, @graph, start, finish)
+  edges = search.cheapest_edges(@network, @graph, start, [], finish) catch _ { return none }
 
   // The search is proved to find a legal route. Assessing it is what itemizes the penalties.
   route = @assess(start, edges) catch Violation(_) { never }
   if route.nodes.last() != finish { never }
   route
+}
+
+// Returns the cheapest legal round that serves the stops in order. Of equally cheap rounds, it
+// returns one with the fewest edges, and serves each stop as early along them as is legal.
+pub fn Router.cheapest_round(self, start: NodeId, stops: [NodeId], finish: NodeId) -> Round
+    fails InputError | NoRound | CostOverflow {
+  spec nodes = [start] + stops + [finish]
+
+  claim (fails InputError) == any node in nodes { not @network.has_node(node) }
+  claim if fails InputError(error) {
+    error is :unknown_node(node) and nodes.has(node) and not @network.has_node(node)
+  }
+
+  claim if succeeds {
+    routes.is_legal_through(@network, start, stops, finish, result.plan())
+      and routes.is_accurate_round(@network, start, result)
+  }
+
+  // If any legal round serves the stops, the answer isn't NoRound, and that round is no better.
+  claim every other: routes.Plan {
+    if routes.is_legal_through(@network, start, stops, finish, other) {
+      cost = routes.cost_of(@network, other.edges)
+      if succeeds {
+        route = result.route
+        route.cost < cost or (route.cost == cost and route.edges.size <= other.edges.size)
+      } else {
+        fails CostOverflow and cost > Int.max_value()
+      }
+    }
+  }
+
+  // No legal round along the same edges serves any stop earlier.
+  claim every other: routes.Plan {
+    if succeeds
+        and other.edges == result.route.edges
+        and routes.is_legal_through(@network, start, stops, finish, other) {
+      routes.are_no_later(result.positions, other.positions)
+    }
+  }
+
+  // The leg that's named is the first that can't be driven.
+  claim if fails NoRound(failure) {
+    failure.leg <= stops.size and every leg in 0..=stops.size {
+      (leg < failure.leg) == routes.can_drive_legs_to(@network, start, stops, finish, leg)
+    }
+  }
+
+  // An overflow isn't reported in place of NoRound.
+  claim if fails CostOverflow(_) {
+    any plan: routes.Plan {
+      routes.is_legal_through(@network, start, stops, finish, plan)
+    }
+  }
+
+  claim terminates
+
+  for node in [start] + stops + [finish] {
+    if not @network.has_node(node) { fail InputError.unknown_node(node) }
+  }
+
+  edges = search.cheapest_edges(@network, @graph, start, stops, finish)
+  positions = earliest_positions(@network, start, stops, proof_only(finish), edges)
+  @assess_round(start, edges, positions) catch Violation(_) { never }
 }
 
 // Prices a route of your own, or says why it isn't legal.

@@ -137,6 +137,8 @@ fn running_totals(network: Network, route: Route) -> List<Cost> {
 // Some edges, and the positions along them at which stops are served.
 pub spec data Plan { edges: List<EdgeId>, positions: List<Int> }
 
+pub spec fn Round.plan(self) -> Plan { Plan { edges: @route.edges, positions: @positions } }
+
 // The plan is a legal round that serves just these stops, in order, and ends at the finish.
 pub spec fn is_legal_through(
   network: Network,
@@ -148,6 +150,32 @@ pub spec fn is_legal_through(
   is_legal_round(network, start, plan.edges, plan.positions)
     and serves(nodes_along(network, start, plan.edges), stops, plan.positions)
     and end_of(network, start, plan.edges) == finish
+}
+
+// Some legal round covers the legs from 0 to `leg`.
+pub spec fn can_drive_legs_to(
+  network: Network,
+  start: NodeId,
+  stops: [NodeId],
+  finish: NodeId,
+  leg: Int,
+) -> Bool {
+  any plan: Plan {
+    plan.positions.size == leg and covers_first_legs(network, start, stops, finish, plan)
+  }
+}
+
+// The plan is a legal round for this trip's legs from 0 to its own last.
+pub spec fn covers_first_legs(
+  network: Network,
+  start: NodeId,
+  stops: [NodeId],
+  finish: NodeId,
+  plan: Plan,
+) -> Bool {
+  leg = plan.positions.size
+  leg <= stops.size
+    and is_legal_through(network, start, stops[..leg], stops.get(leg) else finish, plan)
 }
 
 pub spec fn serves(nodes: [NodeId], stops: [NodeId], positions: [Int]) -> Bool {

@@ -1,6 +1,6 @@
 // Says whether a route is legal, and what it costs. Only this module can make a Route.
 
-part rounds, proofs/routes
+part rounds, proofs/plans, proofs/routes
 
 import ./networks { Cost, EdgeId, Network, NodeId, Rule, RuleId, ZoneId }
 import ./zone_lists { difference }

@@ -1,31 +1,49 @@
 // Dijkstra's algorithm over states. A node may have several states, so a route may pass it twice.
 //
-// Zones aren't part of a state, since what they allow depends on the finish. Instead, each visit
-// remembers the zones that it has entered, and so may no longer leave.
+// Zones aren't part of a state, since what they allow depends on where the leg ends. Instead, each
+// visit remembers the zones that its leg has entered, and so may no longer leave.
+//
+// A round is one search, in which each leg visits the states anew. Serving a stop is a free step
+// to the same state in the next leg, so it wipes no history. A plain route is a round with one leg.
 
 part proofs/visits
 
 import ./networks { EdgeId, Network, NodeId, ZoneId, are_in_order }
-import ./proofs/cheapest { Frontier, is_no_worse, outdoes, some_waiting_route_is_no_worse }
-import ./proofs/labels { equal_labels_agree, label, label_count, label_is_in_range }
-import ./proofs/trips { Trip, entered_with_one_more, viable_with_one_more }
-import ./routes { cost_of, end_of, is_in }
+import ./proofs/cheapest {
+  Frontier, has_passed_the_leg, is_no_worse, outdoes, some_waiting_plan_is_no_worse,
+}
+import ./proofs/labels {
+  equal_labels_agree, label, label_count, label_is_in_range, later_legs_have_higher_numbers,
+  state_number,
+}
+import ./proofs/trips { Trip, entered_with_one_more, viable_with_a_stop, viable_with_one_more }
+import ./routes { Plan, cost_of, covers_first_legs, empty_plan, is_in, is_legal_through }
 import ./states { Move, Price, StateGraph, StateId, add_prices, capped, fresh_state }
 import ./zone_lists { difference, is_subset }
 
+// No legal round covers the legs from 0 to this one, though one covers those before it.
+pub data NoRound { leg: Size }
+
+NoRound is Shown {
+  fn text(self) -> Text { "there's no legal round, since leg {@leg} can't be driven" }
+}
+
 type VisitId = index of Search.visits
 type ZoneSetId = index of Search.zone_sets
+type Leg = u32
 
 const no_zones = ZoneSetId(0)
 
-// One way to reach a state.
+// All that decides how a round may go on.
+type Place { leg: Leg, state: StateId, entered: ZoneSetId = no_zones }
+
+// One way to reach a place.
 type Visit {
-  state: StateId,
+  place: Place,
   price: Price = 0,
   edge_count: u32 = 0,
-  entered: ZoneSetId = no_zones,
   arrival: Arrival? = none,
-  route: ProofOnly<List<EdgeId>> = proof_only([]),
+  plan: ProofOnly<Plan> = proof_only(empty_plan()),
 }
 
 type Arrival { previous: VisitId, edge: EdgeId }
@@ -35,31 +53,48 @@ type Search {
   queue: Heap<Visit> = Heap(),
   visits: List<Visit> = [],  // Those that are known to be the best.
   zone_sets: List<List<ZoneId>> = [[]],
+  last_leg: Leg = 0,  // The furthest that any visit has got.
 
   // Whether each state has a settled visit that has entered no zone. No later visit can beat that.
+  // Only leg 0 has a table, since one for each leg would take memory for the whole map at each
+  // stop.
   is_settled_free: SideTable<StateId, Bool>,
+  settled_free_later: Set<(Leg, StateId)> = Set(),
 
   // The zones that each of a state's other settled visits is confined to.
-  confinements: Map<StateId, List<ZoneSetId>> = Map(),
+  confinements: Map<(Leg, StateId), List<ZoneSetId>> = Map(),
 }
   // These make `is_outdone` exact, so that no visit is settled twice and the search ends.
   claim every id, zones in @zone_sets { are_in_order(zones) and (zones.size == 0) == (id == 0) }
-  claim every visit in @visits { @has_indexed(visit) }
-  claim have_distinct_labels(@trip, @visits)
+  claim every visit in @visits { @has_indexed(visit.place) }
+  claim have_distinct_labels(@trip, @is_settled_free.items.size, @visits)
 
-// Returns the edges of a cheapest legal route, if there is one.
+// Returns the edges of a cheapest legal round.
 pub fn cheapest_edges(
   network: Network,
   graph: StateGraph,
   start: NodeId,
+  stops: [NodeId],
   finish: NodeId,
-) -> List<EdgeId>? {
-  spec trip = Trip { network, start, finish }
+) -> List<EdgeId> fails NoRound {
+  spec trip = Trip { network, start, stops, finish }
 
   proved require graph.agrees_with(network) and network.has_node(start) and network.has_node(finish)
-  claim if result is some(edges) { trip.is_made_by(edges) }
-  claim every other: List<EdgeId> {
-    if trip.is_made_by(other) { result is some(edges) and is_no_worse(trip, edges, other) }
+  proved require every stop in stops { network.has_node(stop) }
+  claim if succeeds {
+    any plan: Plan { plan.edges == result and trip.is_made_by(plan) }
+  }
+
+  claim every other: Plan {
+    if trip.is_made_by(other) {
+      succeeds and is_no_worse(trip, Plan { edges: result, positions: [] }, other)
+    }
+  }
+
+  claim if fails failure {
+    failure.leg <= stops.size and can_reach(trip, failure.leg) and every plan: Plan {
+      if trip.ends_a_leg(plan) { plan.leg() < failure.leg }
+    }
   }
 
   claim terminates
@@ -69,33 +104,44 @@ pub fn cheapest_edges(
     is_settled_free: SideTable.filled(graph.states, false),
   }
 
-  // The first visit stands for the route with no edges.
+  // The first visit stands for the plan with no edges.
   proof states.fresh_state_is_right(graph, network, start)
-  search.queue.push(Visit { state: fresh_state(start) }, is_better)
+  search.queue.push(Visit { place: Place { leg: 0, state: fresh_state(start) } }, is_better)
   while search.take_best(proof_only(graph)) is some(visit) {
     invariant search.is_sound(graph) and search.is_in_order() and search.frontier().is_closed()
     decreases (search.labels_left(), search.queue.size)
 
-    proof outdone_by_a_settled_route(search, graph, visit)
-    if search.is_outdone(visit) { continue }
-    if graph.states[visit.state].node == finish { return search.edges_to(visit) }
+    place = visit.place
+    proof outdone_by_a_settled_plan(search, graph, visit)
+    if search.is_outdone(place) { continue }
+    target = stops.get(place.leg) else finish
+    is_at_target = graph.states[place.state].node == target
+    if is_at_target and place.leg == stops.size { return search.edges_to(visit) }
 
     previous = search.settle(proof_only(graph), visit)
-    proof states.moves_are_right(graph, network, visit.state, start, visit.route)
-    moves = graph.moves_from(visit.state)
     spec labels_left = search.labels_left()
+    proof viable_with_a_stop(trip, visit.plan)
+    if is_at_target { search.serve_stop(proof_only(graph), visit) }
+
+    // A round may also drive past its stop, and serve it later.
+    proof states.moves_are_right(graph, network, place.state, start, visit.plan.edges)
+    moves = graph.moves_from(place.state)
     for done, move in moves {
       invariant search.is_sound(graph) and search.is_in_order() and search.is_extending(visit)
-      invariant every at in 0..done { search.frontier().covers(visit.route + [moves[at].edge]) }
+      invariant search.frontier().covers(visit.plan.with_stop())
+      invariant every at in 0..done {
+        search.frontier().covers(visit.plan.with_edge(moves[at].edge))
+      }
+
       invariant search.labels_left() == labels_left
 
-      search.try_move(network, graph, visit, previous, move, finish)
+      search.try_move(network, graph, visit, previous, move, target)
     }
 
-    proof only_exits_are_viable(search.frontier(), visit.route, moves)
+    proof only_exits_are_viable(search.frontier(), visit.plan, moves)
   }
 
-  none
+  fail NoRound { leg: search.last_leg }
 }
 
 inline fn Search.take_best(edit self, graph: ProofOnly<StateGraph>) -> Visit? {
@@ -104,20 +150,46 @@ inline fn Search.take_best(edit self, graph: ProofOnly<StateGraph>) -> Visit? {
   claim if result is some(best) { @describes(graph, best) and @has_just_taken(best) }
   claim if result is not none { @queue.size < old @queue.size }
 
-  claim every other: List<EdgeId> {
+  claim every other: Plan {
     if @trip.is_made_by(other) {
-      result is some(best) and is_no_worse(@trip, best.route, other)
+      result is some(best) and is_no_worse(@trip, best.plan, other)
     }
   } by {
-    some_waiting_route_is_no_worse((old self).frontier(), other)
+    some_waiting_plan_is_no_worse((old self).frontier(), other)
+  }
+
+  claim every other: Plan {
+    if result is none and @trip.ends_a_leg(other) { other.leg() < @last_leg }
+  } by {
+    has_passed_the_leg((old self).frontier(), other)
   }
 
   taken = try @queue.pop(is_better)
-  prove every route in (old self).frontier().waiting {
-    route == taken.route or @frontier().waiting.has(route)
+  prove every plan in (old self).frontier().waiting {
+    plan == taken.plan or @frontier().waiting.has(plan)
   }
 
   taken
+}
+
+// Queues the visit that begins the next leg. It may leave the zones that the stop is in.
+fn Search.serve_stop(edit self, graph: ProofOnly<StateGraph>, visit: Visit) {
+  proved require @is_sound(graph) and @is_in_order() and @is_extending(visit)
+  proved require @has_settled_none_worse_than(visit) and @trip.is_viable(visit.plan.with_stop())
+  claim @is_sound(graph) and @is_in_order() and @is_extending(visit)
+  claim @frontier().covers(visit.plan.with_stop())
+
+  proof viable_with_a_stop(@trip, visit.plan)
+  proof reaches_the_next_leg(@trip, @last_leg, visit.plan)
+  leg = visit.place.leg.checked_add(1) else panic("a round has under 2^32 stops")
+  @last_leg = max(@last_leg, leg)
+  next = Visit {
+    ..visit,
+    place: Place { leg, state: visit.place.state },
+    plan: proof_only(visit.plan.with_stop()),
+  }
+
+  @enqueue(graph, next, proof_only(visit))
 }
 
 // Queues the visit that this move leads to, unless it's illegal or can't be the best.
@@ -128,80 +200,142 @@ inline fn Search.try_move(
   visit: Visit,
   previous: VisitId,
   move: Move,
-  finish: NodeId,
+  target: NodeId,
 ) {
-  proved require identical(@trip.network, network) and @trip.finish == finish
-  proved require network.has_node(finish) and @is_sound(graph) and visit.can_try(@trip, graph, move)
+  proved require identical(@trip.network, network) and @trip.target(visit.place.leg) == target
+  proved require network.has_node(target) and can_try(@trip, graph, visit.plan, move)
   proved require Int(previous) < @visits.size and identical(@visits[previous], visit)
-  proved require @is_in_order() and @has_settled_none_worse_than(visit)
-  claim @is_sound(graph) and @is_in_order()
-  claim every route in (old self).frontier().waiting { @frontier().waiting.has(route) }
-  claim @frontier().covers(visit.route + [move.edge])
-  claim if (old self).is_extending(visit) { @is_extending(visit) }
+  proved require @is_sound(graph) and @is_in_order() and @is_extending(visit)
+  proved require @has_settled_none_worse_than(visit)
+  claim @is_sound(graph) and @is_in_order() and @is_extending(visit)
+  claim every plan in (old self).frontier().waiting { @frontier().waiting.has(plan) }
+  claim @frontier().covers(visit.plan.with_edge(move.edge))
 
-  proof viable_with_one_more(@trip, visit.route, move.edge)
-  proof entered_with_one_more(@trip, visit.route, move.edge)
-  if move.is_banned { return }
-  var entered = visit.entered
-  if move.crosses_border {
-    entered = @cross_border(network, entered, move.edge, finish, visit.route) else return
-  }
-
+  place = @place_after(network, proof_only(graph), visit.place, move, target) else return
   next = Visit {
-    state: move.target,
+    place,
     price: add_prices(visit.price, move.price),
     edge_count: visit.edge_count.checked_add(1) else panic("a route has under 2^32 edges"),
-    entered,
     arrival: Arrival { previous, edge: move.edge },
-    route: proof_only(visit.route + [move.edge]),
+    plan: proof_only(visit.plan.with_edge(move.edge)),
   }
 
-  prove @describes(graph, next) and is_no_worse(@trip, visit.route, next.route)
-  proof outdone_by_a_settled_route(self, graph, next)
-  if @is_outdone(next) { return }
-  graph.prefetch_moves(next.state)
+  prove @describes(graph, next) and is_no_worse(@trip, visit.plan, next.plan)
+  proof outdone_by_a_settled_plan(self, graph, next)
+  if @is_outdone(place) { return }
+  graph.prefetch_moves(place.state)
+  @enqueue(proof_only(graph), next, proof_only(visit))
+}
+
+inline fn Search.enqueue(
+  edit self,
+  graph: ProofOnly<StateGraph>,
+  next: Visit,
+  visit: ProofOnly<Visit>,
+) {
+  proved require @is_sound(graph) and @is_in_order() and @is_extending(visit)
+  proved require @describes(graph, next) and @has_settled_none_worse_than(next)
+  claim @is_sound(graph) and @is_in_order()
+  claim every plan in (old self).frontier().waiting { @frontier().waiting.has(plan) }
+  claim @frontier().waiting.has(next.plan) and @is_extending(visit)
+
   @queue.push(next, is_better)
 }
 
 // Breaking ties by length keeps pointless loops of free edges out of a route.
 fn is_better(a: Visit, b: Visit) -> Bool { (a.price, a.edge_count) < (b.price, b.edge_count) }
 
-// Returns the zones that a route has entered once it takes this edge, or none if it may not.
+// Returns where this move leads, or none if it's illegal in a leg that ends at `target`.
+inline fn Search.place_after(
+  edit self,
+  network: Network,
+  graph: ProofOnly<StateGraph>,
+  place: Place,
+  move: Move,
+  target: NodeId,
+) -> Place? {
+  proved require identical(@trip.network, network) and @trip.target(place.leg) == target
+  proved require network.has_node(target) and network.has_edge(move.edge)
+  proved require Int(place.entered) < @zone_sets.size
+  claim (old @zone_sets).is_prefix_of(@zone_sets)
+  claim if result is some(next) {
+    next.leg == place.leg and next.state == move.target and Int(next.entered) < @zone_sets.size
+  }
+
+  claim every plan: Plan {
+    if (old self).is_at(graph, place, plan) and can_try(@trip, graph, plan, move) {
+      if result is some(next) {
+        @is_at(graph, next, plan.with_edge(move.edge))
+      } else {
+        not @trip.is_viable(plan.with_edge(move.edge))
+      }
+    }
+  } by {
+    viable_with_one_more(@trip, plan, move.edge)
+    entered_with_one_more(@trip, plan, move.edge)
+  }
+
+  if move.is_banned { return none }
+  var entered = place.entered
+  if move.crosses_border {
+    entered = try @cross_border(network, entered, move.edge, target)
+  }
+
+  Place { leg: place.leg, state: move.target, entered }
+}
+
+// Returns the zones that a leg has entered once it takes this edge, or none if it may not.
 fn Search.cross_border(
   edit self,
   network: Network,
   entered: ZoneSetId,
   edge: EdgeId,
-  finish: NodeId,
-  route: ProofOnly<List<EdgeId>>,
+  target: NodeId,
 ) -> ZoneSetId? {
-  proved require identical(@trip.network, network) and @trip.finish == finish
-  proved require network.has_node(finish)
-  proved require network.edges.get(Int(edge))?.from == end_of(network, @trip.start, route)
-  proved require @zone_sets.get(Int(entered)) is some(zones) and lists_entered(@trip, route, zones)
-  claim (result is not none) == @trip.zones_allow(route, edge)
+  proved require network.has_node(target) and network.has_edge(edge)
+  proved require Int(entered) < @zone_sets.size
+
+  spec before = (old @zone_sets)[Int(entered)]
+  spec from = network.edges[edge].from
+  spec to = network.edges[edge].to
+
+  claim (result is not none) == every zone: ZoneId {
+    if is_in(network, zone, to) {
+      is_in(network, zone, from) or is_in(network, zone, target)
+    } else {
+      not before.has(zone)
+    }
+  }
+
   claim if result is some(id) {
-    @zone_sets.get(Int(id)) is some(zones) and lists_entered(@trip, route + [edge], zones)
+    @zone_sets.get(Int(id)) is some(zones) and every zone: ZoneId {
+      zones.has(zone)
+        == (is_in(network, zone, to) and (before.has(zone) or not is_in(network, zone, from)))
+    }
   }
 
   claim (old @zone_sets).is_prefix_of(@zone_sets)
 
-  proof entered_with_one_more(@trip, route, edge)
   prove every zone: ZoneId {
-    network.nodes[network.edges[edge].to].zones.has(zone)
-      == is_in(network, zone, network.edges[edge].to)
+    network.nodes[to].zones.has(zone) == is_in(network, zone, to)
+  }
+
+  prove every zone: ZoneId {
+    network.nodes[from].zones.has(zone) == is_in(network, zone, from)
+  }
+
+  prove every zone: ZoneId {
+    network.nodes[target].zones.has(zone) == is_in(network, zone, target)
   }
 
   if not is_subset(@zone_sets[entered], edge.to.zones) { return none }
   entering = difference(edge.to.zones, edge.from.zones)
   prove every zone: ZoneId {
-    entering.has(zone)
-      == (is_in(network, zone, network.edges[edge].to)
-        and not is_in(network, zone, network.edges[edge].from))
+    entering.has(zone) == (is_in(network, zone, to) and not is_in(network, zone, from))
   }
 
   if entering.is_empty() { return entered }
-  if not is_subset(entering, finish.zones) { return none }
+  if not is_subset(entering, target.zones) { return none }
 
   never_left = difference(edge.from.zones, @zone_sets[entered])
   wider = ZoneSetId(@zone_sets.size)
@@ -209,23 +343,30 @@ fn Search.cross_border(
   wider
 }
 
-// Whether a settled visit, which can't have cost more, may go everywhere that this one may.
-fn Search.is_outdone(self, visit: Visit) -> Bool {
-  proved require Int(visit.state) < @is_settled_free.items.size and @indexes_only_settled_visits()
-  proved require Int(visit.entered) < @zone_sets.size
-  proved require every settled in @visits { Int(settled.entered) < @zone_sets.size }
-  claim result == any settled in @visits { @is_as_free(settled, visit) }
+// Whether a settled visit, which can't have cost more, may go everywhere that one at `place` may.
+fn Search.is_outdone(self, place: Place) -> Bool {
+  proved require Int(place.state) < @is_settled_free.items.size and @indexes_only_settled_visits()
+  proved require Int(place.entered) < @zone_sets.size
+  proved require every settled in @visits { Int(settled.place.entered) < @zone_sets.size }
+  claim result == @has_settled(place)
 
-  if @is_settled_free[visit.state] { return true }
-  if visit.entered == no_zones { return false }
-  rivals = @confinements.get(visit.state) else return false
-  rivals.any(rival => is_subset(@zone_sets[rival], @zone_sets[visit.entered]))
+  key = (place.leg, place.state)
+  is_free = if place.leg == 0 {
+    @is_settled_free[place.state]
+  } else {
+    @settled_free_later.has(key)
+  }
+
+  if is_free { return true }
+  if place.entered == no_zones { return false }
+  rivals = @confinements.get(key) else return false
+  rivals.any(rival => is_subset(@zone_sets[rival], @zone_sets[place.entered]))
 }
 
 fn Search.settle(edit self, graph: ProofOnly<StateGraph>, visit: Visit) -> VisitId {
   proved require @is_sound(graph) and @is_in_order()
   proved require @describes(graph, visit) and @has_just_taken(visit)
-  proved require not any settled in @visits { @is_as_free(settled, visit) }
+  proved require not @has_settled(visit.place)
   claim Int(result) == old @visits.size and identical(@visits, old @visits + [visit])
   claim @indexes_only_settled_visits()
   claim @is_sound(graph)
@@ -234,10 +375,13 @@ fn Search.settle(edit self, graph: ProofOnly<StateGraph>, visit: Visit) -> Visit
   claim @labels_left() < (old self).labels_left()
 
   proof label_is_new(self, graph, visit)
-  if visit.entered == no_zones {
-    @is_settled_free[visit.state] = true
+  Place { leg, state, entered } = visit.place
+  if entered != no_zones {
+    @confinements.get_or_insert((leg, state), []).push(entered)
+  } else if leg == 0 {
+    @is_settled_free[state] = true
   } else {
-    @confinements.get_or_insert(visit.state, []).push(visit.entered)
+    @settled_free_later.add((leg, state))
   }
 
   id = VisitId(@visits.size)
@@ -249,12 +393,12 @@ fn Search.settle(edit self, graph: ProofOnly<StateGraph>, visit: Visit) -> Visit
 
 fn Search.edges_to(self, last: Visit) -> List<EdgeId> {
   proved require last.is_linked(@visits) and every visit in @visits { visit.is_linked(@visits) }
-  claim result == last.route
+  claim result == last.plan.edges
 
-  spec size = last.route.size
+  spec size = last.plan.edges.size
   var edges = List<EdgeId>(), visit = last
   while visit.arrival is some(arrival) {
-    invariant visit.is_linked(@visits) and visit.route + edges.reversed() == last.route
+    invariant visit.is_linked(@visits) and visit.plan.edges + edges.reversed() == last.plan.edges
     decreases size - edges.size
 
     edges.push(arrival.edge)

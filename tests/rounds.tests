@@ -1,6 +1,6 @@
 // Examples of rounds.
 
-import turnwise { CostOverflow, Network, NodeId, Penalty, Round, Router, RuleId }
+import turnwise { CostOverflow, Network, NoRound, NodeId, Penalty, Round, Router, RuleId }
 import ../core/helpers { edge_ids, network_of, node_ids }
 
 // The turn from node 0 to node 3 is banned, so a route has to turn around at node 2, for 3 extra.
@@ -16,6 +16,82 @@ fn network_b() -> Network {
   var network = network_of(4, [(0, 1, 1), (1, 2, 1), (0, 2, 10), (2, 1, 1), (1, 3, 1), (2, 3, 10)])
   network.add_zone(node_ids([1]))
   network
+}
+
+fn plan(network: Network, stops: [Int], finish: Int) -> Round {
+  Router.new(network).cheapest_round(NodeId(0), node_ids(stops), NodeId(finish))
+}
+
+fn expect_round(round: Round, edges: [Int], positions: [Int], leg_costs: [Int]) {
+  expect round.route.edges == edge_ids(edges)
+  expect round.positions == positions
+  expect round.leg_costs.map(cost => Int(cost)) == leg_costs
+  expect round.route.cost == leg_costs.sum()
+}
+
+test "a ban applies across a stop, which is served on the first pass" {
+  round = plan(network_a(), [1], 3)
+  expect_round(round, [0, 2, 3, 1], [1], [10, 23])
+  expect round.route.nodes == node_ids([0, 1, 2, 1, 3])
+  expect round.route.penalties == [Penalty { rule: RuleId(1), step: 1, cost: 3 }]
+}
+
+test "a penalty applies across a stop, and legs may be empty" {
+  expect_round(plan(network_a(), [2, 1], 3), [0, 2, 3, 1], [2, 3], [15, 8, 10])
+  expect_round(plan(network_a(), [0, 2, 2], 3), [0, 2, 3, 1], [0, 2, 2], [0, 15, 0, 18])
+  expect_round(plan(network_a(), [0], 0), [], [0], [0, 0])
+}
+
+test "a round may pass its finish on the way to a stop" {
+  expect_round(plan(network_a(), [2], 1), [0, 2, 3], [2], [15, 8])
+}
+
+test "a stop opens its zone" {
+  expect_round(plan(network_b(), [], 2), [2], [], [10])
+  expect_round(plan(network_b(), [1], 2), [0, 1], [1], [1, 1])
+}
+
+test "a stop opens its zone only for the stay in which it's served" {
+  expect_round(plan(network_b(), [2, 1], 3), [2, 3, 4], [1, 2], [10, 1, 1])
+  expect_round(plan(network_b(), [1, 2], 3), [0, 1, 5], [1, 2], [1, 1, 10])
+  expect_round(plan(network_b(), [1, 2, 1], 3), [0, 1, 3, 4], [1, 2, 3], [1, 1, 1, 1])
+}
+
+test "a stop is served on the second pass if that stay needs it" {
+  var network = network_a()
+  network.add_zone(node_ids([0, 1]))
+  expect_round(plan(network, [1], 3), [0, 2, 3, 1], [3], [23, 10])
+  expect plan(network, [], 3) fails NoRound { leg: 0 }
+}
+
+test "a dearer first leg is taken if that makes the round cheaper" {
+  var network = network_of(3, [(0, 1, 1), (0, 1, 5), (1, 2, 1)])
+  network.penalize(edge_ids([0, 2]), 5)
+  expect_round(plan(network, [1], 2), [1, 2], [1], [5, 1])
+}
+
+test "the first leg that can't be driven is named, even if it could be by itself" {
+  var network = network_a()
+  network.ban(edge_ids([2, 3]))
+  expect plan(network, [1], 3) fails NoRound { leg: 1 }
+  expect Router.new(network).cheapest(NodeId(0), NodeId(1)) is not none
+  expect Router.new(network).cheapest(NodeId(1), NodeId(3)) is not none
+  expect "{NoRound { leg: 1 }}" == "there's no legal round, since leg 1 can't be driven"
+}
+
+test "the first unknown node is named, before any search" {
+  var network = network_a()
+  network.ban(edge_ids([2, 3]))
+  expect plan(network, [1, 3, 9], 3) fails :unknown_node(node) and Int(node) == 9
+  expect plan(network, [9, 8], 7) fails :unknown_node(node) and Int(node) == 9
+  expect plan(network, [1], 4) fails :unknown_node(node) and Int(node) == 4
+  expect plan(Network.new(), [1], 2) fails :unknown_node(node) and Int(node) == 0
+}
+
+test "a round can overflow though each leg fits, but having no round comes first" {
+  network = network_of(4, [(0, 1, Int.max_value()), (1, 2, 1)])
+  expect plan(network, [1], 2) fails CostOverflow {}
+  expect plan(network, [1, 2], 3) fails NoRound { leg: 2 }
 }
 
 fn drive(network: Network, edges: [Int], positions: [Int]) -> Round {

@@ -1,106 +1,159 @@
-// Why Dijkstra's algorithm finds a cheapest route here, in terms of routes alone.
+// Why Dijkstra's algorithm finds a cheapest round here, in terms of plans alone.
 
 import ../networks { EdgeId, ZoneId }
-import ../routes { cost_of, end_of }
+import ../routes { Plan, cost_of, empty_plan, is_one_step_longer }
 import ../states { capped }
 import ./histories { are_alike, stay_alike }
-import ./trips { Trip, entered_with_one_more, viable_with_one_more }
+import ./trips { Trip, entered_with_one_more, viable_with_a_stop, viable_with_one_more }
 
-// `a` costs less than `b`, or as much with no more edges. Routes whose prices have both reached the
+// `a` costs less than `b`, or as much with no more edges. Plans whose prices have both reached the
 // limit count as equal, since adding one edge to each could otherwise reverse their order.
-pub spec fn is_no_worse(trip: Trip, a: [EdgeId], b: [EdgeId]) -> Bool {
-  (price, other) = (capped(cost_of(trip.network, a)), capped(cost_of(trip.network, b)))
-  price < other or (price == other and (a.size <= b.size or price == u64.max_value()))
+pub spec fn is_no_worse(trip: Trip, a: Plan, b: Plan) -> Bool {
+  (price, other) = (capped(cost_of(trip.network, a.edges)), capped(cost_of(trip.network, b.edges)))
+  price < other or (price == other and (a.edges.size <= b.edges.size or price == u64.max_value()))
 }
 
 // `a` is no worse than `b`, and may go on in every way that `b` may, at the same extra cost.
-pub spec fn outdoes(trip: Trip, a: [EdgeId], b: [EdgeId]) -> Bool {
+pub spec fn outdoes(trip: Trip, a: Plan, b: Plan) -> Bool {
   opaque
 
   claim if a == b { result }
   claim if result {
-    is_no_worse(trip, a, b)
-      and end_of(trip.network, trip.start, a) == end_of(trip.network, trip.start, b)
+    is_no_worse(trip, a, b) and a.leg() == b.leg() and trip.end(a) == trip.end(b)
   }
 
   is_no_worse(trip, a, b)
-    and end_of(trip.network, trip.start, a) == end_of(trip.network, trip.start, b)
-    and are_alike(trip.network, a, b)
+    and a.leg() == b.leg()
+    and trip.end(a) == trip.end(b)
+    and are_alike(trip.network, a.edges, b.edges)
     and every zone: ZoneId {
       if trip.has_entered(a, zone) { trip.has_entered(b, zone) }
     }
 }
 
-// The routes that a search has finished with, and those that it has yet to extend.
-pub spec data Frontier { trip: Trip, settled: List<List<EdgeId>>, waiting: List<List<EdgeId>> }
+// The plans that a search has finished with, and those that it has yet to extend.
+pub spec data Frontier { trip: Trip, settled: List<Plan>, waiting: List<Plan> }
 
-pub spec fn Frontier.has_outdone(self, route: [EdgeId]) -> Bool {
-  any known in @settled { outdoes(@trip, known, route) }
+pub spec fn Frontier.has_outdone(self, plan: Plan) -> Bool {
+  any known in @settled { outdoes(@trip, known, plan) }
 }
 
-pub spec fn Frontier.covers(self, route: [EdgeId]) -> Bool {
-  if @trip.is_viable(route) { @has_outdone(route) or @waiting.has(route) }
+pub spec fn Frontier.is_ahead_of(self, plan: Plan) -> Bool {
+  any waiting in @waiting { is_no_worse(@trip, waiting, plan) }
 }
 
-// No settled route has reached the finish, and no way to begin or to extend one has been missed.
+pub spec fn Frontier.covers(self, plan: Plan) -> Bool {
+  if @trip.is_viable(plan) { @has_outdone(plan) or @waiting.has(plan) }
+}
+
+// No settled plan has made the trip, and no way to begin or to extend one has been missed.
 pub spec fn Frontier.is_closed(self) -> Bool {
-  @covers([]) and every known in @settled { @has_extended(known) }
+  @has_begun() and every known in @settled { @has_extended(known) }
 }
 
-pub spec fn Frontier.has_extended(self, route: [EdgeId]) -> Bool {
-  @trip.is_viable(route)
-    and end_of(@trip.network, @trip.start, route) != @trip.finish
-    and every edge: EdgeId { @covers(route + [edge]) }
+pub spec fn Frontier.has_begun(self) -> Bool { @covers(empty_plan()) }
+
+pub spec fn Frontier.has_extended(self, plan: Plan) -> Bool {
+  @trip.is_viable(plan)
+    and not @trip.is_made_by(plan)
+    and @covers(plan.with_stop())
+    and every edge: EdgeId { @covers(plan.with_edge(edge)) }
 }
 
-// So the best waiting route is as good as any that makes the trip, and if none waits, none makes
-// it.
-pub proof fn some_waiting_route_is_no_worse(frontier: Frontier, route: [EdgeId]) {
-  require frontier.is_closed(), frontier.trip.is_made_by(route)
+// So the best waiting plan is as good as any that makes the trip, and if none waits, none makes it.
+pub proof fn some_waiting_plan_is_no_worse(frontier: Frontier, plan: Plan) {
+  require frontier.is_closed(), frontier.trip.is_made_by(plan)
 
-  claim any waiting in frontier.waiting { is_no_worse(frontier.trip, waiting, route) }
+  claim frontier.is_ahead_of(plan)
 
-  is_outdone_or_behind(frontier, route)
+  is_outdone_or_behind(frontier, plan)
 }
 
-proof fn is_outdone_or_behind(frontier: Frontier, route: [EdgeId]) {
+// If no plan waits, the search has got past every leg that can be driven.
+pub proof fn has_passed_the_leg(frontier: Frontier, plan: Plan) {
+  require frontier.is_closed(), frontier.waiting.size == 0, frontier.trip.ends_a_leg(plan)
+
+  claim any known in frontier.settled { known.leg() > plan.leg() }
+
+  is_outdone_or_behind(frontier, plan)
+  if frontier.settled.first_where(known => outdoes(frontier.trip, known, plan)) is some(known) {
+    viable_with_a_stop(frontier.trip, known)
+  }
+}
+
+proof fn is_outdone_or_behind(frontier: Frontier, plan: Plan) {
   spec trip = frontier.trip
 
-  require frontier.is_closed(), trip.is_viable(route)
-  decreases route.size
+  require frontier.is_closed(), trip.is_viable(plan)
+  decreases plan.step_count()
 
-  claim frontier.has_outdone(route)
-    or any waiting in frontier.waiting { is_no_worse(trip, waiting, route) }
+  claim frontier.has_outdone(plan) or frontier.is_ahead_of(plan)
 
-  if route.last() is some(edge) {
-    shorter = route[..route.size - 1]
-    prove route == shorter + [edge]
-    viable_with_one_more(trip, shorter, edge)
+  if plan.step_count() > 0 {
+    shorter = plan.shorter()
+    shorter_is_viable(trip, plan)
     is_outdone_or_behind(frontier, shorter)
-    prove is_no_worse(trip, shorter, route)
     if frontier.settled.first_where(known => outdoes(trip, known, shorter)) is some(known) {
-      outdoes_with_one_more(trip, known, shorter, edge)
-      prove frontier.covers(known + [edge])
-      if frontier.settled.first_where(next => outdoes(trip, next, known + [edge])) is some(next) {
-        outdoing_is_transitive(trip, next, known + [edge], route)
+      is_one_step_longer(plan)
+      if plan.has_just_stopped() {
+        outdoes_with_a_stop(trip, known, shorter)
+        cover_carries_over(frontier, known.with_stop(), plan)
+      } else if plan.edges.last() is some(edge) {
+        outdoes_with_one_more(trip, known, shorter, edge)
+        cover_carries_over(frontier, known.with_edge(edge), plan)
       }
     }
   }
 }
 
-proof fn outdoes_with_one_more(trip: Trip, a: [EdgeId], b: [EdgeId], edge: EdgeId) {
-  require outdoes(trip, a, b), trip.is_viable(a), trip.is_viable(b + [edge])
+pub proof fn shorter_is_viable(trip: Trip, plan: Plan) {
+  require trip.is_viable(plan), plan.step_count() > 0
 
-  claim trip.is_viable(a + [edge]) and outdoes(trip, a + [edge], b + [edge])
+  claim trip.is_viable(plan.shorter()) and is_no_worse(trip, plan.shorter(), plan)
 
-  unfold outdoes(trip, a + [edge], b + [edge])
-  stay_alike(trip.network, a, b, edge)
+  is_one_step_longer(plan)
+  viable_with_a_stop(trip, plan.shorter())
+  if plan.edges.last() is some(edge) { viable_with_one_more(trip, plan.shorter(), edge) }
+}
+
+proof fn cover_carries_over(frontier: Frontier, a: Plan, b: Plan) {
+  spec trip = frontier.trip
+
+  require trip.is_viable(a), frontier.covers(a), outdoes(trip, a, b)
+
+  claim frontier.has_outdone(b) or frontier.is_ahead_of(b)
+
+  if frontier.settled.first_where(known => outdoes(trip, known, a)) is some(known) {
+    outdoing_is_transitive(trip, known, a, b)
+  }
+}
+
+proof fn outdoes_with_one_more(trip: Trip, a: Plan, b: Plan, edge: EdgeId) {
+  require outdoes(trip, a, b), trip.is_viable(a), b.is_placed(), trip.is_viable(b.with_edge(edge))
+
+  claim trip.is_viable(a.with_edge(edge)) and outdoes(trip, a.with_edge(edge), b.with_edge(edge))
+
+  unfold outdoes(trip, a, b)
+  unfold outdoes(trip, a.with_edge(edge), b.with_edge(edge))
+  stay_alike(trip.network, a.edges, b.edges, edge)
   viable_with_one_more(trip, a, edge)
   viable_with_one_more(trip, b, edge)
+  entered_with_one_more(trip, a, edge)
   entered_with_one_more(trip, b, edge)
 }
 
-proof fn outdoing_is_transitive(trip: Trip, a: [EdgeId], b: [EdgeId], c: [EdgeId]) {
+proof fn outdoes_with_a_stop(trip: Trip, a: Plan, b: Plan) {
+  require outdoes(trip, a, b), trip.is_viable(a), b.is_placed(), trip.is_viable(b.with_stop())
+
+  claim trip.is_viable(a.with_stop()) and outdoes(trip, a.with_stop(), b.with_stop())
+
+  unfold outdoes(trip, a, b)
+  unfold outdoes(trip, a.with_stop(), b.with_stop())
+  viable_with_a_stop(trip, a)
+  viable_with_a_stop(trip, b)
+}
+
+proof fn outdoing_is_transitive(trip: Trip, a: Plan, b: Plan, c: Plan) {
   require outdoes(trip, a, b), outdoes(trip, b, c)
 
   claim outdoes(trip, a, c)

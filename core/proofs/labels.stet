@@ -1,17 +1,38 @@
-// Why a search ends. A visit's label is a number for its state and the zones that it has entered.
-// There are only so many labels, and no two settled visits have the same one.
+// Why a search ends. A visit's label is a number for its leg, its state and the zones that it has
+// entered. There are only so many labels, and no two settled visits have the same one.
 
-import ../networks { EdgeId, ZoneId }
+import ../networks { ZoneId }
+import ../routes { Plan }
 import ./trips { Trip }
 
-// The state's number, followed by a binary digit for each of the first `zone_count` zones.
-pub spec fn label(trip: Trip, state: Int, route: [EdgeId], zone_count: Int) -> Int {
-  if zone_count <= 0 { return state }
-  is_entered = any zone: ZoneId {
-    Int(zone) == zone_count - 1 and trip.has_entered(route, zone)
-  }
+// Gives each leg its own numbers for the states.
+pub spec fn state_number(state_count: Int, leg: Int, state: Int) -> Int {
+  opaque
 
-  2 * label(trip, state, route, zone_count - 1) + if is_entered { 1 } else { 0 }
+  leg * state_count + state
+}
+
+pub proof fn later_legs_have_higher_numbers(
+  count: Int,
+  leg: Int,
+  state: Int,
+  later: Int,
+  other: Int,
+) {
+  require 0 <= leg <= later, 0 <= state < count, 0 <= other
+
+  spec number = state_number(count, leg, state)
+  claim number >= 0
+  claim if leg < later { number < state_number(count, later, other) }
+  claim if state != other { number != state_number(count, leg, other) }
+}
+
+// The state's number, followed by a binary digit for each of the first `zone_count` zones.
+pub spec fn label(trip: Trip, state: Int, plan: Plan, zone_count: Int) -> Int {
+  if zone_count <= 0 { return state }
+  is_entered = any zone: ZoneId { Int(zone) == zone_count - 1 and trip.has_entered(plan, zone) }
+
+  2 * label(trip, state, plan, zone_count - 1) + if is_entered { 1 } else { 0 }
 }
 
 pub spec fn label_count(state_count: Int, zone_count: Int) -> Int {
@@ -21,40 +42,40 @@ pub spec fn label_count(state_count: Int, zone_count: Int) -> Int {
 pub proof fn label_is_in_range(
   trip: Trip,
   state: Int,
-  route: [EdgeId],
+  plan: Plan,
   state_count: Int,
   zone_count: Int,
 ) {
   require 0 <= state < state_count, 0 <= zone_count
   decreases zone_count
 
-  claim 0 <= label(trip, state, route, zone_count) < label_count(state_count, zone_count)
+  claim 0 <= label(trip, state, plan, zone_count) < label_count(state_count, zone_count)
 
   if zone_count > 0 {
-    label_is_in_range(trip, state, route, state_count, zone_count - 1)
+    label_is_in_range(trip, state, plan, state_count, zone_count - 1)
   }
 }
 
 pub proof fn equal_labels_agree(
   trip: Trip,
   state: Int,
-  route: [EdgeId],
+  plan: Plan,
   other_state: Int,
-  other: [EdgeId],
+  other: Plan,
   zone_count: Int,
 ) {
   require 0 <= zone_count
   decreases zone_count
 
-  claim if label(trip, state, route, zone_count) == label(trip, other_state, other, zone_count) {
+  claim if label(trip, state, plan, zone_count) == label(trip, other_state, other, zone_count) {
     state == other_state and every zone: ZoneId {
       if Int(zone) < zone_count {
-        trip.has_entered(route, zone) == trip.has_entered(other, zone)
+        trip.has_entered(plan, zone) == trip.has_entered(other, zone)
       }
     }
   }
 
   if zone_count > 0 {
-    equal_labels_agree(trip, state, route, other_state, other, zone_count - 1)
+    equal_labels_agree(trip, state, plan, other_state, other, zone_count - 1)
   }
 }

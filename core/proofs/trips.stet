@@ -1,97 +1,169 @@
-// What it takes for a route to stay legal as it grows, an edge at a time.
+// What it takes for a plan to stay legal as it grows, by an edge or a stop at a time.
 
 import ../networks { EdgeId, Network, NodeId, ZoneId }
 import ../routes {
-  avoids_bans, end_of, is_in, is_legal, is_walk, nodes_along, occurs_at, passes_through,
+  Plan, avoids_bans, end_of, is_in, is_legal_round, is_walk, leg_nodes, legs_respect_zones,
+  nodes_along, occurs_at, passes_through, respects_zones, serves,
 }
 import ./histories { ends_with_ban }
 
-pub spec data Trip { network: Network, start: NodeId, finish: NodeId }
+pub spec data Trip { network: Network, start: NodeId, stops: List<NodeId>, finish: NodeId }
 
-pub spec fn Trip.is_made_by(self, route: [EdgeId]) -> Bool {
-  routes.is_legal_between(@network, @start, @finish, route)
+// Where a leg has to end.
+pub spec fn Trip.target(self, leg: Int) -> NodeId { @stops.get(leg) else @finish }
+
+pub spec fn Trip.end(self, plan: Plan) -> NodeId { end_of(@network, @start, plan.edges) }
+
+pub spec fn Trip.nodes(self, plan: Plan) -> [NodeId] { nodes_along(@network, @start, plan.edges) }
+
+pub spec fn Trip.last_leg(self, plan: Plan) -> [NodeId] {
+  leg_nodes(@nodes(plan), plan.positions, plan.leg())
 }
 
-// The route ends in the zone, and has been outside it.
-pub spec fn Trip.has_entered(self, route: [EdgeId], zone: ZoneId) -> Bool {
+pub spec fn Trip.is_at_target(self, plan: Plan) -> Bool { @end(plan) == @target(plan.leg()) }
+
+pub spec fn Trip.is_made_by(self, plan: Plan) -> Bool {
+  @ends_a_leg(plan) and plan.leg() == @stops.size
+}
+
+pub spec fn Trip.ends_a_leg(self, plan: Plan) -> Bool { @is_viable(plan) and @is_at_target(plan) }
+
+pub proof fn ending_a_leg_is_legal(trip: Trip, plan: Plan) {
+  claim trip.ends_a_leg(plan)
+    == routes.covers_first_legs(trip.network, trip.start, trip.stops, trip.finish, plan)
+  claim trip.is_made_by(plan)
+    == routes.is_legal_through(trip.network, trip.start, trip.stops, trip.finish, plan)
+
+  unfold trip.is_viable(plan)
+}
+
+// The plan ends in the zone, and its last leg has been outside it.
+pub spec fn Trip.has_entered(self, plan: Plan, zone: ZoneId) -> Bool {
+  opaque
+
+  claim if result { plan.edges.size > 0 and is_in(@network, zone, @end(plan)) }
+
+  is_in(@network, zone, @end(plan))
+    and any node in @last_leg(plan) { not is_in(@network, zone, node) }
+}
+
+// The plan is legal so far, and hasn't shut itself into a zone that its target isn't in.
+pub spec fn Trip.is_viable(self, plan: Plan) -> Bool {
   opaque
 
   claim if result {
-    route.size > 0 and is_in(@network, zone, end_of(@network, @start, route))
+    plan.is_placed() and plan.leg() <= @stops.size and @network.has_node(@start)
   }
 
-  is_in(@network, zone, end_of(@network, @start, route))
-    and any node in nodes_along(@network, @start, route) { not is_in(@network, zone, node) }
+  claim if plan.step_count() == 0 and @network.has_node(@start) { result }
+
+  is_legal_round(@network, @start, plan.edges, plan.positions)
+    and @serves_first_stops(plan)
+    and every zone: ZoneId {
+      if @has_entered(plan, zone) { is_in(@network, zone, @target(plan.leg())) }
+    }
 }
 
-// The route is legal so far, and hasn't shut itself into a zone that the finish isn't in.
-pub spec fn Trip.is_viable(self, route: [EdgeId]) -> Bool {
-  opaque
-
-  claim if result { is_legal(@network, @start, route) }
-  claim if @is_made_by(route) or (route.size == 0 and @network.has_node(@start)) { result }
-
-  is_legal(@network, @start, route) and every zone: ZoneId {
-    if @has_entered(route, zone) { is_in(@network, zone, @finish) }
-  }
+spec fn Trip.serves_first_stops(self, plan: Plan) -> Bool {
+  plan.leg() <= @stops.size and serves(@nodes(plan), @stops[..plan.leg()], plan.positions)
 }
 
-// The edge leaves no zone that the route has entered, and enters only zones that hold the finish.
-pub spec fn Trip.zones_allow(self, route: [EdgeId], id: EdgeId) -> Bool {
+// The edge leaves no zone that the leg has entered, and enters only zones that hold its target.
+pub spec fn Trip.zones_allow(self, plan: Plan, id: EdgeId) -> Bool {
   @network.edges.get(Int(id)) is some(edge) and every zone: ZoneId {
     if is_in(@network, zone, edge.to) {
-      is_in(@network, zone, edge.from) or is_in(@network, zone, @finish)
+      is_in(@network, zone, edge.from) or is_in(@network, zone, @target(plan.leg()))
     } else {
-      not @has_entered(route, zone)
+      not @has_entered(plan, zone)
     }
   }
 }
 
-pub proof fn viable_with_one_more(trip: Trip, route: [EdgeId], id: EdgeId) {
-  claim trip.is_viable(route + [id])
-    == (trip.is_viable(route)
-      and trip.network.edges.get(Int(id))?.from == end_of(trip.network, trip.start, route)
-      and not ends_with_ban(trip.network, route + [id])
-      and trip.zones_allow(route, id))
+pub proof fn viable_with_one_more(trip: Trip, plan: Plan, id: EdgeId) {
+  require plan.is_placed()
 
-  walk_with_one_more(trip, route, id)
-  bans_with_one_more(trip.network, route, id)
-  if trip.network.edges.get(Int(id))?.from == end_of(trip.network, trip.start, route) {
-    passes_with_one_more(trip, route, id)
+  claim trip.is_viable(plan.with_edge(id))
+    == (trip.is_viable(plan)
+      and trip.network.edges.get(Int(id))?.from == trip.end(plan)
+      and not ends_with_ban(trip.network, plan.edges + [id])
+      and trip.zones_allow(plan, id))
+
+  walk_with_one_more(trip, plan.edges, id)
+  bans_with_one_more(trip.network, plan.edges, id)
+  prove plan.with_edge(id).is_placed()
+  prove trip.serves_first_stops(plan.with_edge(id)) == trip.serves_first_stops(plan)
+  if trip.network.edges.get(Int(id))?.from == trip.end(plan) {
+    zones_with_one_more(trip, plan, id)
+    entered_with_one_more(trip, plan, id)
   }
+
+  unfold trip.is_viable(plan)
+  unfold trip.is_viable(plan.with_edge(id))
 }
 
-pub proof fn entered_with_one_more(trip: Trip, route: [EdgeId], id: EdgeId) {
+pub proof fn viable_with_a_stop(trip: Trip, plan: Plan) {
+  require plan.is_placed()
+
+  claim trip.is_viable(plan.with_stop()) == (trip.ends_a_leg(plan) and plan.leg() < trip.stops.size)
+  claim every zone: ZoneId { not trip.has_entered(plan.with_stop(), zone) }
+
+  zones_with_a_stop(trip, plan)
+  prove plan.with_stop().is_placed()
+  prove trip.serves_first_stops(plan.with_stop())
+    == (trip.serves_first_stops(plan) and trip.is_at_target(plan) and plan.leg() < trip.stops.size)
+  unfold trip.is_viable(plan)
+  unfold trip.is_viable(plan.with_stop())
+}
+
+pub proof fn entered_with_one_more(trip: Trip, plan: Plan, id: EdgeId) {
   spec network = trip.network
 
-  require network.edges.get(Int(id))?.from == end_of(network, trip.start, route)
+  require plan.is_placed(), network.edges.get(Int(id))?.from == trip.end(plan)
 
   spec edge = network.edges[id]
   claim every zone: ZoneId {
-    trip.has_entered(route + [id], zone)
+    trip.has_entered(plan.with_edge(id), zone)
       == (is_in(network, zone, edge.to)
-        and (trip.has_entered(route, zone) or not is_in(network, zone, edge.from)))
+        and (trip.has_entered(plan, zone) or not is_in(network, zone, edge.from)))
+  }
+
+  walk_with_one_more(trip, plan.edges, id)
+  routes.legs_with_one_more(trip.nodes(plan), plan.positions, edge.to)
+  prove trip.last_leg(plan.with_edge(id)) == trip.last_leg(plan) + [edge.to]
+  prove trip.last_leg(plan).last() == edge.from
+}
+
+proof fn zones_with_one_more(trip: Trip, plan: Plan, id: EdgeId) {
+  spec network = trip.network
+
+  require plan.is_placed(), Int(id) < network.edges.size
+
+  spec next = network.edges[id].to
+  claim legs_respect_zones(network, trip.nodes(plan.with_edge(id)), plan.positions)
+    == (legs_respect_zones(network, trip.nodes(plan), plan.positions) and every zone: ZoneId {
+      if trip.has_entered(plan, zone) { is_in(network, zone, next) }
+    })
+
+  walk_with_one_more(trip, plan.edges, id)
+  routes.legs_with_one_more(trip.nodes(plan), plan.positions, next)
+  prove trip.last_leg(plan.with_edge(id)) == trip.last_leg(plan) + [next]
+  prove every zone: ZoneId {
+    passes_through(network, zone, trip.last_leg(plan) + [next])
+      == (passes_through(network, zone, trip.last_leg(plan))
+        or (trip.has_entered(plan, zone) and not is_in(network, zone, next)))
+  } by {
+    passes_with_one_node_more(network, zone, trip.last_leg(plan), next)
   }
 }
 
-proof fn passes_with_one_more(trip: Trip, route: [EdgeId], id: EdgeId) {
-  spec network = trip.network
+proof fn zones_with_a_stop(trip: Trip, plan: Plan) {
+  claim legs_respect_zones(trip.network, trip.nodes(plan), plan.with_stop().positions)
+    == legs_respect_zones(trip.network, trip.nodes(plan), plan.positions)
+  claim every zone: ZoneId { not trip.has_entered(plan.with_stop(), zone) }
 
-  require Int(id) < network.edges.size
-
-  claim every zone: ZoneId {
-    passes_through(network, zone, nodes_along(network, trip.start, route + [id]))
-      == (passes_through(network, zone, nodes_along(network, trip.start, route))
-        or (trip.has_entered(route, zone) and not is_in(network, zone, network.edges[id].to)))
-  } by {
-    walk_with_one_more(trip, route, id)
-    passes_with_one_node_more(
-      network,
-      zone,
-      nodes_along(network, trip.start, route),
-      network.edges[id].to,
-    )
-  }
+  routes.legs_with_a_stop(trip.nodes(plan), plan.positions)
+  prove trip.last_leg(plan.with_stop()) == [trip.end(plan)]
+  prove respects_zones(trip.network, [trip.end(plan)])
 }
 
 proof fn passes_with_one_node_more(network: Network, zone: ZoneId, nodes: [NodeId], next: NodeId) {
