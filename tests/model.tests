@@ -2,7 +2,7 @@
 // The model has its own copy of the input, and calls nothing of the package's.
 
 import random { Rng }
-import turnwise { CostOverflow, EdgeId, Network, NodeId, Route, Router, Violation }
+import turnwise { CostOverflow, EdgeId, Network, NoRound, NodeId, Round, Route, Router, Violation }
 
 data Link { from: Int, to: Int, cost: Int }
 data Sequence { links: List<Int>, penalty: Int? }  // With no penalty, it's a ban.
@@ -93,6 +93,27 @@ fn World.with_huge_costs(seed: u64) -> World {
   world
 }
 
+// A tree of two-way streets. To get around a ban, a route has to turn back, often outside its zone.
+fn World.with_dead_ends(seed: u64) -> World {
+  var rng = random.new(seed), world = World { node_count: 7 }
+  for node in 1..world.node_count {
+    junction = rng.below(min(node, 2))
+    world.links.push(Link { from: junction, to: node, cost: rng.below(9) })
+    world.links.push(Link { from: node, to: junction, cost: rng.below(9) })
+  }
+
+  for first, link in world.links {
+    for second in world.exits(link.to) {
+      if world.links[second].to != link.from and rng.below(2) == 0 {
+        world.rules.push(Sequence { links: [first, second], penalty: none })
+      }
+    }
+  }
+
+  world.zones.push(List.filled_by(7, _ => rng.below(world.node_count)))
+  world
+}
+
 fn World.add_short_rules(edit self, edit rng: Rng) {
   for _ in 0..rng.below(20) { @add_rule(edit rng, 1 + max(rng.below(4), rng.below(3))) }
 }
@@ -163,19 +184,27 @@ fn World.step(self, past: Past, link: Int) -> (Past, i128)? {
 
 type Score = (i128, Int)  // A route's cost, and its number of links.
 
-// Returns the least score for each node that a legal route reaches.
-fn World.best_from(self, start: Int) -> Map<Int, Score> {
-  var by_past = Map<Past, Score>(), by_node = Map<Int, Score>()
-  var waiting = Deque<(Past, Score)>()
-  waiting.push_back((@past_at(start), (0, 0)))
+// Returns the least score for each past that one leg can lead to, from any of these.
+fn World.best_after(self, starts: [(Past, Score)]) -> Map<Past, Score> {
+  var by_past = Map<Past, Score>(), waiting = Deque<(Past, Score)>()
+  for start in starts { waiting.push_back(start) }
   while waiting.pop_front() is some((past, score)) {
     if by_past.get(past) is some(best) and best <= score { continue }
     by_past[past] = score
-    if score < by_node.get_or_insert(past.node, score) { by_node[past.node] = score }
     for link in @exits(past.node) {
       (next, cost) = @step(past, link) else continue
       waiting.push_back((next, (score.0 + cost, score.1 + 1)))
     }
+  }
+
+  by_past
+}
+
+// Returns the least score for each node that a legal route reaches.
+fn World.best_from(self, start: Int) -> Map<Int, Score> {
+  var by_node = Map<Int, Score>()
+  for past, score in @best_after([(@past_at(start), (0, 0))]) {
+    if score < by_node.get_or_insert(past.node, score) { by_node[past.node] = score }
   }
 
   by_node
@@ -345,4 +374,192 @@ test "assessing any walk agrees with the model, on its cost, its penalties and i
   for fault in [Verdict.overflow, :gap, :through_zone, :banned] {
     expect verdicts.count(verdict => verdict == fault) > 500
   }
+}
+
+// A new leg keeps the latest links, and starts afresh in the zones.
+fn World.after_stop(self, past: Past) -> Past {
+  Past { ..@past_at(past.node), latest_links: past.latest_links }
+}
+
+type Outcome = best(Score) | stuck(leg: Int)
+
+// Drives each leg in every legal way, from every way that the one before could have ended.
+fn World.best_round(self, start: Int, stops: [Int], finish: Int) -> Outcome {
+  var ends: List<(Past, Score)> = [(@past_at(start), (0, 0))]
+  for leg, target in stops + [finish] {
+    reached = @best_after(ends).filter((past, _) => past.node == target)
+    if reached.is_empty() { return :stuck(leg) }
+    ends = reached.map((past, score) => (@after_stop(past), score))
+  }
+
+  :best(ends.map(end => end.1).min() else panic("the last leg was driven"))
+}
+
+// Returns none if a step is illegal.
+fn World.leg_costs(self, start: Int, links: [Int], positions: [Int]) -> List<i128>? {
+  var past = @past_at(start), costs = List<i128>(), driven = 0
+  for end in positions + [links.size] {
+    var total = i128(0)
+    for link in links[driven..end] {
+      (next, cost) = try @step(past, link)
+      past = next
+      total += cost
+    }
+
+    costs.push(total)
+    past = @after_stop(past)
+    driven = end
+  }
+
+  costs
+}
+
+// Returns every way to serve the stops along these nodes, by the first stop, then the second...
+fn placements(nodes: [Int], stops: [Int]) -> List<List<Int>> {
+  var ways: List<List<Int>> = [[]]
+  for stop in stops {
+    passes = List.filled_by(nodes.size, at => Int(at)).filter(at => nodes[at] == stop)
+    ways =
+      ways.flat_map(way => passes.filter(at => at >= (way.last() else 0)).map(at => way + [at]))
+  }
+
+  ways
+}
+
+// What made a case worth trying.
+type Feature = stuck_later | overflow | dearer_first_leg | stop_put_off | penalty_across_stop
+
+fn compare_round(
+  world: World,
+  router: Router,
+  start: Int,
+  stops: [Int],
+  finish: Int,
+) -> List<Feature> {
+  (from, via, to) = (NodeId(start), stops.map(stop => NodeId(stop)), NodeId(finish))
+  match world.best_round(start, stops, finish) {
+    :stuck(leg) => {
+      expect router.cheapest_round(from, via, to) fails NoRound { leg: named } and named == leg
+      if leg > 0 { [:stuck_later] } else { [] }
+    }
+    :best((cost, _)) if cost > Int.max_value() => {
+      expect router.cheapest_round(from, via, to) fails CostOverflow {}
+      [:overflow]
+    }
+    :best(score) => {
+      round = router.cheapest_round(from, via, to)
+      links = round.route.edges.map(edge => Int(edge))
+      nodes = [start] + links.map(link => world.links[link].to)
+      expect (i128(round.route.cost), Int(links.size)) == score and nodes.last() == finish
+      expect world.leg_costs(start, links, round.positions)
+        == round.leg_costs.map(cost => i128(cost))
+      if stops.is_empty() { expect router.cheapest(from, to) == round.route }
+
+      ways = placements(nodes, stops)
+      earliest = ways.first_where(way => world.leg_costs(start, links, way) is not none)
+      expect earliest == round.positions
+      features_of(router, round, ways[0])
+    }
+  }
+}
+
+fn features_of(router: Router, round: Round, first_passes: [Int]) -> List<Feature> {
+  var features = List<Feature>()
+  first = round.positions.first() else return features
+  if round.positions != first_passes { features.push(:stop_put_off) }
+  nodes = round.route.nodes
+  if router.cheapest(nodes[0], nodes[first])?.cost != round.leg_costs[0] {
+    features.push(:dearer_first_leg)
+  }
+
+  for penalty in round.route.penalties {
+    size = router.network.rules[penalty.rule].edges.size
+    if penalty.step < first < penalty.step + size { features.push(:penalty_across_stop) }
+  }
+
+  features
+}
+
+// Tries rounds of 0 to 7 stops on five kinds of network.
+fn compare_rounds(seed: u64) -> List<Feature> {
+  var rng = random.new(seed +% 1), features = List<Feature>()
+  worlds = [
+    World.crowded(seed),
+    World.with_wide_zones_and_rules(seed),
+    World.with_long_rules(seed),
+    World.with_huge_costs(seed),
+    World.with_dead_ends(seed),
+  ]
+  for world in worlds {
+    router = world.router()
+    for stop_count in 0..8 {
+      var nodes = List.filled_by(stop_count + 2, _ => Int(rng.below(world.node_count)))
+
+      // Most links lead to a higher node, so sorted stops can more often be served.
+      if rng.below(2) == 0 { nodes.sort() }
+      features.append(
+        compare_round(world, router, nodes[0], nodes[1..stop_count + 1], nodes[stop_count + 1])
+      )
+    }
+  }
+
+  features
+}
+
+test "a round agrees with the model on its cost, its legs, its positions and its failure" (
+  seed: u64,
+) {
+  _ = compare_rounds(seed)
+}
+
+test "the model agrees on 40,000 fixed rounds, which have plenty of hard cases" {
+  set_time_limit(120s)
+  var features = List<Feature>()
+  for seed in 0..u64(1000) { features.append(compare_rounds(seed)) }
+  for wanted in [Feature.stuck_later, :overflow, :dearer_first_leg, :penalty_across_stop] {
+    expect features.count(feature => feature == wanted) > 100
+  }
+}
+
+// Random stops seldom have to be put off, so these are at the junctions, which routes pass twice.
+test "the model agrees on 20,000 fixed rounds, in which many stops wait for a later pass" {
+  set_time_limit(120s)
+  var features = List<Feature>()
+  for seed in 0..u64(1000) {
+    var rng = random.new(~seed)
+    world = World.with_dead_ends(seed)
+    router = world.router()
+    for _ in 0..20 {
+      stops = List.filled_by(1 + rng.below(3), _ => Int(rng.below(2)))
+      features.append(compare_round(world, router, 2 + rng.below(5), stops, 2 + rng.below(5)))
+    }
+  }
+
+  expect features.count(feature => feature == :stop_put_off) > 100
+}
+
+test "assessing any round agrees with the model, on its legs and its kind of fault" {
+  set_time_limit(120s)
+  var opened = 0
+  for seed in 0..u64(2000) {
+    var rng = random.new(~seed)
+    world = World.crowded(seed)
+    (router, without_rules) = (world.router(), World { ..world, rules: [] })
+    for size in 1..=10 {
+      links = world.random_walk(edit rng, size)
+      (start, edges) = (world.links[links[0]].from, links.map(link => EdgeId(link)))
+      positions = List.filled_by(rng.below(5), _ => Int(rng.below(links.size + 1))).sorted()
+      if world.leg_costs(start, links, positions) is some(costs) {
+        round = router.assess_round(NodeId(start), edges, positions)
+        expect round.leg_costs.map(cost => i128(cost)) == costs
+        if world.cost_along(start, links) is none { opened += 1 }
+      } else if without_rules.leg_costs(start, links, positions) is none {
+        expect router.assess_round(NodeId(start), edges, positions) fails :through_zone(_, _)
+      } else {
+        expect router.assess_round(NodeId(start), edges, positions) fails :banned(_, _)
+      }
+    }
+  }
+
+  expect opened > 100
 }
