@@ -121,6 +121,20 @@ pub fn StateGraph.prefetch_moves(self, state: StateId) {
   @moves.prefetch(state.end - 1)
 }
 
+// Returns whether each state is the target of some move that isn't banned.
+pub fn StateGraph.find_targets(self, network: ProofOnly<Network>) -> SideTable<StateId, Bool> {
+  proved require @agrees_with(network)
+  claim result.items.size == @states.size
+  claim every id, is_found in result.items { is_found or not @is_target(id) }
+
+  var is_found = SideTable<StateId, Bool>.filled(@states, false)
+  for move in @moves {
+    if not move.is_banned { is_found[move.target] = true }
+  }
+
+  is_found
+}
+
 // Follows each rule along its edge at `depth`, and returns those that have further to go.
 fn StateGraph.advance_rules(
   edit self,
@@ -282,6 +296,12 @@ pub spec fn StateGraph.agrees_with(self, network: Network) -> Bool {
     and @obeys_rules(network)
     and @histories.size == @states.size
     and every id, rule in network.rules { @followed[id] == rule.edges.size }
+}
+
+pub spec fn StateGraph.is_target(self, state: Int) -> Bool {
+  opaque
+
+  any move in @moves { Int(move.target) == state and not move.is_banned }
 }
 
 // The state is at the route's end, and has all of the route's history that any rule can tell.

@@ -1,0 +1,71 @@
+// Finds the states in which a route might arrive at a node.
+
+import ./networks { Network, NodeId }
+import ./states { StateGraph, StateId }
+
+// Each node has a linked list, since a List for each would make preparing a router slower.
+pub type Approaches { last: SideTable<NodeId, StateId?>, previous: SideTable<StateId, StateId?> }
+
+pub fn Approaches.new(network: Network, graph: StateGraph) -> Approaches {
+  proved require graph.agrees_with(network)
+  claim result.agrees_with(network, graph)
+
+  is_target = graph.find_targets(proof_only(network))
+  var last = SideTable<NodeId, StateId?>.filled(network.nodes, none)
+  var previous = SideTable<StateId, StateId?>.filled(graph.states, none)
+  for id: StateId, state in graph.states {
+    previous[id] = last[state.node]
+    if is_target[id] { last[state.node] = id }
+  }
+
+  Approaches { last, previous }
+}
+
+// Returns each state of the node that a move leads to, unless that move is banned.
+pub fn Approaches.to(
+  self,
+  network: ProofOnly<Network>,
+  graph: ProofOnly<StateGraph>,
+  node: NodeId,
+) -> List<StateId> {
+  proved require @agrees_with(network, graph) and network.has_node(node)
+  claim every state in result { Int(state) < graph.states.size }
+  claim every id, state in graph.states {
+    if state.node == node and graph.is_target(id) {
+      any listed in result { Int(listed) == id }
+    }
+  }
+
+  var found = List<StateId>(), link = @last[node]
+  while link is some(state) {
+    decreases link.map(id => Int(id) + 1) else 0
+
+    found.push(state)
+    link = @previous[state]
+  }
+
+  found
+}
+
+pub spec fn Approaches.agrees_with(self, network: Network, graph: StateGraph) -> Bool {
+  opaque
+
+  @last.items.size == network.nodes.size
+    and @previous.items.size == graph.states.size
+    and (every node, link in @last.items { is_last_below(graph, node, graph.states.size, link) })
+    and every id, link in @previous.items {
+      is_last_below(graph, Int(graph.states[id].node), id, link)
+    }
+}
+
+// The link skips none of the node's approaches whose numbers are below `end`.
+spec fn is_last_below(graph: StateGraph, node: Int, end: Int, link: StateId?) -> Bool {
+  (if link is some(id) {
+    Int(id) < end and graph.states.get(Int(id)) is some(state) and Int(state.node) == node
+  })
+    and every id, state in graph.states {
+      if id < end and Int(state.node) == node and graph.is_target(id) {
+        link is some(linked) and id <= Int(linked)
+      }
+    }
+}
