@@ -2,6 +2,7 @@
 
 import random { Rng }
 import turnwise { EdgeId, Network, NodeId, Router }
+import ./grid { add_street }
 
 const zone_side = 8
 const zone_spacing = 25
@@ -15,8 +16,18 @@ fn city(side: Int, edit rng: Rng) -> Network {
   for _ in 0..side * side { _ = network.add_node() }
   for line in 0..side {
     for at in 1..side {
-      add_street(edit network, junction(side, line, at - 1), junction(side, line, at), edit rng)
-      add_street(edit network, junction(side, at - 1, line), junction(side, at, line), edit rng)
+      add_street(
+        edit network,
+        junction(side, line, at - 1),
+        junction(side, line, at),
+        10 + rng.below(90),
+      )
+      add_street(
+        edit network,
+        junction(side, at - 1, line),
+        junction(side, at, line),
+        10 + rng.below(90),
+      )
     }
   }
 
@@ -37,13 +48,6 @@ fn city(side: Int, edit rng: Rng) -> Network {
   }
 
   network
-}
-
-fn add_street(edit network: Network, a: NodeId, b: NodeId, edit rng: Rng) {
-  cost = 10 + rng.below(90)
-  (out, back) = (network.add_edge(a, b, cost), network.add_edge(b, a, cost))
-  network.ban([out, back])
-  network.ban([back, out])
 }
 
 fn random_walk(network: Network, size: Int, edit rng: Rng) -> List<EdgeId> {

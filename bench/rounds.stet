@@ -1,0 +1,37 @@
+// Times rounds on a square grid of streets. Its arguments are the number of junctions on a side,
+// and the number of stops.
+
+import random
+import turnwise { NodeId, Router }
+import ./grid { Grid }
+
+fn time_round(router: Router, title: Str, nodes: [NodeId]) {
+  began = Clock.monotonic()
+  round = router.cheapest_round(nodes[0], nodes[1..nodes.size - 1], nodes[nodes.size - 1])
+  took = Clock.monotonic() - began
+  Console.print("{title}: {round.route.edges.size} edges, costing {round.route.cost}, in {took}")
+}
+
+fn main() -> u8 {
+  side = Env.args().get(0)?.to_int() else 0
+  stop_count = Env.args().get(1)?.to_int() else -1
+  if side < 30 or stop_count < 0 {
+    Log.line(
+      "give the number of junctions on a side, which is at least 30, and the number of stops"
+    )
+    return 2
+  }
+
+  var rng = random.new(1)
+  grid = Grid { side }
+  router = Router.new(grid.city(edit rng))
+  count = stop_count + 2
+  time_round(router, "within 20 blocks", grid.wander(count, 20, edit rng))
+  time_round(router, "within 1 block", grid.wander(count, 1, edit rng))
+
+  middle = side / 2
+  far_apart = [grid.junction(middle - 10, middle - 10), grid.junction(middle + 10, middle + 10)]
+  time_round(router, "20 blocks diagonally", List.filled_by(count, at => far_apart[at % 2]))
+  time_round(router, "at a corner", List.filled_by(count, at => grid.junction(0, at % 3)))
+  0
+}
