@@ -5,6 +5,7 @@ pub module
 
 must only panic explicitly
 
+import ./core/approaches { Approaches }
 import ./core/networks
 import ./core/routes
 import ./core/search
@@ -33,15 +34,16 @@ pub type CostOverflow = routes.CostOverflow
 pub type NoRound = search.NoRound
 
 // A network that's ready to be searched. Make one, and ask it for any number of routes.
-pub type Router { pub readonly network: Network, graph: StateGraph }
-  claim @graph.agrees_with(@network)
+pub type Router { pub readonly network: Network, graph: StateGraph, approaches: Approaches }
+  claim @graph.agrees_with(@network) and @approaches.agrees_with(@network, @graph)
 
 pub fn Router.new(take network: Network) -> Router {
   claim identical(result.network, old network)
   claim terminates
 
   graph = StateGraph.new(network)
-  Router { network, graph }
+  approaches = Approaches.new(network, graph)
+  Router { network, graph, approaches }
 }
 
 // Returns the cheapest legal route, or none if there's no legal one. Of equally cheap routes, it
@@ -85,7 +87,9 @@ pub fn Router.cheapest(self, start: NodeId, finish: NodeId) -> Route?
     if not @network.has_node(node) { fail InputError.unknown_node(node) }
   }
 
-  edges = search.cheapest_edges(@network, @graph, start, [], finish) catch _ { return none }
+  edges = search.cheapest_edges(@network, @graph, @approaches, start, [], finish) catch _ {
+    return none
+  }
 
   // The search is proved to find a legal route. Assessing it is what itemizes the penalties.
   route = @assess(start, edges) catch Violation(_) { never }
@@ -151,7 +155,7 @@ pub fn Router.cheapest_round(self, start: NodeId, stops: [NodeId], finish: NodeI
     if not @network.has_node(node) { fail InputError.unknown_node(node) }
   }
 
-  edges = search.cheapest_edges(@network, @graph, start, stops, finish)
+  edges = search.cheapest_edges(@network, @graph, @approaches, start, stops, finish)
   positions = earliest_positions(@network, start, stops, proof_only(finish), edges)
   @assess_round(start, edges, positions) catch Violation(_) { never }
 }

@@ -5,9 +5,13 @@
 //
 // A round is one search, in which each leg visits the states anew. Serving a stop is a free step
 // to the same state in the next leg, so it wipes no history. A plain route is a round with one leg.
+//
+// A leg can't end at its first arrival, since a dearer one may suit the next leg better. Nor can it
+// wait for them all, since some may never come. It's dropped once no further arrival could matter.
 
 part proofs/visits
 
+import ./approaches { Approaches }
 import ./networks { EdgeId, Network, NodeId, ZoneId, are_in_order }
 import ./proofs/cheapest {
   Frontier, has_passed_the_leg, is_no_worse, outdoes, some_waiting_plan_is_no_worse,
@@ -42,7 +46,9 @@ type Visit {
   place: Place,
   price: Price = 0,
   edge_count: u32 = 0,
-  arrival: Arrival? = none,
+
+  // This means nothing if there are no edges. An optional would make the queue larger and slower.
+  arrival: Arrival = Arrival { previous: VisitId(0), edge: EdgeId(0) },
   plan: ProofOnly<Plan> = proof_only(empty_plan()),
 }
 
@@ -53,7 +59,8 @@ type Search {
   queue: Heap<Visit> = Heap(),
   visits: List<Visit> = [],  // Those that are known to be the best.
   zone_sets: List<List<ZoneId>> = [[]],
-  last_leg: Leg = 0,  // The furthest that any visit has got.
+  first_leg: Leg = 0,  // Those before it have been dropped.
+  last_leg: Leg = 0,   // The furthest that any visit has got.
 
   // Whether each state has a settled visit that has entered no zone. No later visit can beat that.
   // Only leg 0 has a table, since one for each leg would take memory for the whole map at each
@@ -73,6 +80,7 @@ type Search {
 pub fn cheapest_edges(
   network: Network,
   graph: StateGraph,
+  approaches: Approaches,
   start: NodeId,
   stops: [NodeId],
   finish: NodeId,
@@ -80,6 +88,7 @@ pub fn cheapest_edges(
   spec trip = Trip { network, start, stops, finish }
 
   proved require graph.agrees_with(network) and network.has_node(start) and network.has_node(finish)
+  proved require approaches.agrees_with(network, graph)
   proved require every stop in stops { network.has_node(stop) }
   claim if succeeds {
     any plan: Plan { plan.edges == result and trip.is_made_by(plan) }
@@ -107,13 +116,14 @@ pub fn cheapest_edges(
   // The first visit stands for the plan with no edges.
   proof states.fresh_state_is_right(graph, network, start)
   search.queue.push(Visit { place: Place { leg: 0, state: fresh_state(start) } }, is_better)
+  var stragglers: u32 = 0  // Visits settled behind the last leg, since legs were last dropped.
   while search.take_best(proof_only(graph)) is some(visit) {
     invariant search.is_sound(graph) and search.is_in_order() and search.frontier().is_closed()
     decreases (search.labels_left(), search.queue.size)
 
     place = visit.place
     proof outdone_by_a_settled_plan(search, graph, visit)
-    if search.is_outdone(place) { continue }
+    if place.leg < search.first_leg or search.is_outdone(place) { continue }
     target = stops.get(place.leg) else finish
     is_at_target = graph.states[place.state].node == target
     if is_at_target and place.leg == stops.size { return search.edges_to(visit) }
@@ -139,6 +149,14 @@ pub fn cheapest_edges(
     }
 
     proof only_exits_are_viable(search.frontier(), visit.plan, moves)
+
+    // Trying only as the stragglers double keeps its work in proportion to theirs.
+    if place.leg == search.last_leg { continue }
+    stragglers = stragglers.checked_add(1) else panic("a search has under 2^32 visits")
+    if Int(stragglers).is_power_of_two()
+        and search.drop_legs(network, graph, approaches, start, stops, finish, stragglers) {
+      stragglers = 0
+    }
   }
 
   fail NoRound { leg: search.last_leg }
@@ -240,6 +258,61 @@ inline fn Search.enqueue(
   claim @frontier().waiting.has(next.plan) and @is_extending(visit)
 
   @queue.push(next, is_better)
+}
+
+// Drops all the legs before the latest one that can be shown to need no more arrivals, by looking
+// at up to `effort` places. Returns whether it found one.
+fn Search.drop_legs(
+  edit self,
+  network: Network,
+  graph: StateGraph,
+  approaches: Approaches,
+  start: NodeId,
+  stops: [NodeId],
+  finish: NodeId,
+  effort: u32,
+) -> Bool {
+  candidates = @last_leg - @first_leg
+  if effort < candidates { return false }
+  for earlier in reverse @first_leg..@last_leg {
+    (stop, leg) = (stops[earlier], earlier + 1)
+    var arrivals = approaches.to(proof_only(network), proof_only(graph), stop)
+    if stop == start { arrivals.push(fresh_state(start)) }
+    target = stops.get(leg) else finish
+    if @is_fenced_in(network, graph, leg, arrivals, target, effort / candidates) {
+      @first_leg = leg
+      return true
+    }
+  }
+
+  false
+}
+
+// Whether every way from these states to the leg's target meets a settled visit, which outdoes any
+// that's still to come. It's false if that takes more than `effort` places to find out.
+fn Search.is_fenced_in(
+  edit self,
+  network: Network,
+  graph: StateGraph,
+  leg: Leg,
+  arrivals: [StateId],
+  target: NodeId,
+  effort: Size,
+) -> Bool {
+  var places = Set.of(arrivals.map(state => Place { leg, state }))
+  for at in 0..effort {
+    if at == places.size { return true }
+    place = places.key_at(at)
+    if @is_outdone(place) { continue }
+    if graph.states[place.state].node == target { return false }
+    for move in graph.moves_from(place.state) {
+      if @place_after(network, proof_only(graph), place, move, target) is some(next) {
+        places.add(next)
+      }
+    }
+  }
+
+  false
 }
 
 // Breaking ties by length keeps pointless loops of free edges out of a route.
@@ -397,12 +470,12 @@ fn Search.edges_to(self, last: Visit) -> List<EdgeId> {
 
   spec size = last.plan.edges.size
   var edges = List<EdgeId>(), visit = last
-  while visit.arrival is some(arrival) {
+  while visit.edge_count > 0 {
     invariant visit.is_linked(@visits) and visit.plan.edges + edges.reversed() == last.plan.edges
     decreases size - edges.size
 
-    edges.push(arrival.edge)
-    visit = @visits[arrival.previous]
+    edges.push(visit.arrival.edge)
+    visit = @visits[visit.arrival.previous]
   }
 
   edges.reverse()

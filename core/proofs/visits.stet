@@ -16,7 +16,6 @@ spec fn Search.is_sound(self, graph: StateGraph) -> Bool {
 spec fn Search.describes(self, graph: StateGraph, visit: Visit) -> Bool {
   @is_at(graph, visit.place, visit.plan)
     and visit.price == capped(cost_of(@trip.network, visit.plan.edges))
-    and visit.edge_count == visit.plan.edges.size
     and visit.is_linked(@visits)
     and visit.place.leg <= @last_leg
 }
@@ -48,12 +47,11 @@ spec fn Search.has_settled(self, place: Place) -> Bool {
 }
 
 spec fn Visit.is_linked(self, visits: [Visit]) -> Bool {
-  if @arrival is some(arrival) {
-    visits.get(Int(arrival.previous)) is some(previous)
-      and @plan.edges == previous.plan.edges + [arrival.edge]
-  } else {
-    @plan.edges.size == 0
-  }
+  @edge_count == @plan.edges.size
+    and if @edge_count > 0 {
+      visits.get(Int(@arrival.previous)) is some(previous)
+        and @plan.edges == previous.plan.edges + [@arrival.edge]
+    }
 }
 
 spec fn can_try(trip: Trip, graph: StateGraph, plan: Plan, move: Move) -> Bool {
