@@ -7,12 +7,11 @@ must only panic explicitly
 
 import ./core/approaches { Approaches }
 import ./core/networks
+import ./core/proofs/trips { Trip }
 import ./core/routes
 import ./core/search
 import ./core/states { StateGraph }
 import ./core/stops { earliest_positions }
-
-pub type Plan = routes.Plan
 
 pub type Network = networks.Network
 pub type NodeId = networks.NodeId
@@ -87,6 +86,7 @@ pub fn Router.cheapest(self, start: NodeId, finish: NodeId) -> Route?
     if not @network.has_node(node) { fail InputError.unknown_node(node) }
   }
 
+  proof trips.route_terms_agree(Trip { network: @network, start, stops: [], finish })
   edges = search.cheapest_edges(@network, @graph, @approaches, start, [], finish) catch _ {
     return none
   }
@@ -109,7 +109,7 @@ pub fn Router.cheapest_round(self, start: NodeId, stops: [NodeId], finish: NodeI
   }
 
   claim if succeeds {
-    routes.is_legal_through(@network, start, stops, finish, result.plan())
+    routes.is_legal_through(@network, start, stops, finish, routes.plan_of(result))
       and routes.is_accurate_round(@network, start, result)
   }
 
@@ -155,6 +155,7 @@ pub fn Router.cheapest_round(self, start: NodeId, stops: [NodeId], finish: NodeI
     if not @network.has_node(node) { fail InputError.unknown_node(node) }
   }
 
+  proof trips.trip_terms_agree(Trip { network: @network, start, stops, finish })
   edges = search.cheapest_edges(@network, @graph, @approaches, start, stops, finish)
   positions = earliest_positions(@network, start, stops, proof_only(finish), edges)
   @assess_round(start, edges, positions) catch Violation(_) { never }

@@ -38,6 +38,13 @@ pub fn Approaches.to(
 
   var found = List<StateId>(), link = @last[node]
   while link is some(state) {
+    invariant if link is some(id) { graph.states.get(Int(id))?.node == node }
+    invariant every id, other in graph.states {
+      if other.node == node and graph.is_target(id) {
+        (link is some(linked) and id <= Int(linked)) or any listed in found { Int(listed) == id }
+      }
+    }
+
     decreases link.map(id => Int(id) + 1) else 0
 
     found.push(state)

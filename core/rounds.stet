@@ -137,7 +137,9 @@ fn running_totals(network: Network, route: Route) -> List<Cost> {
 // Some edges, and the positions along them at which stops are served.
 pub spec data Plan { edges: List<EdgeId>, positions: List<Int> }
 
-pub spec fn Round.plan(self) -> Plan { Plan { edges: @route.edges, positions: @positions } }
+pub spec fn plan_of(round: Round) -> Plan {
+  Plan { edges: round.route.edges, positions: round.positions }
+}
 
 // The plan is a legal round that serves just these stops, in order, and ends at the finish.
 pub spec fn is_legal_through(

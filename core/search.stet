@@ -9,12 +9,13 @@
 // A leg can't end at its first arrival, since a dearer one may suit the next leg better. Nor can it
 // wait for them all, since some may never come. It's dropped once no further arrival could matter.
 
-part proofs/visits
+part proofs/fences, proofs/visits
 
 import ./approaches { Approaches }
 import ./networks { EdgeId, Network, NodeId, ZoneId, are_in_order }
 import ./proofs/cheapest {
-  Frontier, has_passed_the_leg, is_no_worse, outdoes, some_waiting_plan_is_no_worse,
+  Frontier, has_passed_the_leg, is_fence, is_no_worse, outdoes, passes_a_gate,
+  some_waiting_plan_is_no_worse,
 }
 import ./proofs/labels {
   equal_labels_agree, label, label_count, label_is_in_range, later_legs_have_higher_numbers,
@@ -56,6 +57,7 @@ type Arrival { previous: VisitId, edge: EdgeId }
 
 type Search {
   trip: ProofOnly<Trip>,
+  gates: ProofOnly<List<Plan>> = proof_only([empty_plan()]),
   queue: Heap<Visit> = Heap(),
   visits: List<Visit> = [],  // Those that are known to be the best.
   zone_sets: List<List<ZoneId>> = [[]],
@@ -114,6 +116,7 @@ pub fn cheapest_edges(
   }
 
   // The first visit stands for the plan with no edges.
+  proof cheapest.the_start_is_a_fence(trip)
   proof states.fresh_state_is_right(graph, network, start)
   search.queue.push(Visit { place: Place { leg: 0, state: fresh_state(start) } }, is_better)
   var stragglers: u32 = 0  // Visits settled behind the last leg, since legs were last dropped.
@@ -122,7 +125,7 @@ pub fn cheapest_edges(
     decreases (search.labels_left(), search.queue.size)
 
     place = visit.place
-    proof outdone_by_a_settled_plan(search, graph, visit)
+    proof outdone_by_a_settled_plan(search, graph, place, visit.plan)
     if place.leg < search.first_leg or search.is_outdone(place) { continue }
     target = stops.get(place.leg) else finish
     is_at_target = graph.states[place.state].node == target
@@ -193,7 +196,8 @@ inline fn Search.take_best(edit self, graph: ProofOnly<StateGraph>) -> Visit? {
 // Queues the visit that begins the next leg. It may leave the zones that the stop is in.
 fn Search.serve_stop(edit self, graph: ProofOnly<StateGraph>, visit: Visit) {
   proved require @is_sound(graph) and @is_in_order() and @is_extending(visit)
-  proved require @has_settled_none_worse_than(visit) and @trip.is_viable(visit.plan.with_stop())
+  proved require @has_settled_none_worse_than(visit.plan)
+    and @trip.is_viable(visit.plan.with_stop())
   claim @is_sound(graph) and @is_in_order() and @is_extending(visit)
   claim @frontier().covers(visit.plan.with_stop())
 
@@ -224,7 +228,7 @@ inline fn Search.try_move(
   proved require network.has_node(target) and can_try(@trip, graph, visit.plan, move)
   proved require Int(previous) < @visits.size and identical(@visits[previous], visit)
   proved require @is_sound(graph) and @is_in_order() and @is_extending(visit)
-  proved require @has_settled_none_worse_than(visit)
+  proved require @has_settled_none_worse_than(visit.plan)
   claim @is_sound(graph) and @is_in_order() and @is_extending(visit)
   claim every plan in (old self).frontier().waiting { @frontier().waiting.has(plan) }
   claim @frontier().covers(visit.plan.with_edge(move.edge))
@@ -239,7 +243,7 @@ inline fn Search.try_move(
   }
 
   prove @describes(graph, next) and is_no_worse(@trip, visit.plan, next.plan)
-  proof outdone_by_a_settled_plan(self, graph, next)
+  proof outdone_by_a_settled_plan(self, graph, place, next.plan)
   if @is_outdone(place) { return }
   graph.prefetch_moves(place.state)
   @enqueue(proof_only(graph), next, proof_only(visit))
@@ -252,7 +256,7 @@ inline fn Search.enqueue(
   visit: ProofOnly<Visit>,
 ) {
   proved require @is_sound(graph) and @is_in_order() and @is_extending(visit)
-  proved require @describes(graph, next) and @has_settled_none_worse_than(next)
+  proved require @describes(graph, next) and @has_settled_none_worse_than(next.plan)
   claim @is_sound(graph) and @is_in_order()
   claim every plan in (old self).frontier().waiting { @frontier().waiting.has(plan) }
   claim @frontier().waiting.has(next.plan) and @is_extending(visit)
@@ -272,15 +276,26 @@ fn Search.drop_legs(
   finish: NodeId,
   effort: u32,
 ) -> Bool {
+  proved require identical(@trip, Trip { network, start, stops, finish })
+  proved require graph.agrees_with(network) and approaches.agrees_with(network, graph)
+  proved require network.has_node(finish) and every stop in stops { network.has_node(stop) }
+  proved require @is_sound(graph) and @is_in_order() and @frontier().is_closed()
+  claim @is_sound(graph) and @is_in_order() and @frontier().is_closed()
+
   candidates = @last_leg - @first_leg
   if effort < candidates { return false }
   for earlier in reverse @first_leg..@last_leg {
+    invariant @is_sound(graph) and identical(@frontier(), (old self).frontier())
+
     (stop, leg) = (stops[earlier], earlier + 1)
     var arrivals = approaches.to(proof_only(network), proof_only(graph), stop)
     if stop == start { arrivals.push(fresh_state(start)) }
+    proof approaches_are_all_arrivals(@trip, graph, leg, arrivals)
     target = stops.get(leg) else finish
     if @is_fenced_in(network, graph, leg, arrivals, target, effort / candidates) {
       @first_leg = leg
+      @gates = proof_only(@frontier().settled)
+      proof cheapest.dropping_keeps_cover((old self).frontier(), leg)
       return true
     }
   }
@@ -299,20 +314,84 @@ fn Search.is_fenced_in(
   target: NodeId,
   effort: Size,
 ) -> Bool {
+  spec settled = (old self).frontier().settled
+
+  proved require @can_explore(network, graph, leg, target) and leg > @first_leg
+  proved require @is_sound(graph) and @is_in_order() and @frontier().is_closed()
+  proved require are_all_arrivals(@trip, graph, leg, arrivals)
+  proved require every state in arrivals { Int(state) < graph.states.size }
+  claim @is_sound(graph)
+  claim if result { is_fence(@trip, leg, settled) }
+
   var places = Set.of(arrivals.map(state => Place { leg, state }))
   for at in 0..effort {
-    if at == places.size { return true }
-    place = places.key_at(at)
-    if @is_outdone(place) { continue }
-    if graph.states[place.state].node == target { return false }
-    for move in graph.moves_from(place.state) {
-      if @place_after(network, proof_only(graph), place, move, target) is some(next) {
-        places.add(next)
-      }
+    invariant @is_sound(graph) and @knows(graph, leg, places) and at <= places.size
+    invariant every state in arrivals { @spots(places).has(Spot { leg, state, zones: [] }) }
+    invariant are_fenced(@trip, graph, settled, @spots(places), at)
+
+    if at == places.size {
+      proof settled_plans_are_a_fence(@trip, graph, leg, settled, arrivals, @spots(places))
+      return true
     }
+
+    place = places.key_at(at)
+    if @is_outdone(place) {
+      proof settled_place_is_outdone(self, graph, place)
+      continue
+    }
+
+    if graph.states[place.state].node == target { return false }
+    spec was = self
+    spec spots = @spots(places)
+    @add_next_places(network, graph, place, target, edit places)
+    proof leads_into_more(@trip, graph, spots, @spots(places))
+    proof more_zone_sets_keep_it_sound(was, self, graph)
   }
 
   false
+}
+
+fn Search.add_next_places(
+  edit self,
+  network: Network,
+  graph: StateGraph,
+  place: Place,
+  target: NodeId,
+  edit places: Set<Place>,
+) {
+  spec spot = spot_of(old @zone_sets, place)
+  spec spots = (old self).spots(old places)
+
+  proved require @can_explore(network, graph, place.leg, target)
+    and @knows(graph, place.leg, places)
+  proved require places.has(place) and graph.states[place.state].node != target
+  claim (old @zone_sets).is_prefix_of(@zone_sets) and @knows(graph, place.leg, places)
+  claim spots.is_prefix_of(@spots(places)) and spot.is_explored(@trip, graph, @spots(places))
+
+  proof states.moves_lead_to_targets(graph, network, place.state)
+  moves = graph.moves_from(place.state)
+  for done, move in moves {
+    invariant (old @zone_sets).is_prefix_of(@zone_sets) and @knows(graph, place.leg, places)
+    invariant spots.is_prefix_of(@spots(places))
+    invariant every at in 0..done {
+      spot.leads_into(@trip, graph, moves[at].edge, @spots(places))
+    }
+
+    spec earlier = @spots(places)
+    proof can_try_each_move(@trip, graph, spot, move)
+    prove spot_of(@zone_sets, place) == spot
+    found = @place_after(network, proof_only(graph), place, move, target)
+    prove @spots(places) == earlier
+    if found is some(next) {
+      places.add(next)
+      prove @spots(places).has(spot_of(@zone_sets, next))
+    }
+
+    prove spot.leads_into(@trip, graph, move.edge, @spots(places))
+    proof leads_into_more(@trip, graph, earlier, @spots(places))
+  }
+
+  proof moves_explore(@trip, graph, spot, @spots(places))
 }
 
 // Breaking ties by length keeps pointless loops of free edges out of a route.
@@ -443,7 +522,7 @@ fn Search.settle(edit self, graph: ProofOnly<StateGraph>, visit: Visit) -> Visit
   claim Int(result) == old @visits.size and identical(@visits, old @visits + [visit])
   claim @indexes_only_settled_visits()
   claim @is_sound(graph)
-  claim @is_in_order() and @has_settled_none_worse_than(visit)
+  claim @is_in_order() and @has_settled_none_worse_than(visit.plan)
   claim @is_extending(visit)
   claim @labels_left() < (old self).labels_left()
 

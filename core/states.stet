@@ -359,3 +359,13 @@ pub proof fn moves_are_right(
     finished_move_is_right(graph, network, at, start, route)
   }
 }
+
+pub proof fn moves_lead_to_targets(graph: StateGraph, network: Network, state: StateId) {
+  require graph.agrees_with(network), Int(state) < graph.states.size
+
+  claim every move in graph.moves_from(state) {
+    network.has_edge(move.edge)
+      and Int(move.target) < graph.states.size
+      and (move.is_banned or graph.is_target(Int(move.target)))
+  }
+}

@@ -1,7 +1,12 @@
 // Chooses where to serve each stop, along edges that a search has found.
 
-import ./networks { EdgeId, Network, NodeId }
-import ./routes { Plan, check_zones, is_legal_through, leg_start }
+part proofs/stops
+
+import ./networks { EdgeId, Network, NodeId, ZoneId }
+import ./routes {
+  Plan, are_no_later, boundary, check_zones, is_legal_through, leg_nodes, leg_start, passes_through,
+  respects_zones,
+}
 
 // Returns the earliest position for each stop that leaves the round legal. That isn't always the
 // first pass, since a later stay in a zone may need the stop.
@@ -19,36 +24,54 @@ pub fn earliest_positions(
   claim is_legal_through(network, start, stops, finish, Plan { edges, positions: result })
   claim every other: Plan {
     if other.edges == edges and is_legal_through(network, start, stops, finish, other) {
-      routes.are_no_later(result, other.positions)
+      are_no_later(result, other.positions)
     }
   }
 
   nodes = [start] + edges.map(edge => edge.to)
-  var positions = List.filled(stops.size, 0), leg = 0
-  while leg <= stops.size {
-    from = leg_start(positions, leg)
-    var to = edges.size
-    if leg < stops.size {
-      to = max(from, positions[leg])
-      to += nodes[to..].find(stops[leg]) else never
-      positions[leg] = to
-    }
-
-    if is_legal_leg(network, nodes[from..to + 1]) {
-      leg += 1
-    } else {
-      // The leg can't end any earlier, so it has to start later.
-      leg -= 1
-      positions[leg] += 1
+  prove nodes == routes.nodes_along(network, start, edges)
+  prove every other: Plan {
+    if other.edges == edges and is_legal_through(network, start, stops, finish, other) {
+      fits(network, nodes, stops, other.positions)
     }
   }
 
+  var positions = List.filled(stops.size, 0), leg = 0
+  while leg <= stops.size {
+    invariant 0 <= leg <= stops.size + 1 and is_lower_bound(network, nodes, stops, positions)
+    invariant every done in 0..leg { leg_fits(network, nodes, stops, positions, done) }
+    decreases (positions.sum(position => max(nodes.size - position, 0)), stops.size + 1 - leg)
+
+    from = leg_start(positions, leg)
+    spec before = positions
+    if leg < stops.size {
+      earliest = max(from, positions[leg])
+      prove any at in earliest..nodes.size { nodes[at] == stops[leg] }
+      positions[leg] = earliest + (nodes[earliest..].find(stops[leg]) else never)
+      prove is_lower_bound(network, nodes, stops, positions)
+    }
+
+    to = positions.get(leg) else edges.size
+    prove nodes[from..to + 1] == leg_nodes(nodes, positions, leg)
+    if is_legal_leg(network, nodes[from..to + 1]) {
+      proof earlier_legs_still_fit(network, nodes, stops, before, positions, leg)
+      leg += 1
+    } else {
+      // The leg can't end any earlier, so it has to start later.
+      proof has_to_start_later(network, nodes, stops, positions, leg)
+      leg -= 1
+      positions[leg] += 1
+      proof earlier_legs_still_fit(network, nodes, stops, before, positions, leg)
+    }
+  }
+
+  proof all_legs_fit(network, nodes, stops, positions)
   positions
 }
 
 fn is_legal_leg(network: Network, nodes: [NodeId]) -> Bool {
   proved require nodes.size > 0 and every node in nodes { network.has_node(node) }
-  claim result == routes.respects_zones(network, nodes)
+  claim result == respects_zones(network, nodes)
 
   check_zones(network, nodes, 0) catch _ { return false }
   true

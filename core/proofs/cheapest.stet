@@ -31,8 +31,57 @@ pub spec fn outdoes(trip: Trip, a: Plan, b: Plan) -> Bool {
     }
 }
 
-// The plans that a search has finished with, and those that it has yet to extend.
-pub spec data Frontier { trip: Trip, settled: List<Plan>, waiting: List<Plan> }
+// Every plan that gets to the end of this leg is outdone, somewhere on the way, by one of the
+// gates.
+pub spec fn is_fence(trip: Trip, leg: Int, gates: [Plan]) -> Bool {
+  opaque
+
+  every plan: Plan {
+    if has_driven(trip, plan, leg) { passes_a_gate(trip, leg, gates, plan) }
+  }
+}
+
+pub spec fn has_driven(trip: Trip, plan: Plan, leg: Int) -> Bool {
+  trip.is_viable(plan) and (plan.leg() > leg or (plan.leg() == leg and trip.is_at_target(plan)))
+}
+
+pub spec fn passes_a_gate(trip: Trip, leg: Int, gates: [Plan], plan: Plan) -> Bool {
+  decreases plan.step_count()
+
+  if plan.leg() < leg { return false }
+  if any gate in gates { outdoes(trip, gate, plan) } { return true }
+  plan.step_count() > 0 and passes_a_gate(trip, leg, gates, plan.shorter())
+}
+
+pub proof fn the_start_is_a_fence(trip: Trip) {
+  claim is_fence(trip, 0, [empty_plan()])
+
+  prove every plan: Plan { passes_a_gate(trip, 0, [empty_plan()], plan) } by {
+    passes_the_start(trip, plan)
+  }
+}
+
+proof fn passes_the_start(trip: Trip, plan: Plan) {
+  decreases plan.step_count()
+
+  claim passes_a_gate(trip, 0, [empty_plan()], plan)
+
+  if plan.step_count() > 0 {
+    passes_the_start(trip, plan.shorter())
+  } else {
+    prove plan == empty_plan()
+  }
+}
+
+// The plans that a search has finished with, and those that it has yet to extend. It ignores
+// the legs before `first_leg`, and begins that one from its `gates`.
+pub spec data Frontier {
+  trip: Trip,
+  first_leg: Int,
+  gates: List<Plan>,
+  settled: List<Plan>,
+  waiting: List<Plan>,
+}
 
 pub spec fn Frontier.has_outdone(self, plan: Plan) -> Bool {
   any known in @settled { outdoes(@trip, known, plan) }
@@ -43,7 +92,7 @@ pub spec fn Frontier.is_ahead_of(self, plan: Plan) -> Bool {
 }
 
 pub spec fn Frontier.covers(self, plan: Plan) -> Bool {
-  if @trip.is_viable(plan) { @has_outdone(plan) or @waiting.has(plan) }
+  if @trip.is_viable(plan) and plan.leg() >= @first_leg { @has_outdone(plan) or @waiting.has(plan) }
 }
 
 // No settled plan has made the trip, and no way to begin or to extend one has been missed.
@@ -51,7 +100,11 @@ pub spec fn Frontier.is_closed(self) -> Bool {
   @has_begun() and every known in @settled { @has_extended(known) }
 }
 
-pub spec fn Frontier.has_begun(self) -> Bool { @covers(empty_plan()) }
+pub spec fn Frontier.has_begun(self) -> Bool {
+  @first_leg <= @trip.stops.size
+    and is_fence(@trip, @first_leg, @gates)
+    and every gate in @gates { @trip.is_viable(gate) and @covers(gate) }
+}
 
 pub spec fn Frontier.has_extended(self, plan: Plan) -> Bool {
   @trip.is_viable(plan)
@@ -73,23 +126,27 @@ pub proof fn some_waiting_plan_is_no_worse(frontier: Frontier, plan: Plan) {
 pub proof fn has_passed_the_leg(frontier: Frontier, plan: Plan) {
   require frontier.is_closed(), frontier.waiting.size == 0, frontier.trip.ends_a_leg(plan)
 
-  claim any known in frontier.settled { known.leg() > plan.leg() }
+  claim plan.leg() < frontier.first_leg
+    or any known in frontier.settled { known.leg() > plan.leg() }
 
-  is_outdone_or_behind(frontier, plan)
+  if plan.leg() >= frontier.first_leg { is_outdone_or_behind(frontier, plan) }
   if frontier.settled.first_where(known => outdoes(frontier.trip, known, plan)) is some(known) {
     viable_with_a_stop(frontier.trip, known)
   }
 }
 
-proof fn is_outdone_or_behind(frontier: Frontier, plan: Plan) {
+pub proof fn is_outdone_or_behind(frontier: Frontier, plan: Plan) {
   spec trip = frontier.trip
 
   require frontier.is_closed(), trip.is_viable(plan)
+  require passes_a_gate(trip, frontier.first_leg, frontier.gates, plan)
   decreases plan.step_count()
 
   claim frontier.has_outdone(plan) or frontier.is_ahead_of(plan)
 
-  if plan.step_count() > 0 {
+  if frontier.gates.first_where(gate => outdoes(trip, gate, plan)) is some(gate) {
+    cover_carries_over(frontier, gate, plan)
+  } else {
     shorter = plan.shorter()
     shorter_is_viable(trip, plan)
     is_outdone_or_behind(frontier, shorter)
@@ -119,7 +176,7 @@ pub proof fn shorter_is_viable(trip: Trip, plan: Plan) {
 proof fn cover_carries_over(frontier: Frontier, a: Plan, b: Plan) {
   spec trip = frontier.trip
 
-  require trip.is_viable(a), frontier.covers(a), outdoes(trip, a, b)
+  require trip.is_viable(a), frontier.covers(a), outdoes(trip, a, b), b.leg() >= frontier.first_leg
 
   claim frontier.has_outdone(b) or frontier.is_ahead_of(b)
 
@@ -157,4 +214,11 @@ proof fn outdoing_is_transitive(trip: Trip, a: Plan, b: Plan, c: Plan) {
   require outdoes(trip, a, b), outdoes(trip, b, c)
 
   claim outdoes(trip, a, c)
+}
+
+pub proof fn dropping_keeps_cover(frontier: Frontier, leg: Int) {
+  require frontier.is_closed(), frontier.first_leg <= leg <= frontier.trip.stops.size
+  require is_fence(frontier.trip, leg, frontier.settled)
+
+  claim Frontier { ..frontier, first_leg: leg, gates: frontier.settled }.is_closed()
 }

@@ -72,7 +72,6 @@ pub proof fn legs_with_a_stop(nodes: [NodeId], positions: [Int]) {
   claim leg_nodes(nodes, more, more.size) == [nodes[nodes.size - 1]]
 }
 
-// A round with no stops is just a route.
 pub proof fn has_one_leg(network: Network, start: NodeId, finish: NodeId, plan: Plan) {
   claim is_legal_through(network, start, [], finish, plan)
     == (plan.leg() == 0 and is_legal_between(network, start, finish, plan.edges))

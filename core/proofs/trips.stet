@@ -28,7 +28,47 @@ pub spec fn Trip.is_made_by(self, plan: Plan) -> Bool {
 
 pub spec fn Trip.ends_a_leg(self, plan: Plan) -> Bool { @is_viable(plan) and @is_at_target(plan) }
 
-pub proof fn ending_a_leg_is_legal(trip: Trip, plan: Plan) {
+// The search's terms mean what those of core/rounds.stet do.
+pub proof fn trip_terms_agree(trip: Trip) {
+  claim every plan: Plan {
+    trip.ends_a_leg(plan)
+      == routes.covers_first_legs(trip.network, trip.start, trip.stops, trip.finish, plan)
+  } by {
+    ending_a_leg_is_legal(trip, plan)
+  }
+
+  claim every plan: Plan {
+    trip.is_made_by(plan)
+      == routes.is_legal_through(trip.network, trip.start, trip.stops, trip.finish, plan)
+  } by {
+    ending_a_leg_is_legal(trip, plan)
+  }
+}
+
+// A round with no stops is just a route.
+pub proof fn route_terms_agree(trip: Trip) {
+  require trip.stops.size == 0
+
+  claim every plan: Plan {
+    if trip.is_made_by(plan) {
+      routes.is_legal_between(trip.network, trip.start, trip.finish, plan.edges)
+    }
+  } by {
+    ending_a_leg_is_legal(trip, plan)
+    routes.has_one_leg(trip.network, trip.start, trip.finish, plan)
+  }
+
+  claim every edges: List<EdgeId> {
+    if routes.is_legal_between(trip.network, trip.start, trip.finish, edges) {
+      trip.is_made_by(Plan { edges, positions: [] })
+    }
+  } by {
+    ending_a_leg_is_legal(trip, Plan { edges, positions: [] })
+    routes.has_one_leg(trip.network, trip.start, trip.finish, Plan { edges, positions: [] })
+  }
+}
+
+proof fn ending_a_leg_is_legal(trip: Trip, plan: Plan) {
   claim trip.ends_a_leg(plan)
     == routes.covers_first_legs(trip.network, trip.start, trip.stops, trip.finish, plan)
   claim trip.is_made_by(plan)

@@ -6,7 +6,7 @@ spec fn Search.is_sound(self, graph: StateGraph) -> Bool {
   @zone_sets.size > 0
     and @is_settled_free.items.size == graph.states.size
     and @indexes_only_settled_visits()
-    and @last_leg <= @trip.stops.size
+    and @first_leg <= @last_leg <= @trip.stops.size
     and can_reach(@trip, @last_leg)
     and (every visit in @visits { @describes(graph, visit) })
     and every visit in @queue.items() { @describes(graph, visit) }
@@ -21,11 +21,7 @@ spec fn Search.describes(self, graph: StateGraph, visit: Visit) -> Bool {
 }
 
 spec fn Search.is_at(self, graph: StateGraph, place: Place, plan: Plan) -> Bool {
-  @trip.is_viable(plan)
-    and place.leg == plan.leg()
-    and graph.stands_for(@trip.network, place.state, @trip.start, plan.edges)
-    and Int(place.entered) < @zone_sets.size
-    and lists_entered(@trip, plan, @zone_sets[place.entered])
+  Int(place.entered) < @zone_sets.size and spot_of(@zone_sets, place).holds(@trip, graph, plan)
 }
 
 spec fn lists_entered(trip: Trip, plan: Plan, zones: [ZoneId]) -> Bool {
@@ -105,16 +101,18 @@ proof fn reaches_the_next_leg(trip: Trip, leg: Int, plan: Plan) {
 // Visits are settled from the best to the worst.
 spec fn Search.is_in_order(self) -> Bool {
   is_heap(@queue.items(), is_better)
-    and every visit in @queue.items() { @has_settled_none_worse_than(visit) }
+    and every visit in @queue.items() { @has_settled_none_worse_than(visit.plan) }
 }
 
-spec fn Search.has_settled_none_worse_than(self, visit: Visit) -> Bool {
-  every settled in @visits { is_no_worse(@trip, settled.plan, visit.plan) }
+spec fn Search.has_settled_none_worse_than(self, plan: Plan) -> Bool {
+  every settled in @visits { is_no_worse(@trip, settled.plan, plan) }
 }
 
 spec fn Search.frontier(self) -> Frontier {
   Frontier {
     trip: @trip,
+    first_leg: @first_leg,
+    gates: @gates,
     settled: @visits.map(visit => visit.plan),
     waiting: @queue.items().map(visit => visit.plan),
   }
@@ -122,7 +120,7 @@ spec fn Search.frontier(self) -> Frontier {
 
 // This visit was the best in the queue, and the frontier would be closed if it were put back.
 spec fn Search.has_just_taken(self, visit: Visit) -> Bool {
-  @has_settled_none_worse_than(visit)
+  @has_settled_none_worse_than(visit.plan)
     and (every waiting in @queue.items() { is_no_worse(@trip, visit.plan, waiting.plan) })
     and @frontier_with(visit).is_closed()
 }
@@ -139,23 +137,30 @@ spec fn Search.is_extending(self, visit: Visit) -> Bool {
     and every at in 0..@visits.size - 1 { @frontier().has_extended(@visits[at].plan) }
 }
 
-proof fn outdone_by_a_settled_plan(search: Search, graph: StateGraph, visit: Visit) {
-  require search.is_sound(graph),
-    search.describes(graph, visit),
-    search.has_settled_none_worse_than(visit)
+proof fn outdone_by_a_settled_plan(search: Search, graph: StateGraph, place: Place, plan: Plan) {
+  require search.is_sound(graph), search.is_at(graph, place, plan)
+  require search.has_settled_none_worse_than(plan)
 
-  claim if search.has_settled(visit.place) { search.frontier().has_outdone(visit.plan) }
+  claim if search.has_settled(place) { search.frontier().has_outdone(plan) }
 
   prove every rival in search.visits {
-    if search.is_as_free(rival.place, visit.place) { outdoes(search.trip, rival.plan, visit.plan) }
+    if search.is_as_free(rival.place, place) { outdoes(search.trip, rival.plan, plan) }
   } by {
-    unfold outdoes(search.trip, rival.plan, visit.plan)
+    unfold outdoes(search.trip, rival.plan, plan)
   }
+}
+
+proof fn more_zone_sets_keep_it_sound(was: Search, now: Search, graph: StateGraph) {
+  require was.is_sound(graph), was.zone_sets.is_prefix_of(now.zone_sets)
+  require identical(now, Search { ..was, zone_sets: now.zone_sets })
+
+  claim now.is_sound(graph)
 }
 
 proof fn settling_keeps_cover(was: Search, now: Search, visit: Visit) {
   require was.frontier_with(visit).is_closed(), identical(now.visits, was.visits + [visit])
   require identical(now.trip, was.trip), identical(now.queue, was.queue)
+  require now.first_leg == was.first_leg, identical(now.gates, was.gates)
 
   claim now.is_extending(visit)
 
@@ -173,9 +178,11 @@ proof fn only_exits_are_viable(frontier: Frontier, plan: Plan, moves: [Move]) {
 
   require trip.network.nodes.get(Int(trip.end(plan))) is some(node)
     and moves.map(move => move.edge) == node.exits
-  require every move in moves { frontier.covers(plan.with_edge(move.edge)) }
+  require plan.is_placed(), every move in moves { frontier.covers(plan.with_edge(move.edge)) }
 
-  claim every edge: EdgeId { frontier.covers(plan.with_edge(edge)) }
+  claim every edge: EdgeId { frontier.covers(plan.with_edge(edge)) } by {
+    viable_with_one_more(trip, plan, edge)
+  }
 }
 
 spec fn Place.number(self, state_count: Int) -> Int { state_number(state_count, @leg, Int(@state)) }

@@ -1,0 +1,116 @@
+// Why putting a stop off only when it has to be finds the earliest positions.
+
+part of stops
+
+// These are legal positions for the stops, along these nodes.
+spec fn fits(network: Network, nodes: [NodeId], stops: [NodeId], positions: [Int]) -> Bool {
+  routes.are_placed(positions, nodes.size - 1)
+    and routes.serves(nodes, stops, positions)
+    and routes.legs_respect_zones(network, nodes, positions)
+}
+
+spec fn leg_fits(
+  network: Network,
+  nodes: [NodeId],
+  stops: [NodeId],
+  positions: [Int],
+  leg: Int,
+) -> Bool {
+  opaque
+
+  to = boundary(positions, nodes.size - 1, leg + 1)
+  0 <= boundary(positions, nodes.size - 1, leg) <= to < nodes.size
+    and (if stops.get(leg) is some(stop) { nodes[to] == stop })
+    and respects_zones(network, leg_nodes(nodes, positions, leg))
+}
+
+// There are legal positions, and none is earlier than these.
+spec fn is_lower_bound(
+  network: Network,
+  nodes: [NodeId],
+  stops: [NodeId],
+  positions: [Int],
+) -> Bool {
+  positions.size == stops.size
+    and (every position in positions { 0 <= position < nodes.size })
+    and (any other: Plan { fits(network, nodes, stops, other.positions) })
+    and every other: Plan {
+      if fits(network, nodes, stops, other.positions) { are_no_later(positions, other.positions) }
+    }
+}
+
+proof fn earlier_legs_still_fit(
+  network: Network,
+  nodes: [NodeId],
+  stops: [NodeId],
+  was: [Int],
+  now: [Int],
+  leg: Int,
+) {
+  require was.size == now.size, every stop, position in now { stop >= leg or position == was[stop] }
+  require every done in 0..leg { leg_fits(network, nodes, stops, was, done) }
+
+  claim every done in 0..leg { leg_fits(network, nodes, stops, now, done) } by {
+    prove leg_nodes(nodes, now, done) == leg_nodes(nodes, was, done)
+    unfold leg_fits(network, nodes, stops, was, done)
+  }
+}
+
+proof fn has_to_start_later(
+  network: Network,
+  nodes: [NodeId],
+  stops: [NodeId],
+  positions: [Int],
+  leg: Int,
+) {
+  require 0 <= leg <= stops.size, is_lower_bound(network, nodes, stops, positions)
+  require not respects_zones(network, leg_nodes(nodes, positions, leg))
+
+  claim leg > 0
+    and is_lower_bound(
+      network,
+      nodes,
+      stops,
+      positions.with_item_at(leg - 1, positions[leg - 1] + 1),
+    )
+
+  last = nodes.size - 1
+  prove every other: Plan {
+    if fits(network, nodes, stops, other.positions) {
+      boundary(positions, last, leg) < boundary(other.positions, last, leg)
+    }
+  } by {
+    if boundary(positions, last, leg) == boundary(other.positions, last, leg) {
+      a_prefix_respects_zones(
+        network,
+        leg_nodes(nodes, positions, leg),
+        leg_nodes(nodes, other.positions, leg),
+      )
+    }
+  }
+}
+
+proof fn a_prefix_respects_zones(network: Network, prefix: [NodeId], nodes: [NodeId]) {
+  require prefix.is_prefix_of(nodes), respects_zones(network, nodes)
+
+  claim every zone: ZoneId { not passes_through(network, zone, prefix) }
+}
+
+proof fn all_legs_fit(network: Network, nodes: [NodeId], stops: [NodeId], positions: [Int]) {
+  require positions.size == stops.size
+  require every leg in 0..=stops.size { leg_fits(network, nodes, stops, positions, leg) }
+
+  claim fits(network, nodes, stops, positions)
+
+  prove every stop, position in positions {
+    nodes.get(position) == stops[stop] and (stop == 0 or positions[stop - 1] <= position)
+  } by {
+    unfold leg_fits(network, nodes, stops, positions, stop)
+  }
+
+  prove every leg in 0..=stops.size {
+    respects_zones(network, leg_nodes(nodes, positions, leg))
+  } by {
+    unfold leg_fits(network, nodes, stops, positions, leg)
+  }
+}
