@@ -113,6 +113,11 @@ pub fn Router.cheapest_round(self, start: NodeId, stops: [NodeId], finish: NodeI
       and routes.is_accurate_round(@network, start, result)
   }
 
+  // Stops never let through traffic into a zone.
+  claim if succeeds {
+    routes.stays_only_to_stop(@network, result.route.nodes, result.positions)
+  }
+
   // If any legal round serves the stops, the answer isn't NoRound, and that round is no better.
   claim every other: routes.Plan {
     if routes.is_legal_through(@network, start, stops, finish, other) {
@@ -158,6 +163,11 @@ pub fn Router.cheapest_round(self, start: NodeId, stops: [NodeId], finish: NodeI
   proof trips.trip_terms_agree(Trip { network: @network, start, stops, finish })
   edges = search.cheapest_edges(@network, @graph, @approaches, start, stops, finish)
   positions = earliest_positions(@network, start, stops, proof_only(finish), edges)
+  proof routes.legal_legs_stay_only_to_stop(
+    @network,
+    routes.nodes_along(@network, start, edges),
+    positions,
+  )
   @assess_round(start, edges, positions) catch Violation(_) { never }
 }
 

@@ -231,6 +231,27 @@ pub spec fn boundary(positions: [Int], edge_count: Int, leg_count: Int) -> Int {
   }
 }
 
+// Whenever the route is outside a zone, later inside it and later still outside it again, it serves
+// a stop in between. So each stay in a zone has the start, a stop or the finish in it.
+pub spec fn stays_only_to_stop(network: Network, nodes: [NodeId], positions: [Int]) -> Bool {
+  every zone: ZoneId {
+    every to in 0..nodes.size {
+      every from in 0..to {
+        if dips_into(network, zone, nodes, from, to) {
+          any position in positions { from < position < to }
+        }
+      }
+    }
+  }
+}
+
+spec fn dips_into(network: Network, zone: ZoneId, nodes: [NodeId], from: Int, to: Int) -> Bool {
+  0 <= from < to < nodes.size
+    and not is_in(network, zone, nodes[from])
+    and not is_in(network, zone, nodes[to])
+    and any at in from..to { is_in(network, zone, nodes[at]) }
+}
+
 // The round's route is accurate, and so are the costs of its legs, which add up to the route's.
 pub spec fn is_accurate_round(network: Network, start: NodeId, round: Round) -> Bool {
   is_accurate(network, start, round.route)

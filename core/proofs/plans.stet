@@ -76,3 +76,44 @@ pub proof fn has_one_leg(network: Network, start: NodeId, finish: NodeId, plan: 
   claim is_legal_through(network, start, [], finish, plan)
     == (plan.leg() == 0 and is_legal_between(network, start, finish, plan.edges))
 }
+
+pub proof fn legal_legs_stay_only_to_stop(network: Network, nodes: [NodeId], positions: [Int]) {
+  require are_placed(positions, nodes.size - 1), legs_respect_zones(network, nodes, positions)
+
+  claim stays_only_to_stop(network, nodes, positions)
+
+  prove every zone: ZoneId {
+    every to in 0..nodes.size {
+      every from in 0..to {
+        if dips_into(network, zone, nodes, from, to) {
+          any position in positions { from < position < to }
+        }
+      }
+    }
+  } by {
+    a_dip_has_a_stop(network, zone, nodes, positions, from, to)
+  }
+}
+
+// Otherwise all of it would be in one leg.
+proof fn a_dip_has_a_stop(
+  network: Network,
+  zone: ZoneId,
+  nodes: [NodeId],
+  positions: [Int],
+  from: Int,
+  to: Int,
+) {
+  require are_placed(positions, nodes.size - 1), legs_respect_zones(network, nodes, positions)
+  require dips_into(network, zone, nodes, from, to)
+
+  claim any position in positions { from < position < to }
+
+  leg = positions.find_where(position => position > from) else positions.size
+  first = boundary(positions, nodes.size - 1, leg)
+  if boundary(positions, nodes.size - 1, leg + 1) >= to {
+    part = leg_nodes(nodes, positions, leg)
+    prove every at in from..=to { part[at - first] == nodes[at] }
+    prove passes_through(network, zone, part)
+  }
+}
