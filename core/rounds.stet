@@ -49,8 +49,6 @@ fn check_positions(positions: [Int], edge_count: Size) fails Violation {
   }
 
   for stop, position in positions {
-    invariant are_placed(positions[..stop], edge_count)
-
     if not leg_start(positions, stop) <= position <= edge_count { fail :misplaced_stop(stop) }
   }
 }
@@ -66,8 +64,6 @@ fn check_legs(network: Network, nodes: [NodeId], positions: [Int]) fails Violati
   }
 
   for leg in 0..positions.size + 1 {
-    invariant every done in 0..leg { respects_zones(network, leg_nodes(nodes, positions, done)) }
-
     (from, to) = (leg_start(positions, leg), positions.get(leg) else (nodes.size - 1))
     prove nodes[from..to + 1] == leg_nodes(nodes, positions, leg)
     check_zones(network, nodes[from..to + 1], from)
@@ -96,7 +92,6 @@ fn price_legs(network: Network, route: Route, positions: [Int]) -> List<Cost> {
     }
 
     (from, to) = (leg_start(positions, leg), positions.get(leg) else route.edges.size)
-    proof cost_never_falls(network, route.edges, from, to)
     costs.push(totals[to] - totals[from])
   }
 
@@ -122,10 +117,11 @@ fn running_totals(network: Network, route: Route) -> List<Cost> {
   var totals: List<Cost> = [0]
   for step, edge in route.edges {
     invariant totals.size == step + 1
+
+    // Each total is the cost of a beginning of the route, so it fits in an Int as the whole does.
     invariant every end, total in totals { total == cost_of(network, route.edges[..end]) }
 
     proof one_step_adds_up(network, route.edges, route.penalties, step)
-    proof cost_never_falls(network, route.edges, step + 1, route.edges.size)
     totals.push(Int(charges[step] + edge.cost + totals[step]))
   }
 

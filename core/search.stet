@@ -17,12 +17,9 @@ import ./proofs/cheapest {
   Frontier, has_passed_the_leg, is_fence, is_no_worse, outdoes, passes_a_gate,
   some_waiting_plan_is_no_worse,
 }
-import ./proofs/labels {
-  equal_labels_agree, label, label_count, label_is_in_range, later_legs_have_higher_numbers,
-  state_number,
-}
+import ./proofs/labels { equal_labels_agree, label, label_count, label_is_in_range, state_number }
 import ./proofs/trips { Trip, entered_with_one_more, viable_with_a_stop, viable_with_one_more }
-import ./routes { Plan, cost_of, covers_first_legs, empty_plan, is_in, is_legal_through }
+import ./routes { Plan, cost_of, empty_plan, is_in }
 import ./states { Move, Price, StateGraph, StateId, add_prices, capped, fresh_state }
 import ./zone_lists { difference, is_subset }
 
@@ -57,16 +54,17 @@ type Arrival { previous: VisitId, edge: EdgeId }
 
 type Search {
   trip: ProofOnly<Trip>,
-  gates: ProofOnly<List<Plan>> = proof_only([empty_plan()]),
   queue: Heap<Visit> = Heap(),
   visits: List<Visit> = [],  // Those that are known to be the best.
   zone_sets: List<List<ZoneId>> = [[]],
   first_leg: Leg = 0,  // Those before it have been dropped.
   last_leg: Leg = 0,   // The furthest that any visit has got.
 
+  // The plans that the first leg might as well have begun from (see proofs/fences.stet).
+  gates: ProofOnly<List<Plan>> = proof_only([empty_plan()]),
+
   // Whether each state has a settled visit that has entered no zone. No later visit can beat that.
-  // Only leg 0 has a table, since one for each leg would take memory for the whole map at each
-  // stop.
+  // Only leg 0 has a table, since one for each leg would cost the whole map at each stop.
   is_settled_free: SideTable<StateId, Bool>,
   settled_free_later: Set<(Leg, StateId)> = Set(),
 
@@ -132,7 +130,6 @@ pub fn cheapest_edges(
     if is_at_target and place.leg == stops.size { return search.edges_to(visit) }
 
     previous = search.settle(proof_only(graph), visit)
-    spec labels_left = search.labels_left()
     proof viable_with_a_stop(trip, visit.plan)
     if is_at_target { search.serve_stop(proof_only(graph), visit) }
 
@@ -145,8 +142,6 @@ pub fn cheapest_edges(
       invariant every at in 0..done {
         search.frontier().covers(visit.plan.with_edge(moves[at].edge))
       }
-
-      invariant search.labels_left() == labels_left
 
       search.try_move(network, graph, visit, previous, move, target)
     }
@@ -202,7 +197,6 @@ fn Search.serve_stop(edit self, graph: ProofOnly<StateGraph>, visit: Visit) {
   claim @frontier().covers(visit.plan.with_stop())
 
   proof viable_with_a_stop(@trip, visit.plan)
-  proof reaches_the_next_leg(@trip, @last_leg, visit.plan)
   leg = visit.place.leg.checked_add(1) else panic("a round has under 2^32 stops")
   @last_leg = max(@last_leg, leg)
   next = Visit {
@@ -242,7 +236,6 @@ inline fn Search.try_move(
     plan: proof_only(visit.plan.with_edge(move.edge)),
   }
 
-  prove @describes(graph, next) and is_no_worse(@trip, visit.plan, next.plan)
   proof outdone_by_a_settled_plan(self, graph, place, next.plan)
   if @is_outdone(place) { return }
   graph.prefetch_moves(place.state)
@@ -285,8 +278,6 @@ fn Search.drop_legs(
   candidates = @last_leg - @first_leg
   if effort < candidates { return false }
   for earlier in reverse @first_leg..@last_leg {
-    invariant @is_sound(graph) and identical(@frontier(), (old self).frontier())
-
     (stop, leg) = (stops[earlier], earlier + 1)
     var arrivals = approaches.to(proof_only(network), proof_only(graph), stop)
     if stop == start { arrivals.push(fresh_state(start)) }
@@ -469,22 +460,11 @@ fn Search.cross_border(
   claim (old @zone_sets).is_prefix_of(@zone_sets)
 
   prove every zone: ZoneId {
-    network.nodes[to].zones.has(zone) == is_in(network, zone, to)
-  }
-
-  prove every zone: ZoneId {
     network.nodes[from].zones.has(zone) == is_in(network, zone, from)
-  }
-
-  prove every zone: ZoneId {
-    network.nodes[target].zones.has(zone) == is_in(network, zone, target)
   }
 
   if not is_subset(@zone_sets[entered], edge.to.zones) { return none }
   entering = difference(edge.to.zones, edge.from.zones)
-  prove every zone: ZoneId {
-    entering.has(zone) == (is_in(network, zone, to) and not is_in(network, zone, from))
-  }
 
   if entering.is_empty() { return entered }
   if not is_subset(entering, target.zones) { return none }

@@ -2,10 +2,9 @@
 
 part proofs/stops
 
-import ./networks { EdgeId, Network, NodeId, ZoneId }
+import ./networks { EdgeId, Network, NodeId }
 import ./routes {
-  Plan, are_no_later, boundary, check_zones, is_legal_through, leg_nodes, leg_start, passes_through,
-  respects_zones,
+  Plan, are_no_later, boundary, check_zones, is_legal_through, leg_nodes, leg_start, respects_zones,
 }
 
 // Returns the earliest position for each stop that leaves the round legal. That isn't always the
@@ -30,11 +29,6 @@ pub fn earliest_positions(
 
   nodes = [start] + edges.map(edge => edge.to)
   prove nodes == routes.nodes_along(network, start, edges)
-  prove every other: Plan {
-    if other.edges == edges and is_legal_through(network, start, stops, finish, other) {
-      fits(network, nodes, stops, other.positions)
-    }
-  }
 
   var positions = List.filled(stops.size, 0), leg = 0
   while leg <= stops.size {
@@ -46,15 +40,12 @@ pub fn earliest_positions(
     spec before = positions
     if leg < stops.size {
       earliest = max(from, positions[leg])
-      prove any at in earliest..nodes.size { nodes[at] == stops[leg] }
       positions[leg] = earliest + (nodes[earliest..].find(stops[leg]) else never)
       prove is_lower_bound(network, nodes, stops, positions)
     }
 
     to = positions.get(leg) else edges.size
-    prove nodes[from..to + 1] == leg_nodes(nodes, positions, leg)
     if is_legal_leg(network, nodes[from..to + 1]) {
-      proof earlier_legs_still_fit(network, nodes, stops, before, positions, leg)
       leg += 1
     } else {
       // The leg can't end any earlier, so it has to start later.

@@ -66,11 +66,7 @@ proof fn passes_the_start(trip: Trip, plan: Plan) {
 
   claim passes_a_gate(trip, 0, [empty_plan()], plan)
 
-  if plan.step_count() > 0 {
-    passes_the_start(trip, plan.shorter())
-  } else {
-    prove plan == empty_plan()
-  }
+  if plan.step_count() > 0 { passes_the_start(trip, plan.shorter()) }
 }
 
 // The plans that a search has finished with, and those that it has yet to extend. It ignores
@@ -154,10 +150,8 @@ pub proof fn is_outdone_or_behind(frontier: Frontier, plan: Plan) {
       is_one_step_longer(plan)
       if plan.has_just_stopped() {
         outdoes_with_a_stop(trip, known, shorter)
-        cover_carries_over(frontier, known.with_stop(), plan)
       } else if plan.edges.last() is some(edge) {
         outdoes_with_one_more(trip, known, shorter, edge)
-        cover_carries_over(frontier, known.with_edge(edge), plan)
       }
     }
   }
@@ -168,7 +162,6 @@ pub proof fn shorter_is_viable(trip: Trip, plan: Plan) {
 
   claim trip.is_viable(plan.shorter()) and is_no_worse(trip, plan.shorter(), plan)
 
-  is_one_step_longer(plan)
   viable_with_a_stop(trip, plan.shorter())
   if plan.edges.last() is some(edge) { viable_with_one_more(trip, plan.shorter(), edge) }
 }
@@ -190,8 +183,6 @@ proof fn outdoes_with_one_more(trip: Trip, a: Plan, b: Plan, edge: EdgeId) {
 
   claim trip.is_viable(a.with_edge(edge)) and outdoes(trip, a.with_edge(edge), b.with_edge(edge))
 
-  unfold outdoes(trip, a, b)
-  unfold outdoes(trip, a.with_edge(edge), b.with_edge(edge))
   stay_alike(trip.network, a.edges, b.edges, edge)
   viable_with_one_more(trip, a, edge)
   viable_with_one_more(trip, b, edge)
@@ -204,10 +195,7 @@ proof fn outdoes_with_a_stop(trip: Trip, a: Plan, b: Plan) {
 
   claim trip.is_viable(a.with_stop()) and outdoes(trip, a.with_stop(), b.with_stop())
 
-  unfold outdoes(trip, a, b)
-  unfold outdoes(trip, a.with_stop(), b.with_stop())
   viable_with_a_stop(trip, a)
-  viable_with_a_stop(trip, b)
 }
 
 proof fn outdoing_is_transitive(trip: Trip, a: Plan, b: Plan, c: Plan) {

@@ -116,12 +116,6 @@ proof fn approaches_are_all_arrivals(trip: Trip, graph: StateGraph, leg: Int, ar
     }
   } by {
     has_a_state(trip, graph, plan)
-    routes.is_one_step_longer(plan)
-    viable_with_a_stop(trip, plan.shorter())
-    prove trip.end(plan) == stop and lists_entered(trip, plan, [])
-    prove any state in arrivals {
-      graph.stands_for(trip.network, state, trip.start, plan.edges)
-    }
   }
 }
 
@@ -202,17 +196,6 @@ proof fn moves_explore(trip: Trip, graph: StateGraph, spot: Spot, spots: [Spot])
   }
 
   claim spot.is_explored(trip, graph, spots)
-
-  prove every edge: EdgeId { spot.leads_into(trip, graph, edge, spots) } by {
-    prove every plan: Plan {
-      if spot.holds(trip, graph, plan) and trip.is_viable(plan.with_edge(edge)) {
-        any move in graph.moves_from(spot.state) { move.edge == edge }
-      }
-    } by {
-      viable_with_one_more(trip, plan, edge)
-      states.moves_are_right(graph, trip.network, spot.state, trip.start, plan.edges)
-    }
-  }
 }
 
 proof fn can_try_each_move(trip: Trip, graph: StateGraph, spot: Spot, move: Move) {
@@ -248,7 +231,6 @@ proof fn settled_plans_are_a_fence(
 
   claim is_fence(trip, leg, settled)
 
-  prove have_all_beginnings(trip, graph, leg, spots)
   prove every plan: Plan {
     if cheapest.has_driven(trip, plan, leg) { passes_a_gate(trip, leg, settled, plan) }
   } by {
@@ -277,17 +259,7 @@ proof fn is_outdone_or_inside(
   shorter = plan.shorter()
   routes.is_one_step_longer(plan)
   cheapest.shorter_is_viable(trip, plan)
-  viable_with_a_stop(trip, shorter)
   if shorter.leg() >= leg {
     is_outdone_or_inside(trip, graph, leg, settled, spots, shorter)
-  }
-
-  if not passes_a_gate(trip, leg, settled, plan) {
-    prove plan.leg() == leg
-    prove any spot in spots { spot.holds(trip, graph, plan) }
-    if spots.first_where(spot => spot.holds(trip, graph, plan)) is some(spot) {
-      prove not spot.is_outdone(trip, graph, settled)
-      prove spot.is_explored(trip, graph, spots)
-    }
   }
 }

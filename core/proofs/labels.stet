@@ -12,21 +12,6 @@ pub spec fn state_number(state_count: Int, leg: Int, state: Int) -> Int {
   leg * state_count + state
 }
 
-pub proof fn later_legs_have_higher_numbers(
-  count: Int,
-  leg: Int,
-  state: Int,
-  later: Int,
-  other: Int,
-) {
-  require 0 <= leg <= later, 0 <= state < count, 0 <= other
-
-  spec number = state_number(count, leg, state)
-  claim number >= 0
-  claim if leg < later { number < state_number(count, later, other) }
-  claim if state != other { number != state_number(count, leg, other) }
-}
-
 // The state's number, followed by a binary digit for each of the first `zone_count` zones.
 pub spec fn label(trip: Trip, state: Int, plan: Plan, zone_count: Int) -> Int {
   if zone_count <= 0 { return state }

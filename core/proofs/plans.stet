@@ -60,18 +60,6 @@ pub proof fn legs_with_one_more(nodes: [NodeId], positions: [Int], next: NodeId)
   claim leg_nodes(nodes, positions, last).last() == nodes.last()
 }
 
-pub proof fn legs_with_a_stop(nodes: [NodeId], positions: [Int]) {
-  spec more = positions + [nodes.size - 1]
-
-  require nodes.size > 0
-
-  claim every leg in 0..=positions.size {
-    leg_nodes(nodes, more, leg) == leg_nodes(nodes, positions, leg)
-  }
-
-  claim leg_nodes(nodes, more, more.size) == [nodes[nodes.size - 1]]
-}
-
 pub proof fn has_one_leg(network: Network, start: NodeId, finish: NodeId, plan: Plan) {
   claim is_legal_through(network, start, [], finish, plan)
     == (plan.leg() == 0 and is_legal_between(network, start, finish, plan.edges))
@@ -108,12 +96,4 @@ proof fn a_dip_has_a_stop(
   require dips_into(network, zone, nodes, from, to)
 
   claim any position in positions { from < position < to }
-
-  leg = positions.find_where(position => position > from) else positions.size
-  first = boundary(positions, nodes.size - 1, leg)
-  if boundary(positions, nodes.size - 1, leg + 1) >= to {
-    part = leg_nodes(nodes, positions, leg)
-    prove every at in from..=to { part[at - first] == nodes[at] }
-    prove passes_through(network, zone, part)
-  }
 }

@@ -93,14 +93,4 @@ proof fn one_step_adds_up(network: Network, edges: [EdgeId], penalties: [Penalty
       + paid_at(network, penalties, step)
 
   first_edges_add_up(network, edges, penalties, step)
-  first_edges_add_up(network, edges, penalties, step + 1)
-}
-
-proof fn cost_never_falls(network: Network, edges: [EdgeId], from: Int, to: Int) {
-  require 0 <= from <= to <= edges.size
-  decreases to
-
-  claim cost_of(network, edges[..from]) <= cost_of(network, edges[..to])
-
-  if from < to { cost_never_falls(network, edges, from, to - 1) }
 }

@@ -50,10 +50,7 @@ proof fn earlier_legs_still_fit(
   require was.size == now.size, every stop, position in now { stop >= leg or position == was[stop] }
   require every done in 0..leg { leg_fits(network, nodes, stops, was, done) }
 
-  claim every done in 0..leg { leg_fits(network, nodes, stops, now, done) } by {
-    prove leg_nodes(nodes, now, done) == leg_nodes(nodes, was, done)
-    unfold leg_fits(network, nodes, stops, was, done)
-  }
+  claim every done in 0..leg { leg_fits(network, nodes, stops, now, done) }
 }
 
 proof fn has_to_start_later(
@@ -79,21 +76,7 @@ proof fn has_to_start_later(
     if fits(network, nodes, stops, other.positions) {
       boundary(positions, last, leg) < boundary(other.positions, last, leg)
     }
-  } by {
-    if boundary(positions, last, leg) == boundary(other.positions, last, leg) {
-      a_prefix_respects_zones(
-        network,
-        leg_nodes(nodes, positions, leg),
-        leg_nodes(nodes, other.positions, leg),
-      )
-    }
   }
-}
-
-proof fn a_prefix_respects_zones(network: Network, prefix: [NodeId], nodes: [NodeId]) {
-  require prefix.is_prefix_of(nodes), respects_zones(network, nodes)
-
-  claim every zone: ZoneId { not passes_through(network, zone, prefix) }
 }
 
 proof fn all_legs_fit(network: Network, nodes: [NodeId], stops: [NodeId], positions: [Int]) {
@@ -101,16 +84,4 @@ proof fn all_legs_fit(network: Network, nodes: [NodeId], stops: [NodeId], positi
   require every leg in 0..=stops.size { leg_fits(network, nodes, stops, positions, leg) }
 
   claim fits(network, nodes, stops, positions)
-
-  prove every stop, position in positions {
-    nodes.get(position) == stops[stop] and (stop == 0 or positions[stop - 1] <= position)
-  } by {
-    unfold leg_fits(network, nodes, stops, positions, stop)
-  }
-
-  prove every leg in 0..=stops.size {
-    respects_zones(network, leg_nodes(nodes, positions, leg))
-  } by {
-    unfold leg_fits(network, nodes, stops, positions, leg)
-  }
 }

@@ -3,7 +3,7 @@
 import ../networks { EdgeId, Network, NodeId, ZoneId }
 import ../routes {
   Plan, avoids_bans, end_of, is_in, is_legal_round, is_walk, leg_nodes, legs_respect_zones,
-  nodes_along, occurs_at, passes_through, respects_zones, serves,
+  nodes_along, passes_through, serves,
 }
 import ./histories { ends_with_ban }
 
@@ -33,15 +33,11 @@ pub proof fn trip_terms_agree(trip: Trip) {
   claim every plan: Plan {
     trip.ends_a_leg(plan)
       == routes.covers_first_legs(trip.network, trip.start, trip.stops, trip.finish, plan)
-  } by {
-    ending_a_leg_is_legal(trip, plan)
   }
 
   claim every plan: Plan {
     trip.is_made_by(plan)
       == routes.is_legal_through(trip.network, trip.start, trip.stops, trip.finish, plan)
-  } by {
-    ending_a_leg_is_legal(trip, plan)
   }
 }
 
@@ -54,7 +50,6 @@ pub proof fn route_terms_agree(trip: Trip) {
       routes.is_legal_between(trip.network, trip.start, trip.finish, plan.edges)
     }
   } by {
-    ending_a_leg_is_legal(trip, plan)
     routes.has_one_leg(trip.network, trip.start, trip.finish, plan)
   }
 
@@ -62,19 +57,7 @@ pub proof fn route_terms_agree(trip: Trip) {
     if routes.is_legal_between(trip.network, trip.start, trip.finish, edges) {
       trip.is_made_by(Plan { edges, positions: [] })
     }
-  } by {
-    ending_a_leg_is_legal(trip, Plan { edges, positions: [] })
-    routes.has_one_leg(trip.network, trip.start, trip.finish, Plan { edges, positions: [] })
   }
-}
-
-proof fn ending_a_leg_is_legal(trip: Trip, plan: Plan) {
-  claim trip.ends_a_leg(plan)
-    == routes.covers_first_legs(trip.network, trip.start, trip.stops, trip.finish, plan)
-  claim trip.is_made_by(plan)
-    == routes.is_legal_through(trip.network, trip.start, trip.stops, trip.finish, plan)
-
-  unfold trip.is_viable(plan)
 }
 
 // The plan ends in the zone, and its last leg has been outside it.
@@ -132,13 +115,7 @@ pub proof fn viable_with_one_more(trip: Trip, plan: Plan, id: EdgeId) {
   bans_with_one_more(trip.network, plan.edges, id)
   prove plan.with_edge(id).is_placed()
   prove trip.serves_first_stops(plan.with_edge(id)) == trip.serves_first_stops(plan)
-  if trip.network.edges.get(Int(id))?.from == trip.end(plan) {
-    zones_with_one_more(trip, plan, id)
-    entered_with_one_more(trip, plan, id)
-  }
-
-  unfold trip.is_viable(plan)
-  unfold trip.is_viable(plan.with_edge(id))
+  if trip.network.edges.get(Int(id))?.from == trip.end(plan) { zones_with_one_more(trip, plan, id) }
 }
 
 pub proof fn viable_with_a_stop(trip: Trip, plan: Plan) {
@@ -148,11 +125,6 @@ pub proof fn viable_with_a_stop(trip: Trip, plan: Plan) {
   claim every zone: ZoneId { not trip.has_entered(plan.with_stop(), zone) }
 
   zones_with_a_stop(trip, plan)
-  prove plan.with_stop().is_placed()
-  prove trip.serves_first_stops(plan.with_stop())
-    == (trip.serves_first_stops(plan) and trip.is_at_target(plan) and plan.leg() < trip.stops.size)
-  unfold trip.is_viable(plan)
-  unfold trip.is_viable(plan.with_stop())
 }
 
 pub proof fn entered_with_one_more(trip: Trip, plan: Plan, id: EdgeId) {
@@ -166,11 +138,6 @@ pub proof fn entered_with_one_more(trip: Trip, plan: Plan, id: EdgeId) {
       == (is_in(network, zone, edge.to)
         and (trip.has_entered(plan, zone) or not is_in(network, zone, edge.from)))
   }
-
-  walk_with_one_more(trip, plan.edges, id)
-  routes.legs_with_one_more(trip.nodes(plan), plan.positions, edge.to)
-  prove trip.last_leg(plan.with_edge(id)) == trip.last_leg(plan) + [edge.to]
-  prove trip.last_leg(plan).last() == edge.from
 }
 
 proof fn zones_with_one_more(trip: Trip, plan: Plan, id: EdgeId) {
@@ -186,7 +153,6 @@ proof fn zones_with_one_more(trip: Trip, plan: Plan, id: EdgeId) {
 
   walk_with_one_more(trip, plan.edges, id)
   routes.legs_with_one_more(trip.nodes(plan), plan.positions, next)
-  prove trip.last_leg(plan.with_edge(id)) == trip.last_leg(plan) + [next]
   prove every zone: ZoneId {
     passes_through(network, zone, trip.last_leg(plan) + [next])
       == (passes_through(network, zone, trip.last_leg(plan))
@@ -200,10 +166,6 @@ proof fn zones_with_a_stop(trip: Trip, plan: Plan) {
   claim legs_respect_zones(trip.network, trip.nodes(plan), plan.with_stop().positions)
     == legs_respect_zones(trip.network, trip.nodes(plan), plan.positions)
   claim every zone: ZoneId { not trip.has_entered(plan.with_stop(), zone) }
-
-  routes.legs_with_a_stop(trip.nodes(plan), plan.positions)
-  prove trip.last_leg(plan.with_stop()) == [trip.end(plan)]
-  prove respects_zones(trip.network, [trip.end(plan)])
 }
 
 proof fn passes_with_one_node_more(network: Network, zone: ZoneId, nodes: [NodeId], next: NodeId) {

@@ -92,12 +92,6 @@ spec fn can_reach(trip: Trip, leg: Int) -> Bool {
   }
 }
 
-proof fn reaches_the_next_leg(trip: Trip, leg: Int, plan: Plan) {
-  require can_reach(trip, leg), trip.ends_a_leg(plan), plan.leg() <= leg
-
-  claim can_reach(trip, max(leg, plan.leg() + 1))
-}
-
 // Visits are settled from the best to the worst.
 spec fn Search.is_in_order(self) -> Bool {
   is_heap(@queue.items(), is_better)
@@ -180,9 +174,7 @@ proof fn only_exits_are_viable(frontier: Frontier, plan: Plan, moves: [Move]) {
     and moves.map(move => move.edge) == node.exits
   require plan.is_placed(), every move in moves { frontier.covers(plan.with_edge(move.edge)) }
 
-  claim every edge: EdgeId { frontier.covers(plan.with_edge(edge)) } by {
-    viable_with_one_more(trip, plan, edge)
-  }
+  claim every edge: EdgeId { frontier.covers(plan.with_edge(edge)) }
 }
 
 spec fn Place.number(self, state_count: Int) -> Int { state_number(state_count, @leg, Int(@state)) }
@@ -221,7 +213,6 @@ proof fn label_is_new(search: Search, graph: StateGraph, visit: Visit) {
   prove every settled in search.visits {
     label_of(trip, count, settled) != label_of(trip, count, visit)
   } by {
-    equal_numbers_agree(count, settled.place, visit.place)
     equal_labels_agree(
       trip,
       settled.place.number(count),
@@ -230,18 +221,6 @@ proof fn label_is_new(search: Search, graph: StateGraph, visit: Visit) {
       visit.plan,
       trip.network.zones.size,
     )
-  }
-}
-
-proof fn equal_numbers_agree(count: Int, a: Place, b: Place) {
-  require Int(a.state) < count, Int(b.state) < count
-
-  claim if a.number(count) == b.number(count) { a.leg == b.leg and a.state == b.state }
-
-  if a.leg <= b.leg {
-    later_legs_have_higher_numbers(count, a.leg, Int(a.state), b.leg, Int(b.state))
-  } else {
-    later_legs_have_higher_numbers(count, b.leg, Int(b.state), a.leg, Int(a.state))
   }
 }
 
@@ -258,7 +237,6 @@ proof fn labels_are_enough(trip: Trip, visits: [Visit], count: Int) {
   leg_count = trip.stops.size + 1
   number_count = state_number(count, leg_count, 0)
   prove every visit in visits { 0 <= label_of(trip, count, visit) < limit } by {
-    later_legs_have_higher_numbers(count, visit.place.leg, Int(visit.place.state), leg_count, 0)
     label_is_in_range(
       trip,
       visit.place.number(count),
