@@ -1,5 +1,5 @@
 # turnwise
-A Stet package that finds cheapest routes when some sequences of edges are banned or cost extra, and some zones are closed to through traffic. It suits road maps, rail yards and process plans, where the next legal step depends on the last few.
+A Stet package that finds cheapest routes when some sequences of edges are banned or cost extra, and some zones are closed to through traffic. It suits road maps, rail yards and process plans, where the next legal step depends on the last few. It also plans rounds through stops in order.
 
 Add it to your project with `stet add DIR local/turnwise`, where DIR is this folder.
 
@@ -49,12 +49,39 @@ demo/main.stet is a longer example, with named places and a zone. Build and run 
 | `Router.new(network)` | Prepares the network as it is now. Keep the router for as many searches as you like. |
 | `router.cheapest(start, finish)` | Returns the cheapest legal `Route`, or none if there's no legal one. A tie goes to the fewest edges. |
 | `router.assess(start, edges)` | Prices a route of your own, or fails with a `Violation` that says what's wrong and where. |
+| `router.cheapest_round(start, stops, finish)` | Returns the cheapest legal `Round` that serves the stops in order, or fails with `NoRound`. |
+| `router.assess_round(start, edges, positions)` | Prices a round of your own, or fails with a `Violation`. |
 
 A `Route` has its `edges`, its `nodes`, its `penalties` and its total `cost`. Each penalty has its `rule`, its `cost`, and the `step` at which its sequence begins, as a position in `edges`.
 
 The first five calls each return an id. Nodes, edges, rules and zones each count from 0 in the order that you add them, so `Int(id)` can index your own list of names, and `NodeId(7)` is the eighth node. Look an id up as in `router.network.edges[id]`, and use it only with the network that it came from, since in another it means whatever has that number. `NodeId(n)` and `EdgeId(n)` panic unless n is from 0 to 2³² − 1, so check a number from outside first.
 
-Costs are whole numbers from 0 up. A negative cost, an unknown id, or a sequence that's empty or whose edges don't join fails with an `InputError`, and changes nothing. If the cheapest route costs more than an Int holds, the search fails with `CostOverflow`.
+Costs are whole numbers from 0 up. A negative cost, an unknown id, or a sequence that's empty or whose edges don't join fails with an `InputError`, and changes nothing. If the cheapest route or round costs more than an Int holds, the search fails with `CostOverflow`.
+
+## Rounds
+Cheapest routes can't just be joined, since the turn between two of them may be banned. Ask for the whole round instead. With the router above:
+
+```stet
+round = router.cheapest_round(home, [roundabout, junction], shop) catch turnwise.NoRound(failure) {
+  Console.print("leg {failure.leg} can't be driven")
+  return
+}
+
+Console.print("positions {round.positions} legs {round.leg_costs} cost {round.route.cost}")
+```
+
+That prints:
+
+    positions [2, 3] legs [15, 8, 10] cost 33
+
+A `Round` has the whole `route`, the stops' `positions` and the `leg_costs`. A position is the number of edges that have been driven when that stop is served. The stops cut the route into legs, counted from 0, so n stops make n + 1 legs.
+
+- Nodes may repeat, a leg may be empty, and a round may pass a stop or the finish without stopping.
+- Bans and penalties apply across any number of stops. A penalty is charged to the leg that has its sequence's last edge, and every `step` counts in the whole route.
+- Each leg obeys the zones by itself, so a stop opens its zones only for the stay in which it's served.
+- The round is the cheapest as a whole, even if its first leg is dearer. A tie goes to the fewest edges, and along those each stop is served as early as leaves the round legal.
+- `NoRound` names the first `leg` that can't be driven after those before it, even if it could be by itself.
+- A position that's outside the route, or less than the one before, is the violation `:misplaced_stop`, which names the first such stop, counted from 0.
 
 ## How sure it is
 **Proved,** for every network:
@@ -62,8 +89,13 @@ Costs are whole numbers from 0 up. A negative cost, an unknown id, or a sequence
 - No legal route is cheaper, and none that's as cheap has fewer edges.
 - `cheapest` returns none only if there's no legal route. It fails with `CostOverflow` only if there are legal routes and each costs more than an Int holds, and with an `InputError` exactly when the start or the finish is unknown.
 - `assess` reports a violation exactly when the edges don't lead on from the start, contain a banned sequence or pass through a zone. It fails with `CostOverflow` exactly when a legal route costs more than an Int holds.
-- A route from either call lists every penalty that it triggers, each once, and no others. Its cost is exactly the sum of its edges and those penalties.
-- The node, edge, cost, rule, zone or step that an `InputError` or a `Violation` names really has the fault that it says.
+- A round from `cheapest_round` leads from your start to your finish, serves all your stops in order, and contains no banned sequence, even across stops. Each of its stays in a zone has the start, a stop or the finish in it.
+- No legal round is cheaper, none that's as cheap has fewer edges, and none along the same edges serves any stop earlier.
+- `cheapest_round` fails with `NoRound` only if there's no legal round, and then names the first leg that can't be driven. It fails with `CostOverflow` only if there are legal rounds and each costs too much, and with an `InputError` exactly when the start, a stop or the finish is unknown.
+- `assess_round` reports a violation exactly when the edges don't lead on from the start, a position is misplaced, a leg passes through a zone or the route contains a banned sequence. It fails with `CostOverflow` exactly when a legal round costs too much.
+- Each leg costs its own edges and the penalties whose sequences end in it, and the legs add up to the total.
+- A route from any of these four calls lists every penalty that it triggers, each once, and no others. Its cost is exactly the sum of its edges and those penalties.
+- The node, edge, cost, rule, zone, step or stop that an `InputError` or a `Violation` names really has the fault that it says.
 - A network holds the nodes, edges, rules and zones that it accepted, just as they were given, and no others. A node's `exits` are exactly the edges that start there.
 - No lookup inside the package is out of range.
 - Preparing a router, searching and assessing always come to an end, even where loops are free.
@@ -71,9 +103,9 @@ Costs are whole numbers from 0 up. A negative cost, an unknown id, or a sequence
 **Where the proofs stop:**
 - They don't say how long a call takes. On some maps that's far too long (see Speed).
 - Ids have 32 bits, which is checked at run time. A call panics if the nodes, edges, rules, zones or states, or what one search keeps, would number more than about 4 billion. It can also run out of memory.
-- "Legal" and "cost" mean what `is_legal` and `cost_of` say in core/routes.stet. That those match the rules above is tested, against examples and a separate, slow model. The model runs on 17,000 small networks, which include rules of up to 12 edges, rules among widely overlapping zones, and costs on both sides of overflow. It also checks `assess` on 45,000 walks, legal or not.
+- "Legal" and "cost" mean what `is_legal` and `cost_of` say in core/routes.stet, and what `is_legal_round` and `is_legal_through` say in core/rounds.stet. That those match the rules above is tested, against examples and a separate, slow model. The model runs on 17,000 small networks, which include rules of up to 12 edges, rules among widely overlapping zones, and costs on both sides of overflow. It also checks `assess` on 45,000 walks, legal or not, `assess_round` on 20,000, and `cheapest_round` on 60,000 rounds of up to 7 stops.
 
-**Only tested:** the wording of the error messages, and which fault is named when there are several. That calls stay quick among 700 nested zones, or 200,000 copies of one, is tested too. Other speeds, and memory, are only measured by hand.
+**Only tested:** the wording of the error messages, and which fault is named when there are several. That calls stay quick among 700 nested zones, or 200,000 copies of one, is tested too. So is the speed of long rounds, including that 100 nearby stops on a 500 by 500 grid take under two seconds. Other speeds, and memory, are only measured by hand.
 
 `stet add`, and the first `stet prove` or release of your own program, prove some of these claims again. Together they took 45 s on four cores.
 
@@ -84,6 +116,8 @@ Pricing a route compares it, at each step, with every rule that begins with that
 
 bench/main.stet times a grid with a million junctions, 4 million edges, 4.5 million rules and 1,600 zones. On one core, it took 2 s to add them and 1.5 s to prepare the router, and the run used 1.3 GB. A trip of 20 blocks took under 1 ms, and one across the whole map took 1.3 s.
 
-Crossing a border takes time roughly in proportion to the number of zones at that edge's ends. If k nested zones contain both the start and the finish, the search may also reach each state k times, once for each number of them that a route could leave and enter again. A map that was built to force that took 0.1 s with 400 zones, and 1.4 s with 1,000.
+A round's legs are searched together, and each is dropped once no further way to reach its stop could matter. So time and memory normally grow with the number of stops and the area between each and the next. bench/rounds.stet times a 500 by 500 grid with every U-turn and a fifth of the left turns banned. There 100 stops, each within 20 blocks of the last, took 0.2 s, or up to 0.5 s when each was 20 blocks away in both directions. 5,000 of those took 22 s and 3.6 GB. A leg can still cost a search of the whole map if the next can't be driven or is very dear, or if some way into its stop that's hard to reach has a road of its own to the next stop.
+
+Crossing a border takes time roughly in proportion to the number of zones at that edge's ends. If k nested zones contain both ends of a route or a leg, the search may also reach each state k times, once for each number of them that a route could leave and enter again. A map that was built to force that took 0.1 s with 400 zones, and 1.4 s with 1,000.
 
 If such zones overlap without nesting, the search may have to try each combination of them, which grows exponentially. A map of 47 nodes that was built to force that took 6 s with 30 zones, and four times as long for each two more. A search has no limit of its own, so don't give it zones from someone you don't trust.
