@@ -107,7 +107,7 @@ A `Round` has the whole `route`, the stops' `positions` and the `leg_costs`. A p
 
 **Only tested:** the wording of the error messages, and which fault is named when there are several. That calls stay quick among 700 nested zones, or 200,000 copies of one, is tested too. So is the speed of long rounds, including that 100 nearby stops on a 500 by 500 grid take under two seconds. Other speeds, and memory, are only measured by hand.
 
-`stet add`, and the first `stet prove` or release of your own program, prove some of these claims again. Together they took 45 s on four cores.
+`stet add`, and the first `stet prove` or release of your own program, prove some of these claims again. Together they took 32 s on four cores.
 
 ## Speed
 The search is Dijkstra's, over each node together with the history that some rule could still complete. Each distinct beginning of a rule adds one such state, with a move for each exit of its node. So a node with d ways in and d ways out, and turn rules on all of them, takes d² moves. With d = 10,000, that took 1.7 GB and 3.6 s.
