@@ -1,17 +1,20 @@
 # Notes
 
 ## Open questions about the spec
-None.
+The ticket for rerouting doesn't say what happens when the wrong turn itself breaks a rule. The driven edges have to stay in the route, so until the owner says otherwise, rules 2 and 3 win:
+1. Should a driver who has already taken a banned sequence, or passed through a zone, still get a route? Today that's reported as a violation, with its step, even if they're at the finish.
+2. Should a driver who has strayed into a closed zone be led out again, if the finish isn't in it? Today there's no route, since leaving would make them through traffic. It's the same if they were heading for that zone, and are then sent elsewhere.
 
 ## Rules that must always hold
 1. My route leads from my start to my finish, along edges that I gave, each joined to the next. My round also serves all my stops, in order.
 2. My route never contains a banned sequence, even where bans overlap, and even across stops.
 3. My route is in a closed zone only to start, stop or finish there.
 4. I pay exactly for my edges and for the penalties that I trigger, and every penalty is itemized. My round's legs add up to that total.
-5. No legal route or round is cheaper than mine, even one that passes a node twice or takes a dearer first leg.
-6. I'm told that there's no route or round only when there's no legal one.
+5. No legal route or round is cheaper than mine, even one that passes a node twice or takes a dearer first leg. When I reroute, that's among those that begin with the edges that I've driven.
+6. I'm told that there's no route or round only when there's no legal one, or when I reroute, none that begins with the edges that I've driven.
 7. What an error names is really at fault, so I can mend my map, my route or my stops from it.
 8. Every call comes to an end.
+9. My new route begins with exactly the edges that I've driven, and ends at my finish.
 
 ## Other rules
 - The route from a node to itself has no edges and costs nothing.
@@ -36,3 +39,11 @@ None.
 - With no legal round, the leg that's named is the least k for which no legal round covers legs 0 to k.
 - Overflow is reported only when legal rounds exist and every one costs too much.
 - A position outside the route, or less than the one before, is a violation that names the first such stop.
+
+## Rules for rerouting
+- The whole trip is one route. Bans, penalties and zones apply across the vehicle's place, which isn't a stop, and steps count from the trip's start.
+- A tie goes to the fewest edges. With no edges driven, the answer is the cheapest route.
+- If the driven edges end at the finish, nothing is added. Having passed it earlier doesn't count as arriving.
+- An unknown start or finish is named first. Then a fault in the driven edges is named, just as when checking a route of one's own.
+- Overflow is reported only when there are legal ways on, and the whole trip costs too much by each. With no way on there's no route, whatever the driven edges cost.
+- It uses the network as it was prepared, and takes about as long as a search from the vehicle's place, plus checking the driven edges.
