@@ -113,6 +113,25 @@ pub fn StateGraph.moves_from(self, state: StateId) -> [Move] {
   @moves[state.first..state.end]
 }
 
+// Returns the state's move for this edge, or none if the edge isn't an exit of its node. A node may
+// have thousands of exits, so this doesn't try each.
+pub fn StateGraph.find_move(
+  self,
+  network: ProofOnly<Network>,
+  state: StateId,
+  edge: EdgeId,
+) -> Move? {
+  proved require @agrees_with(network) and Int(state) < @states.size
+  claim (result is not none) == (network.edges.get(Int(edge))?.from == @states[state].node)
+  claim if result is some(move) {
+    move.edge == edge and any listed in @moves_from(state) { identical(listed, move) }
+  }
+
+  moves = @moves_from(state)
+  move = try moves.get(moves.partition_point(other => other.edge < edge))
+  if move.edge == edge { move } else { none }
+}
+
 // Starts loading a state's moves into the cache, since a large search mostly waits for memory.
 pub fn StateGraph.prefetch_moves(self, state: StateId) {
   proved require Int(state) < @states.size

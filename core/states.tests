@@ -36,6 +36,14 @@ test "only the distinct, unfinished beginnings of rules add states" {
   expect StateGraph.new(network).states.size == 3
 }
 
+test "a state has a move for each exit of its node, and for no other edge" {
+  network = network_of(3, [(1, 0, 1), (0, 1, 1), (1, 2, 1), (0, 2, 1), (0, 0, 1), (1, 1, 1)])
+  graph = StateGraph.new(network)
+  (node, edge) = (NodeId(each(0..3)), EdgeId(each(0..8)))
+  move = graph.find_move(proof_only(network), fresh_state(node), edge)
+  expect move?.edge == if network.nodes[node].exits.has(edge) { edge } else { none }
+}
+
 // The binary digits after the leading 1, so that 2..2^(n + 1) covers all sequences of 1 to n edges.
 fn sequence_numbered(number: Int) -> List<Int> {
   number.to_radix(2, 1).bytes[1..].map(digit => Int(digit - '0'))
