@@ -82,12 +82,22 @@ pub fn Router.cheapest(self, start: NodeId, finish: NodeId) -> Route?
 
   claim terminates
 
+  @reroute(start, [], finish) catch Violation(_) { never }
+}
+
+// Returns the cheapest legal route that begins with the edges driven so far, or none if there's no
+// legal way on. It's one route for the whole trip, so every rule applies across the vehicle's
+// place. If the driven edges aren't legal themselves, it fails as `assess` does.
+pub fn Router.reroute(self, start: NodeId, driven: [EdgeId], finish: NodeId) -> Route?
+    fails InputError | Violation | CostOverflow {
   for node in [start, finish] {
     if not @network.has_node(node) { fail InputError.unknown_node(node) }
   }
 
-  proof trips.route_terms_agree(Trip { network: @network, start, stops: [], finish })
-  edges = search.cheapest_edges(@network, @graph, @approaches, start, [], finish) catch _ {
+  proof trips.route_terms_agree(Trip { network: @network, start, driven, stops: [], finish })
+  edges = search.cheapest_edges(@network, @graph, @approaches, start, driven, [], finish) catch _ {
+    // The driven edges may be at fault. With no way on, it doesn't matter what they cost.
+    _ = @assess(start, driven) catch CostOverflow(_) {}
     return none
   }
 
@@ -160,8 +170,8 @@ pub fn Router.cheapest_round(self, start: NodeId, stops: [NodeId], finish: NodeI
     if not @network.has_node(node) { fail InputError.unknown_node(node) }
   }
 
-  proof trips.trip_terms_agree(Trip { network: @network, start, stops, finish })
-  edges = search.cheapest_edges(@network, @graph, @approaches, start, stops, finish)
+  proof trips.trip_terms_agree(Trip { network: @network, start, driven: [], stops, finish })
+  edges = search.cheapest_edges(@network, @graph, @approaches, start, [], stops, finish)
   positions = earliest_positions(@network, start, stops, proof_only(finish), edges)
   proof routes.legal_legs_stay_only_to_stop(
     @network,

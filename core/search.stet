@@ -8,6 +8,9 @@
 //
 // A leg can't end at its first arrival, since a dearer one may suit the next leg better. Nor can it
 // wait for them all, since some may never come. It's dropped once no further arrival could matter.
+//
+// A trip that's under way begins from the visit that its driven edges lead to. So it keeps their
+// history, and the zones that they've entered.
 
 part proofs/fences, proofs/visits
 
@@ -43,7 +46,7 @@ type Place { leg: Leg, state: StateId, entered: ZoneSetId = no_zones }
 type Visit {
   place: Place,
   price: Price = 0,
-  edge_count: u32 = 0,
+  edge_count: u32 = 0,  // This leaves out those that were driven before the search.
 
   // This means nothing if there are no edges. An optional would make the queue larger and slower.
   arrival: Arrival = Arrival { previous: VisitId(0), edge: EdgeId(0) },
@@ -76,16 +79,18 @@ type Search {
   claim every visit in @visits { @has_indexed(visit.place) }
   claim have_distinct_labels(@trip, @is_settled_free.items.size, @visits)
 
-// Returns the edges of a cheapest legal round.
+// Returns the edges of a cheapest legal round that begins with the driven ones, and serves its
+// stops after them. There's none if those are at fault in any way.
 pub fn cheapest_edges(
   network: Network,
   graph: StateGraph,
   approaches: Approaches,
   start: NodeId,
+  driven: [EdgeId],
   stops: [NodeId],
   finish: NodeId,
 ) -> List<EdgeId> fails NoRound {
-  spec trip = Trip { network, start, stops, finish }
+  spec trip = Trip { network, start, driven, stops, finish }
 
   proved require graph.agrees_with(network) and network.has_node(start) and network.has_node(finish)
   proved require approaches.agrees_with(network, graph)
@@ -113,10 +118,10 @@ pub fn cheapest_edges(
     is_settled_free: SideTable.filled(graph.states, false),
   }
 
-  // The first visit stands for the plan with no edges.
+  first = search.retrace(network, graph, start, driven, stops.first() else finish)
+    else fail NoRound { leg: 0 }
   proof cheapest.the_start_is_a_fence(trip)
-  proof states.fresh_state_is_right(graph, network, start)
-  search.queue.push(Visit { place: Place { leg: 0, state: fresh_state(start) } }, is_better)
+  search.queue.push(first, is_better)
   var stragglers: u32 = 0  // Visits settled behind the last leg, since legs were last dropped.
   while search.take_best(proof_only(graph)) is some(visit) {
     invariant search.is_sound(graph) and search.is_in_order() and search.frontier().is_closed()
@@ -127,7 +132,7 @@ pub fn cheapest_edges(
     if place.leg < search.first_leg or search.is_outdone(place) { continue }
     target = stops.get(place.leg) else finish
     is_at_target = graph.states[place.state].node == target
-    if is_at_target and place.leg == stops.size { return search.edges_to(visit) }
+    if is_at_target and place.leg == stops.size { return driven + search.edges_to(visit) }
 
     previous = search.settle(proof_only(graph), visit)
     proof viable_with_a_stop(trip, visit.plan)
@@ -158,6 +163,25 @@ pub fn cheapest_edges(
   }
 
   fail NoRound { leg: search.last_leg }
+}
+
+// Returns the visit that the driven edges lead to, or none if a leg to `target` can't begin so.
+fn Search.retrace(
+  edit self,
+  network: Network,
+  graph: StateGraph,
+  start: NodeId,
+  driven: [EdgeId],
+  target: NodeId,
+) -> Visit? {
+  var place = Place { leg: 0, state: fresh_state(start) }, price: Price = 0
+  for edge in driven {
+    move = try graph.find_move(proof_only(network), place.state, edge)
+    place = try @place_after(network, proof_only(graph), place, move, target)
+    price = add_prices(price, move.price)
+  }
+
+  Visit { place, price, plan: proof_only(@trip.so_far()) }
 }
 
 inline fn Search.take_best(edit self, graph: ProofOnly<StateGraph>) -> Visit? {
@@ -269,7 +293,7 @@ fn Search.drop_legs(
   finish: NodeId,
   effort: u32,
 ) -> Bool {
-  proved require identical(@trip, Trip { network, start, stops, finish })
+  proved require identical(@trip, Trip { network, start, driven: @trip.driven, stops, finish })
   proved require graph.agrees_with(network) and approaches.agrees_with(network, graph)
   proved require network.has_node(finish) and every stop in stops { network.has_node(stop) }
   proved require @is_sound(graph) and @is_in_order() and @frontier().is_closed()
@@ -523,6 +547,7 @@ fn Search.settle(edit self, graph: ProofOnly<StateGraph>, visit: Visit) -> Visit
   id
 }
 
+// Returns the edges that the search has added to the driven ones, to reach this visit.
 fn Search.edges_to(self, last: Visit) -> List<EdgeId> {
   proved require last.is_linked(@visits) and every visit in @visits { visit.is_linked(@visits) }
   claim result == last.plan.edges

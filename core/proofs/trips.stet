@@ -7,7 +7,15 @@ import ../routes {
 }
 import ./histories { ends_with_ban }
 
-pub spec data Trip { network: Network, start: NodeId, stops: List<NodeId>, finish: NodeId }
+pub spec data Trip {
+  network: Network,
+  start: NodeId,
+  driven: List<EdgeId>,
+  stops: List<NodeId>,
+  finish: NodeId,
+}
+
+pub spec fn Trip.so_far(self) -> Plan { Plan { edges: @driven, positions: [] } }
 
 // Where a leg has to end.
 pub spec fn Trip.target(self, leg: Int) -> NodeId { @stops.get(leg) else @finish }
