@@ -305,8 +305,8 @@ type Verdict =
   | through_zone
   | banned
 
-// Returns none if a step is illegal.
-fn World.cost_along(self, start: Int, links: [Int]) -> i128? {
+// Returns the past that the links lead to and what they cost, or none if a step is illegal.
+fn World.drive(self, start: Int, links: [Int]) -> (Past, i128)? {
   var past = @past_at(start), total = i128(0)
   for link in links {
     (next, cost) = try @step(past, link)
@@ -314,7 +314,11 @@ fn World.cost_along(self, start: Int, links: [Int]) -> i128? {
     total += cost
   }
 
-  total
+  (past, total)
+}
+
+fn World.cost_along(self, start: Int, links: [Int]) -> i128? {
+  @drive(start, links).map(driven => driven.1)
 }
 
 fn World.verdict(self, start: Int, links: [Int]) -> Verdict {
@@ -349,6 +353,10 @@ fn assessed(router: Router, start: Int, links: [Int]) -> Verdict {
     }
   }
 
+  priced(route)
+}
+
+fn priced(route: Route) -> Verdict {
   :priced(route.cost, route.penalties.map(penalty => (Int(penalty.step), Int(penalty.rule))))
 }
 
@@ -480,17 +488,20 @@ fn features_of(router: Router, round: Round, first_passes: [Int]) -> List<Featur
   features
 }
 
-// Tries rounds of 0 to 7 stops on five kinds of network.
-fn compare_rounds(seed: u64) -> List<Feature> {
-  var rng = random.new(seed +% 1), features = List<Feature>()
-  worlds = [
+fn five_worlds(seed: u64) -> List<World> {
+  [
     World.crowded(seed),
     World.with_wide_zones_and_rules(seed),
     World.with_long_rules(seed),
     World.with_huge_costs(seed),
     World.with_dead_ends(seed),
   ]
-  for world in worlds {
+}
+
+// Tries rounds of 0 to 7 stops on five kinds of network.
+fn compare_rounds(seed: u64) -> List<Feature> {
+  var rng = random.new(seed +% 1), features = List<Feature>()
+  for world in five_worlds(seed) {
     router = world.router()
     for stop_count in 0..8 {
       var nodes = List.filled_by(stop_count + 2, _ => Int(rng.below(world.node_count)))
@@ -562,4 +573,96 @@ test "assessing any round agrees with the model, on its legs and its kind of fau
   }
 
   expect opened > 100
+}
+
+// What came of a reroute.
+type Rerouted =
+  | refused(Verdict)
+  | no_way_on
+  | shut_in  // There's no way on, though there's a route from the vehicle's place.
+  | overflow
+  | arrived
+  | as_if_fresh
+  | bound_by_history  // The way on isn't the cheapest route from the vehicle's place.
+
+// Compares the ways on from these links to every node.
+fn compare_reroutes(world: World, router: Router, start: Int, links: [Int]) -> List<Rerouted> {
+  (from, driven) = (NodeId(start), links.map(link => EdgeId(link)))
+  verdict = world.verdict(start, links)
+  if verdict is :gap | :through_zone | :banned {
+    _ = router.assess(from, driven) catch Violation(expected) {
+      for finish in 0..world.node_count {
+        expect router.reroute(from, driven, NodeId(finish)) fails Violation(named)
+          and named == expected
+      }
+
+      return [:refused(verdict)]
+    }
+  }
+
+  (past, paid) = world.drive(start, links) else panic("the links are legal")
+  ends = world.best_after([(past, (paid, links.size))])
+  fresh = world.best_from(past.node)
+  var outcomes = List<Rerouted>()
+  for finish in 0..world.node_count {
+    best = ends.filter_map((end, score) => if end.node == finish { score } else { none }).min()
+    if best is some((cost, _)) and cost > Int.max_value() {
+      expect router.reroute(from, driven, NodeId(finish)) fails CostOverflow {}
+      outcomes.push(:overflow)
+      continue
+    }
+
+    found = router.reroute(from, driven, NodeId(finish))
+    expect found.map(route => (i128(route.cost), Int(route.edges.size))) == best
+    route = found else {
+      outcomes.push(if fresh.has(finish) { :shut_in } else { :no_way_on })
+      continue
+    }
+
+    expect route.edges.starts_with(driven) and route.nodes.last() == NodeId(finish)
+    expect world.verdict(start, route.edges.map(edge => Int(edge))) == priced(route)
+    if past.node == finish {
+      expect route.edges == driven
+      outcomes.push(:arrived)
+    } else if fresh.get(finish) == (route.cost - paid, route.edges.size - links.size) {
+      outcomes.push(:as_if_fresh)
+    } else {
+      outcomes.push(:bound_by_history)
+    }
+  }
+
+  outcomes
+}
+
+// Drives up to 8 links at random, on five kinds of network.
+fn compare_trips(seed: u64) -> List<Rerouted> {
+  var rng = random.new(seed +% 2), outcomes = List<Rerouted>()
+  for world in five_worlds(seed) {
+    router = world.router()
+    for size in 1..=8 {
+      var links = world.random_walk(edit rng, size)
+      start = world.links[links[0]].from
+      if rng.below(8) == 0 { links.push(rng.below(world.links.size)) }
+      outcomes.append(compare_reroutes(world, router, start, links))
+    }
+  }
+
+  outcomes
+}
+
+test "a reroute agrees with the model on its cost, its penalties and its failure" (seed: u64) {
+  _ = compare_trips(seed)
+}
+
+test "the model agrees on 40,000 fixed trips under way, each rerouted to every node" {
+  set_time_limit(120s)
+  var outcomes = List<Rerouted>()
+  for seed in 0..u64(1000) { outcomes.append(compare_trips(seed)) }
+  for wanted in [Rerouted.no_way_on, :shut_in, :overflow, :arrived, :bound_by_history] {
+    expect outcomes.count(outcome => outcome == wanted) > 1000
+  }
+
+  for fault in [Verdict.gap, :through_zone, :banned] {
+    expect outcomes.count(outcome => outcome == :refused(fault)) > 1000
+  }
 }
