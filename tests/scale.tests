@@ -1,8 +1,8 @@
-// Gives the package very many zones. It's Stet's limit on a test's steps that catches slow code
-// here, so don't lift that with `set_time_limit`.
+// Gives the package very many zones or exits. It's Stet's limit on a test's steps that catches slow
+// code here, so don't lift that with `set_time_limit`.
 
 import random
-import turnwise { Network, NodeId, Router }
+import turnwise { EdgeId, Network, NodeId, Router }
 
 fn network_with(node_count: Int) -> Network {
   var network = Network.new()
@@ -31,6 +31,27 @@ test "a node may be in 200,000 zones" {
   network.add_edge(NodeId(1), NodeId(2), 1)
   for _ in 0..200_000 { network.add_zone([NodeId(1), NodeId(2)]) }
   expect Router.new(network).cheapest(NodeId(0), NodeId(2))?.cost == 2
+}
+
+test "a trip under way may have taken each of a node's 200,000 exits" {
+  size = 200_000
+  var network = network_with(2)
+  for _ in 0..size { network.add_edge(NodeId(0), NodeId(0), 1) }
+  network.add_edge(NodeId(0), NodeId(1), 1)
+  driven = List.filled_by(size, edge => EdgeId(edge))
+  expect Router.new(network).reroute(NodeId(0), driven, NodeId(1))?.cost == size + 1
+}
+
+test "a trip under way may have entered 700 nested zones, one at a time" {
+  size = 700
+  var network = network_with(size + 2)
+  for at in 0..=size { network.add_edge(NodeId(at), NodeId(at + 1), 1) }
+  for at in 1..=size {
+    network.add_zone(List.filled_by(size + 2 - at, past => NodeId(at + past)))
+  }
+
+  driven = List.filled_by(size, edge => EdgeId(edge))
+  expect Router.new(network).reroute(NodeId(0), driven, NodeId(size + 1))?.cost == size + 1
 }
 
 data Link { from: Int, to: Int, cost: Int }

@@ -1,0 +1,9 @@
+#!/bin/sh
+# On a 500 by 500 grid, with up to a million edges driven, a reroute takes about as long as a search
+# from the vehicle's place plus a check of those edges. Five times as long allows for a busy machine.
+set -eu
+
+stet build bench/reroutes.stet -o tmp/reroutes
+tmp/reroutes 500 1000000 > tmp/reroutes.txt
+cat tmp/reroutes.txt
+test "$(grep -Ec ' is [1-4]?[0-9]?[0-9]%$' tmp/reroutes.txt)" -eq 4
