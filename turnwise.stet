@@ -90,6 +90,51 @@ pub fn Router.cheapest(self, start: NodeId, finish: NodeId) -> Route?
 // place. If the driven edges aren't legal themselves, it fails as `assess` does.
 pub fn Router.reroute(self, start: NodeId, driven: [EdgeId], finish: NodeId) -> Route?
     fails InputError | Violation | CostOverflow {
+  spec knows_both = @network.has_node(start) and @network.has_node(finish)
+
+  claim (fails InputError) == not knows_both
+  claim if fails InputError(error) {
+    error == :unknown_node(if @network.has_node(start) { finish } else { start })
+  }
+
+  claim (fails Violation) == (knows_both and not routes.is_legal(@network, start, driven))
+  claim if fails Violation(violation) { routes.violates(@network, start, driven, violation) }
+
+  // The whole trip is legal and rightly billed, and not just the part that's new.
+  claim if succeeds and result is some(route) {
+    driven.is_prefix_of(route.edges)
+      and routes.is_legal(@network, start, route.edges)
+      and routes.is_accurate(@network, start, route)
+      and route.nodes.last() == finish
+  }
+
+  // If any legal route goes on to the finish, the answer isn't none, and that route is no better.
+  claim every other: List<EdgeId> {
+    if driven.is_prefix_of(other) and routes.is_legal_between(@network, start, finish, other) {
+      cost = routes.cost_of(@network, other)
+      if succeeds {
+        result is some(route)
+          and (route.cost < cost or (route.cost == cost and route.edges.size <= other.size))
+      } else {
+        fails CostOverflow and cost > Int.max_value()
+      }
+    }
+  }
+
+  // A driver who has arrived isn't sent any further.
+  claim if succeeds and routes.end_of(@network, start, driven) == finish {
+    result is some(route) and route.edges == driven
+  }
+
+  // An overflow isn't reported in place of none.
+  claim if fails CostOverflow(_) {
+    any edges: List<EdgeId> {
+      driven.is_prefix_of(edges) and routes.is_legal_between(@network, start, finish, edges)
+    }
+  }
+
+  claim terminates
+
   for node in [start, finish] {
     if not @network.has_node(node) { fail InputError.unknown_node(node) }
   }

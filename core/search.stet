@@ -22,7 +22,7 @@ import ./proofs/cheapest {
 }
 import ./proofs/labels { equal_labels_agree, label, label_count, label_is_in_range, state_number }
 import ./proofs/trips { Trip, entered_with_one_more, viable_with_a_stop, viable_with_one_more }
-import ./routes { Plan, cost_of, empty_plan, is_in }
+import ./routes { Plan, cost_of, is_in }
 import ./states { Move, Price, StateGraph, StateId, add_prices, capped, fresh_state }
 import ./zone_lists { difference, is_subset }
 
@@ -50,7 +50,7 @@ type Visit {
 
   // This means nothing if there are no edges. An optional would make the queue larger and slower.
   arrival: Arrival = Arrival { previous: VisitId(0), edge: EdgeId(0) },
-  plan: ProofOnly<Plan> = proof_only(empty_plan()),
+  plan: ProofOnly<Plan>,
 }
 
 type Arrival { previous: VisitId, edge: EdgeId }
@@ -64,7 +64,7 @@ type Search {
   last_leg: Leg = 0,   // The furthest that any visit has got.
 
   // The plans that the first leg might as well have begun from (see proofs/fences.stet).
-  gates: ProofOnly<List<Plan>> = proof_only([empty_plan()]),
+  gates: ProofOnly<List<Plan>>,
 
   // Whether each state has a settled visit that has entered no zone. No later visit can beat that.
   // Only leg 0 has a table, since one for each leg would cost the whole map at each stop.
@@ -115,6 +115,7 @@ pub fn cheapest_edges(
 
   var search = Search {
     trip: proof_only(trip),
+    gates: proof_only([trip.so_far()]),
     is_settled_free: SideTable.filled(graph.states, false),
   }
 
@@ -174,8 +175,33 @@ fn Search.retrace(
   driven: [EdgeId],
   target: NodeId,
 ) -> Visit? {
+  proved require @can_explore(network, graph, 0, target) and network.has_node(start)
+  proved require @trip.start == start and @trip.driven == driven and @zone_sets.size > 0
+  claim (old @zone_sets).is_prefix_of(@zone_sets)
+  claim if result is some(first) { first.plan == @trip.so_far() and @describes(graph, first) }
+  claim every plan: Plan {
+    if @trip.is_resumed_by(plan) and @trip.is_viable(plan) { result is not none }
+  }
+
+  proof states.fresh_state_is_right(graph, network, start)
   var place = Place { leg: 0, state: fresh_state(start) }, price: Price = 0
-  for edge in driven {
+  for done, edge in driven {
+    invariant (old @zone_sets).is_prefix_of(@zone_sets)
+    invariant @is_at(graph, place, @trip.after(done))
+    invariant price == capped(cost_of(network, driven[..done]))
+
+    spec plan = @trip.after(done)
+    prove @trip.after(done + 1) == plan.with_edge(edge)
+    prove every whole: Plan {
+      if @trip.is_resumed_by(whole) and @trip.is_viable(whole) {
+        @trip.is_viable(plan.with_edge(edge))
+      }
+    } by {
+      cheapest.beginning_is_viable(@trip, whole, done + 1)
+    }
+
+    proof viable_with_one_more(@trip, plan, edge)
+    proof states.moves_are_right(graph, network, place.state, start, plan.edges)
     move = try graph.find_move(proof_only(network), place.state, edge)
     place = try @place_after(network, proof_only(graph), place, move, target)
     price = add_prices(price, move.price)
@@ -251,6 +277,7 @@ inline fn Search.try_move(
   claim every plan in (old self).frontier().waiting { @frontier().waiting.has(plan) }
   claim @frontier().covers(visit.plan.with_edge(move.edge))
 
+  proof trips.resumed_with_one_more(@trip, visit.plan, move.edge)
   place = @place_after(network, proof_only(graph), visit.place, move, target) else return
   next = Visit {
     place,
@@ -549,13 +576,15 @@ fn Search.settle(edit self, graph: ProofOnly<StateGraph>, visit: Visit) -> Visit
 
 // Returns the edges that the search has added to the driven ones, to reach this visit.
 fn Search.edges_to(self, last: Visit) -> List<EdgeId> {
-  proved require last.is_linked(@visits) and every visit in @visits { visit.is_linked(@visits) }
-  claim result == last.plan.edges
+  proved require last.is_linked(@trip, @visits) and @trip.is_resumed_by(last.plan)
+  proved require every visit in @visits { visit.is_linked(@trip, @visits) }
+  claim @trip.driven + result == last.plan.edges
 
   spec size = last.plan.edges.size
   var edges = List<EdgeId>(), visit = last
   while visit.edge_count > 0 {
-    invariant visit.is_linked(@visits) and visit.plan.edges + edges.reversed() == last.plan.edges
+    invariant visit.is_linked(@trip, @visits)
+    invariant visit.plan.edges + edges.reversed() == last.plan.edges
     decreases size - edges.size
 
     edges.push(visit.arrival.edge)

@@ -1,7 +1,7 @@
 // Why Dijkstra's algorithm finds a cheapest round here, in terms of plans alone.
 
 import ../networks { EdgeId, ZoneId }
-import ../routes { Plan, cost_of, empty_plan, is_one_step_longer }
+import ../routes { Plan, cost_of, is_one_step_longer }
 import ../states { capped }
 import ./histories { are_alike, stay_alike }
 import ./trips { Trip, entered_with_one_more, viable_with_a_stop, viable_with_one_more }
@@ -42,7 +42,9 @@ pub spec fn is_fence(trip: Trip, leg: Int, gates: [Plan]) -> Bool {
 }
 
 pub spec fn has_driven(trip: Trip, plan: Plan, leg: Int) -> Bool {
-  trip.is_viable(plan) and (plan.leg() > leg or (plan.leg() == leg and trip.is_at_target(plan)))
+  trip.is_resumed_by(plan)
+    and trip.is_viable(plan)
+    and (plan.leg() > leg or (plan.leg() == leg and trip.is_at_target(plan)))
 }
 
 pub spec fn passes_a_gate(trip: Trip, leg: Int, gates: [Plan], plan: Plan) -> Bool {
@@ -54,19 +56,26 @@ pub spec fn passes_a_gate(trip: Trip, leg: Int, gates: [Plan], plan: Plan) -> Bo
 }
 
 pub proof fn the_start_is_a_fence(trip: Trip) {
-  claim is_fence(trip, 0, [empty_plan()])
+  claim is_fence(trip, 0, [trip.so_far()])
 
-  prove every plan: Plan { passes_a_gate(trip, 0, [empty_plan()], plan) } by {
+  prove every plan: Plan {
+    if has_driven(trip, plan, 0) { passes_a_gate(trip, 0, [trip.so_far()], plan) }
+  } by {
     passes_the_start(trip, plan)
   }
 }
 
 proof fn passes_the_start(trip: Trip, plan: Plan) {
+  require plan.is_placed(), trip.is_resumed_by(plan)
   decreases plan.step_count()
 
-  claim passes_a_gate(trip, 0, [empty_plan()], plan)
+  claim passes_a_gate(trip, 0, [trip.so_far()], plan)
 
-  if plan.step_count() > 0 { passes_the_start(trip, plan.shorter()) }
+  if plan != trip.so_far() {
+    trips.resumed_with_one_less(trip, plan)
+    is_one_step_longer(plan)
+    passes_the_start(trip, plan.shorter())
+  }
 }
 
 // The plans that a search has finished with, and those that it has yet to extend. It ignores
@@ -103,7 +112,8 @@ pub spec fn Frontier.has_begun(self) -> Bool {
 }
 
 pub spec fn Frontier.has_extended(self, plan: Plan) -> Bool {
-  @trip.is_viable(plan)
+  @trip.is_resumed_by(plan)
+    and @trip.is_viable(plan)
     and not @trip.is_made_by(plan)
     and @covers(plan.with_stop())
     and every edge: EdgeId { @covers(plan.with_edge(edge)) }
@@ -164,6 +174,23 @@ pub proof fn shorter_is_viable(trip: Trip, plan: Plan) {
 
   viable_with_a_stop(trip, plan.shorter())
   if plan.edges.last() is some(edge) { viable_with_one_more(trip, plan.shorter(), edge) }
+}
+
+// So driven edges that aren't viable can't be mended by going on.
+pub proof fn beginning_is_viable(trip: Trip, plan: Plan, count: Int) {
+  require trip.is_viable(plan), trip.is_resumed_by(plan), 0 <= count <= trip.driven.size
+  decreases plan.step_count() + trip.driven.size - count
+
+  claim trip.is_viable(trip.after(count))
+
+  if plan != trip.so_far() {
+    trips.resumed_with_one_less(trip, plan)
+    shorter_is_viable(trip, plan)
+    beginning_is_viable(trip, plan.shorter(), count)
+  } else if count < trip.driven.size {
+    beginning_is_viable(trip, plan, count + 1)
+    viable_with_one_more(trip, trip.after(count), trip.driven[count])
+  }
 }
 
 proof fn cover_carries_over(frontier: Frontier, a: Plan, b: Plan) {

@@ -72,12 +72,12 @@ spec fn Spot.leads_into(self, trip: Trip, graph: StateGraph, edge: EdgeId, spots
   }
 }
 
-// A settled plan outdoes each plan that's at the spot.
+// A settled plan outdoes each plan that resumes the trip and is at the spot.
 spec fn Spot.is_outdone(self, trip: Trip, graph: StateGraph, settled: [Plan]) -> Bool {
   opaque
 
   every plan: Plan {
-    if @holds(trip, graph, plan) {
+    if trip.is_resumed_by(plan) and @holds(trip, graph, plan) {
       any known in settled { outdoes(trip, known, plan) }
     }
   }
@@ -167,7 +167,9 @@ proof fn settled_place_is_outdone(search: Search, graph: StateGraph, place: Plac
   claim spot.is_outdone(search.trip, graph, frontier.settled)
 
   prove every plan: Plan {
-    if spot.holds(search.trip, graph, plan) { frontier.has_outdone(plan) }
+    if search.trip.is_resumed_by(plan) and spot.holds(search.trip, graph, plan) {
+      frontier.has_outdone(plan)
+    }
   } by {
     cheapest.is_outdone_or_behind(frontier, plan)
     if frontier.is_ahead_of(plan) { outdone_by_a_settled_plan(search, graph, place, plan) }
@@ -246,7 +248,7 @@ proof fn is_outdone_or_inside(
   spots: [Spot],
   plan: Plan,
 ) {
-  require 0 < leg <= plan.leg(), trip.is_viable(plan)
+  require 0 < leg <= plan.leg(), trip.is_resumed_by(plan), trip.is_viable(plan)
   require are_fenced(trip, graph, settled, spots, spots.size),
     have_all_beginnings(trip, graph, leg, spots)
   decreases plan.step_count()
@@ -259,6 +261,7 @@ proof fn is_outdone_or_inside(
   shorter = plan.shorter()
   routes.is_one_step_longer(plan)
   cheapest.shorter_is_viable(trip, plan)
+  trips.resumed_with_one_less(trip, plan)
   if shorter.leg() >= leg {
     is_outdone_or_inside(trip, graph, leg, settled, spots, shorter)
   }

@@ -2,8 +2,6 @@
 
 part of routes
 
-pub spec fn empty_plan() -> Plan { Plan { edges: [], positions: [] } }
-
 // The number of its last leg.
 pub spec fn Plan.leg(self) -> Int { @positions.size }
 

@@ -5,6 +5,7 @@ import ../routes {
   Plan, avoids_bans, end_of, is_in, is_legal_round, is_walk, leg_nodes, legs_respect_zones,
   nodes_along, passes_through, serves,
 }
+import ./cheapest
 import ./histories { ends_with_ban }
 
 pub spec data Trip {
@@ -16,6 +17,21 @@ pub spec data Trip {
 }
 
 pub spec fn Trip.so_far(self) -> Plan { Plan { edges: @driven, positions: [] } }
+
+// The plan that has just the first `count` of the driven edges.
+pub spec fn Trip.after(self, count: Int) -> Plan {
+  Plan { edges: @driven.first_items(max(count, 0)), positions: [] }
+}
+
+// The plan begins with the driven edges, and serves no stop before their end.
+pub spec fn Trip.is_resumed_by(self, plan: Plan) -> Bool {
+  opaque
+
+  claim if result { @driven.is_prefix_of(plan.edges) }
+  claim if plan == @so_far() { result }
+
+  @driven.is_prefix_of(plan.edges) and every position in plan.positions { position >= @driven.size }
+}
 
 // Where a leg has to end.
 pub spec fn Trip.target(self, leg: Int) -> NodeId { @stops.get(leg) else @finish }
@@ -34,10 +50,14 @@ pub spec fn Trip.is_made_by(self, plan: Plan) -> Bool {
   @ends_a_leg(plan) and plan.leg() == @stops.size
 }
 
-pub spec fn Trip.ends_a_leg(self, plan: Plan) -> Bool { @is_viable(plan) and @is_at_target(plan) }
+pub spec fn Trip.ends_a_leg(self, plan: Plan) -> Bool {
+  @is_resumed_by(plan) and @is_viable(plan) and @is_at_target(plan)
+}
 
 // The search's terms mean what those of core/rounds.stet do.
 pub proof fn trip_terms_agree(trip: Trip) {
+  require trip.driven.size == 0
+
   claim every plan: Plan {
     trip.ends_a_leg(plan)
       == routes.covers_first_legs(trip.network, trip.start, trip.stops, trip.finish, plan)
@@ -56,13 +76,17 @@ pub proof fn route_terms_agree(trip: Trip) {
   claim every plan: Plan {
     if trip.is_made_by(plan) {
       routes.is_legal_between(trip.network, trip.start, trip.finish, plan.edges)
+        and routes.is_legal(trip.network, trip.start, trip.driven)
     }
   } by {
+    cheapest.beginning_is_viable(trip, plan, trip.driven.size)
+    routes.has_one_leg(trip.network, trip.start, trip.end(trip.so_far()), trip.so_far())
     routes.has_one_leg(trip.network, trip.start, trip.finish, plan)
   }
 
   claim every edges: List<EdgeId> {
-    if routes.is_legal_between(trip.network, trip.start, trip.finish, edges) {
+    if routes.is_legal_between(trip.network, trip.start, trip.finish, edges)
+        and trip.driven.is_prefix_of(edges) {
       trip.is_made_by(Plan { edges, positions: [] })
     }
   }
@@ -126,10 +150,26 @@ pub proof fn viable_with_one_more(trip: Trip, plan: Plan, id: EdgeId) {
   if trip.network.edges.get(Int(id))?.from == trip.end(plan) { zones_with_one_more(trip, plan, id) }
 }
 
+pub proof fn resumed_with_one_more(trip: Trip, plan: Plan, id: EdgeId) {
+  require trip.is_resumed_by(plan)
+
+  claim trip.is_resumed_by(plan.with_edge(id))
+}
+
+pub proof fn resumed_with_one_less(trip: Trip, plan: Plan) {
+  require plan.is_placed(), trip.is_resumed_by(plan), plan != trip.so_far()
+
+  claim plan.step_count() > 0 and trip.is_resumed_by(plan.shorter())
+
+  routes.is_one_step_longer(plan)
+}
+
 pub proof fn viable_with_a_stop(trip: Trip, plan: Plan) {
   require plan.is_placed()
 
-  claim trip.is_viable(plan.with_stop()) == (trip.ends_a_leg(plan) and plan.leg() < trip.stops.size)
+  claim trip.is_viable(plan.with_stop())
+    == (trip.is_viable(plan) and trip.is_at_target(plan) and plan.leg() < trip.stops.size)
+  claim if trip.is_resumed_by(plan) { trip.is_resumed_by(plan.with_stop()) }
   claim every zone: ZoneId { not trip.has_entered(plan.with_stop(), zone) }
 
   zones_with_a_stop(trip, plan)

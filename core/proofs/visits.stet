@@ -16,7 +16,8 @@ spec fn Search.is_sound(self, graph: StateGraph) -> Bool {
 spec fn Search.describes(self, graph: StateGraph, visit: Visit) -> Bool {
   @is_at(graph, visit.place, visit.plan)
     and visit.price == capped(cost_of(@trip.network, visit.plan.edges))
-    and visit.is_linked(@visits)
+    and @trip.is_resumed_by(visit.plan)
+    and visit.is_linked(@trip, @visits)
     and visit.place.leg <= @last_leg
 }
 
@@ -42,8 +43,8 @@ spec fn Search.has_settled(self, place: Place) -> Bool {
   any settled in @visits { @is_as_free(settled.place, place) }
 }
 
-spec fn Visit.is_linked(self, visits: [Visit]) -> Bool {
-  @edge_count == @plan.edges.size
+spec fn Visit.is_linked(self, trip: Trip, visits: [Visit]) -> Bool {
+  @edge_count == @plan.edges.size - trip.driven.size
     and if @edge_count > 0 {
       visits.get(Int(@arrival.previous)) is some(previous)
         and @plan.edges == previous.plan.edges + [@arrival.edge]
