@@ -183,10 +183,8 @@ fn Search.retrace(
     if @trip.is_resumed_by(plan) and @trip.is_viable(plan) { result is not none }
   }
 
-  proof states.fresh_state_is_right(graph, network, start)
   var place = Place { leg: 0, state: fresh_state(start) }, price: Price = 0
   for done, edge in driven {
-    invariant (old @zone_sets).is_prefix_of(@zone_sets)
     invariant @is_at(graph, place, @trip.after(done))
     invariant price == capped(cost_of(network, driven[..done]))
 
@@ -200,7 +198,6 @@ fn Search.retrace(
       cheapest.beginning_is_viable(@trip, whole, done + 1)
     }
 
-    proof viable_with_one_more(@trip, plan, edge)
     proof states.moves_are_right(graph, network, place.state, start, plan.edges)
     move = try graph.find_move(proof_only(network), place.state, edge)
     place = try @place_after(network, proof_only(graph), place, move, target)
@@ -509,10 +506,6 @@ fn Search.cross_border(
   }
 
   claim (old @zone_sets).is_prefix_of(@zone_sets)
-
-  prove every zone: ZoneId {
-    network.nodes[from].zones.has(zone) == is_in(network, zone, from)
-  }
 
   if not is_subset(@zone_sets[entered], edge.to.zones) { return none }
   entering = difference(edge.to.zones, edge.from.zones)

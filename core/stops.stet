@@ -37,7 +37,6 @@ pub fn earliest_positions(
     decreases (positions.sum(position => max(nodes.size - position, 0)), stops.size + 1 - leg)
 
     from = leg_start(positions, leg)
-    spec before = positions
     if leg < stops.size {
       earliest = max(from, positions[leg])
       positions[leg] = earliest + (nodes[earliest..].find(stops[leg]) else never)
@@ -52,7 +51,6 @@ pub fn earliest_positions(
       proof has_to_start_later(network, nodes, stops, positions, leg)
       leg -= 1
       positions[leg] += 1
-      proof earlier_legs_still_fit(network, nodes, stops, before, positions, leg)
     }
   }
 

@@ -71,11 +71,7 @@ proof fn passes_the_start(trip: Trip, plan: Plan) {
 
   claim passes_a_gate(trip, 0, [trip.so_far()], plan)
 
-  if plan != trip.so_far() {
-    trips.resumed_with_one_less(trip, plan)
-    is_one_step_longer(plan)
-    passes_the_start(trip, plan.shorter())
-  }
+  if plan != trip.so_far() { passes_the_start(trip, plan.shorter()) }
 }
 
 // The plans that a search has finished with, and those that it has yet to extend. It ignores
@@ -184,12 +180,10 @@ pub proof fn beginning_is_viable(trip: Trip, plan: Plan, count: Int) {
   claim trip.is_viable(trip.after(count))
 
   if plan != trip.so_far() {
-    trips.resumed_with_one_less(trip, plan)
     shorter_is_viable(trip, plan)
     beginning_is_viable(trip, plan.shorter(), count)
   } else if count < trip.driven.size {
     beginning_is_viable(trip, plan, count + 1)
-    viable_with_one_more(trip, trip.after(count), trip.driven[count])
   }
 }
 

@@ -261,7 +261,6 @@ proof fn is_outdone_or_inside(
   shorter = plan.shorter()
   routes.is_one_step_longer(plan)
   cheapest.shorter_is_viable(trip, plan)
-  trips.resumed_with_one_less(trip, plan)
   if shorter.leg() >= leg {
     is_outdone_or_inside(trip, graph, leg, settled, spots, shorter)
   }

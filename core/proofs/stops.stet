@@ -39,20 +39,6 @@ spec fn is_lower_bound(
     }
 }
 
-proof fn earlier_legs_still_fit(
-  network: Network,
-  nodes: [NodeId],
-  stops: [NodeId],
-  was: [Int],
-  now: [Int],
-  leg: Int,
-) {
-  require was.size == now.size, every stop, position in now { stop >= leg or position == was[stop] }
-  require every done in 0..leg { leg_fits(network, nodes, stops, was, done) }
-
-  claim every done in 0..leg { leg_fits(network, nodes, stops, now, done) }
-}
-
 proof fn has_to_start_later(
   network: Network,
   nodes: [NodeId],

@@ -81,7 +81,6 @@ pub proof fn route_terms_agree(trip: Trip) {
   } by {
     cheapest.beginning_is_viable(trip, plan, trip.driven.size)
     routes.has_one_leg(trip.network, trip.start, trip.end(trip.so_far()), trip.so_far())
-    routes.has_one_leg(trip.network, trip.start, trip.finish, plan)
   }
 
   claim every edges: List<EdgeId> {
@@ -154,14 +153,6 @@ pub proof fn resumed_with_one_more(trip: Trip, plan: Plan, id: EdgeId) {
   require trip.is_resumed_by(plan)
 
   claim trip.is_resumed_by(plan.with_edge(id))
-}
-
-pub proof fn resumed_with_one_less(trip: Trip, plan: Plan) {
-  require plan.is_placed(), trip.is_resumed_by(plan), plan != trip.so_far()
-
-  claim plan.step_count() > 0 and trip.is_resumed_by(plan.shorter())
-
-  routes.is_one_step_longer(plan)
 }
 
 pub proof fn viable_with_a_stop(trip: Trip, plan: Plan) {
