@@ -5,18 +5,17 @@ import random { Rng }
 import turnwise { EdgeId, NodeId, Router }
 import ./grid { Grid }
 
-// Returns a legal route of `size` random edges.
+// Returns a legal route of `size` random edges. It backs up at a banned turn, since a corner of the
+// grid may have no other.
 fn roam(router: Router, start: NodeId, size: Int, edit rng: Rng) -> List<EdgeId> {
-  var edges = List<EdgeId>(), node = start
+  network = router.network
+  var edges = List<EdgeId>()
   while edges.size < size {
-    exits = router.network.nodes[node].exits
-    edge = exits[rng.below(exits.size)]
-    if edges.last() is some(last) {
-      _ = router.assess(router.network.edges[last].from, [last, edge]) catch _ { continue }
-    }
-
-    edges.push(edge)
-    node = router.network.edges[edge].to
+    node = edges.last().map(last => network.edges[last].to) else start
+    exits = network.nodes[node].exits
+    edges.push(exits[rng.below(exits.size)])
+    turn = edges.last_items(2)
+    _ = router.assess(network.edges[turn[0]].from, turn) catch _ { edges.truncate(edges.size - 2) }
   }
 
   edges
