@@ -1,5 +1,5 @@
 # turnwise
-A Stet package that finds cheapest routes when some sequences of edges are banned or cost extra, and some zones are closed to through traffic. It suits road maps, rail yards and process plans, where the next legal step depends on the last few. It also plans rounds through stops in order.
+A Stet package that finds cheapest routes when some sequences of edges are banned or cost extra, and some zones are closed to through traffic. It suits road maps, rail yards and process plans, where the next legal step depends on the last few. It also plans rounds through stops in order, and reroutes trips that are under way.
 
 Add it to your project with `stet add DIR local/turnwise`, where DIR is this folder.
 
@@ -49,6 +49,7 @@ demo/main.stet is a longer example, with named places and a zone. Build and run 
 | `Router.new(network)` | Prepares the network as it is now. Keep the router for as many searches as you like. |
 | `router.cheapest(start, finish)` | Returns the cheapest legal `Route`, or none if there's no legal one. A tie goes to the fewest edges. |
 | `router.assess(start, edges)` | Prices a route of your own, or fails with a `Violation` that says what's wrong and where. |
+| `router.reroute(start, driven, finish)` | Returns the cheapest legal `Route` that begins with the edges driven so far, or none if there's no legal way on. |
 | `router.cheapest_round(start, stops, finish)` | Returns the cheapest legal `Round` that serves the stops in order, or fails with `NoRound`. |
 | `router.assess_round(start, edges, positions)` | Prices a round of your own, or fails with a `Violation`. |
 
@@ -57,6 +58,31 @@ A `Route` has its `edges`, its `nodes`, its `penalties` and its total `cost`. Ea
 The first five calls each return an id. Nodes, edges, rules and zones each count from 0 in the order that you add them, so `Int(id)` can index your own list of names, and `NodeId(7)` is the eighth node. Look an id up as in `router.network.edges[id]`, and use it only with the network that it came from, since in another it means whatever has that number. `NodeId(n)` and `EdgeId(n)` panic unless n is from 0 to 2³² − 1, so check a number from outside first.
 
 Costs are whole numbers from 0 up. A negative cost, an unknown id, or a sequence that's empty or whose edges don't join fails with an `InputError`, and changes nothing. If the cheapest route or round costs more than an Int holds, the search fails with `CostOverflow`.
+
+## Rerouting
+After a wrong turn or a change of finish, don't ask for a new route from the vehicle's place, since that forgets the turn that it's making. Give the trip's start and the edges driven so far. With the router above:
+
+```stet
+whole = router.reroute(home, [approach, onward], shop) else {
+  Console.print("no legal way on")
+  return
+}
+
+Console.print("edges {whole.edges.map(edge => Int(edge))} cost {whole.cost}")
+```
+
+That prints:
+
+    edges [0, 2, 3, 1] cost 33
+
+The answer is one `Route` for the whole trip: the driven edges, unchanged, and then the cheapest way on. Its steps count from the trip's start.
+
+- Bans, penalties and zones apply across the vehicle's place. A tie goes to the fewest edges.
+- With no edges driven, it's the route that `cheapest` gives. If they end at the finish, nothing is added, but having passed it earlier doesn't count.
+- An unknown start or finish is an `InputError`, and is named before anything else, the start first.
+- If the driven edges aren't a legal route, it fails with the `Violation` that `assess` gives them. That covers an unknown edge or a gap, and also **a banned sequence that has been driven, or a zone that has been passed through.**
+- **A vehicle that has entered a closed zone isn't led out again.** If the finish is outside that zone, there's no route.
+- It fails with `CostOverflow` if the whole trip costs too much. With no way on, it returns none whatever the driven edges cost.
 
 ## Rounds
 Cheapest routes can't just be joined, since the turn between two of them may be banned. Ask for the whole round instead. With the router above:
@@ -89,12 +115,15 @@ A `Round` has the whole `route`, the stops' `positions` and the `leg_costs`. A p
 - No legal route is cheaper, and none that's as cheap has fewer edges.
 - `cheapest` returns none only if there's no legal route. It fails with `CostOverflow` only if there are legal routes and each costs more than an Int holds, and with an `InputError` exactly when the start or the finish is unknown.
 - `assess` reports a violation exactly when the edges don't lead on from the start, contain a banned sequence or pass through a zone. It fails with `CostOverflow` exactly when a legal route costs more than an Int holds.
+- A route from `reroute` begins with exactly the driven edges and ends at your finish. As a whole it contains no banned sequence and passes through no zone. If the driven edges end at the finish, it has no others.
+- No legal route that begins with those edges is cheaper, and none that's as cheap has fewer edges.
+- `reroute` returns none only if there's no such route, and fails with `CostOverflow` only if there are some and each costs too much. It fails with an `InputError` exactly when the start or the finish is unknown, and names the start first. Otherwise it reports a violation exactly when the driven edges aren't a legal route.
 - A round from `cheapest_round` leads from your start to your finish, serves all your stops in order, and contains no banned sequence, even across stops. Each of its stays in a zone has the start, a stop or the finish in it.
 - No legal round is cheaper, none that's as cheap has fewer edges, and none along the same edges serves any stop earlier.
 - `cheapest_round` fails with `NoRound` only if there's no legal round, and then names the first leg that can't be driven. It fails with `CostOverflow` only if there are legal rounds and each costs too much, and with an `InputError` exactly when the start, a stop or the finish is unknown.
 - `assess_round` reports a violation exactly when the edges don't lead on from the start, a position is misplaced, a leg passes through a zone or the route contains a banned sequence. It fails with `CostOverflow` exactly when a legal round costs too much.
 - Each leg costs its own edges and the penalties whose sequences end in it, and the legs add up to the total.
-- A route from any of these four calls lists every penalty that it triggers, each once, and no others. Its cost is exactly the sum of its edges and those penalties.
+- A route from any of these five calls lists every penalty that it triggers, each once, and no others. Its cost is exactly the sum of its edges and those penalties.
 - The node, edge, cost, rule, zone, step or stop that an `InputError` or a `Violation` names really has the fault that it says.
 - A network holds the nodes, edges, rules and zones that it accepted, just as they were given, and no others. A node's `exits` are exactly the edges that start there.
 - No lookup inside the package is out of range.
@@ -103,11 +132,11 @@ A `Round` has the whole `route`, the stops' `positions` and the `leg_costs`. A p
 **Where the proofs stop:**
 - They don't say how long a call takes. On some maps that's far too long (see Speed).
 - Ids have 32 bits, which is checked at run time. A call panics if the nodes, edges, rules, zones or states, or what one search keeps, would number more than about 4 billion. It can also run out of memory.
-- "Legal" and "cost" mean what `is_legal` and `cost_of` say in core/routes.stet, and what `is_legal_round` and `is_legal_through` say in core/rounds.stet. That those match the rules above is tested, against examples and a separate, slow model. The model runs on 17,000 small networks, which include rules of up to 12 edges, rules among widely overlapping zones, and costs on both sides of overflow. It also checks `assess` on 45,000 walks, legal or not, `assess_round` on 20,000, and `cheapest_round` on 60,000 rounds of up to 7 stops.
+- "Legal" and "cost" mean what `is_legal` and `cost_of` say in core/routes.stet, and what `is_legal_round` and `is_legal_through` say in core/rounds.stet. That those match the rules above is tested, against examples and a separate, slow model. The model runs on 17,000 small networks, which include rules of up to 12 edges, rules among widely overlapping zones, and costs on both sides of overflow. It also checks `assess` on 45,000 walks, legal or not, `assess_round` on 20,000, `cheapest_round` on 60,000 rounds of up to 7 stops, and `reroute` on 40,000 trips, each sent on to every node.
 
-**Only tested:** the wording of the error messages, and which fault is named when there are several. That calls stay quick among 700 nested zones, or 200,000 copies of one, is tested too. So is the speed of long rounds, including that 100 nearby stops on a 500 by 500 grid take under two seconds. Other speeds, and memory, are only measured by hand.
+**Only tested:** the wording of the error messages, and which fault is named when there are several. That calls stay quick among 700 nested zones, or 200,000 copies of one, is tested too. So is the speed of long rounds, including that 100 nearby stops on a 500 by 500 grid take under two seconds, and that on that grid a reroute takes under five times as long as a search plus a check. Other speeds, and memory, are only measured by hand.
 
-`stet add`, and the first `stet prove` or release of your own program, prove some of these claims again. Together they took 32 s on four cores.
+`stet add`, and the first `stet prove` or release of your own program, prove some of these claims again. Together they took 43 s on four cores.
 
 ## Speed
 The search is Dijkstra's, over each node together with the history that some rule could still complete. Each distinct beginning of a rule adds one such state, with a move for each exit of its node. So a node with d ways in and d ways out, and turn rules on all of them, takes d² moves. With d = 10,000, that took 1.7 GB and 3.6 s.
@@ -115,6 +144,8 @@ The search is Dijkstra's, over each node together with the history that some rul
 Pricing a route compares it, at each step, with every rule that begins with that edge. That only shows with huge rules: one that repeats a loop 100,000 times took 1.6 s on a route twice as long.
 
 bench/main.stet times a grid with a million junctions, 4 million edges, 4.5 million rules and 1,600 zones. On one core, it took 2 s to add them and 1.5 s to prepare the router, and the run used 1.3 GB. A trip of 20 blocks took under 1 ms, and one across the whole map took 1.3 s.
+
+A reroute follows the driven edges through the prepared states, searches on from there, and then prices the whole trip. bench/reroutes.stet compares it with a search from the vehicle's place plus `assess` of the driven edges. With 100 edges driven, it took about 5% longer. Following an edge costs about as much as checking it, so with 5 million driven and 20 blocks to go it took twice as long, which was 1.6 s.
 
 A round's legs are searched together, and each is dropped once no further way to reach its stop could matter. So time and memory normally grow with the number of stops and the area between each and the next. bench/rounds.stet times a 500 by 500 grid with every U-turn and a fifth of the left turns banned. There 100 stops, each within 20 blocks of the last, took 0.2 s, or up to 0.5 s when each was 20 blocks away in both directions. 5,000 of those took 22 s and 3.6 GB. A leg can still cost a search of the whole map if the next can't be driven or is very dear, or if some way into its stop that's hard to reach has a road of its own to the next stop.
 
