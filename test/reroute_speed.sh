@@ -1,6 +1,6 @@
 #!/bin/sh
 # On a 500 by 500 grid, with up to a million edges driven, a reroute takes about as long as a search
-# from the vehicle's place plus a check of those edges. Five times as long allows for a busy machine.
+# from the vehicle's place plus a check of those edges. A limit of five times allows for noise.
 set -eu
 
 stet build bench/reroutes.stet -o tmp/reroutes
