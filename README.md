@@ -110,27 +110,25 @@ A `Round` has the whole `route`, the stops' `positions` and the `leg_costs`. A p
 - A position that's outside the route, or less than the one before, is the violation `:misplaced_stop`, which names the first such stop, counted from 0.
 
 ## How sure it is
+A route is *legal* if its edges lead on from its start, it contains no banned sequence, however the rules overlap, and it never enters a zone and then leaves it. In a round, bans apply across the stops, and the zone rule applies to each leg by itself.
+
 **Proved,** for every network:
-- A route from `cheapest` leads from your start to your finish, contains no banned sequence, however the rules overlap, and passes through no zone. That's proved of the search itself, and doesn't rest on a check at run time.
-- No legal route is cheaper, and none that's as cheap has fewer edges.
-- `cheapest` returns none only if there's no legal route. It fails with `CostOverflow` only if there are legal routes and each costs more than an Int holds, and with an `InputError` exactly when the start or the finish is unknown.
-- `assess` reports a violation exactly when the edges don't lead on from the start, contain a banned sequence or pass through a zone. It fails with `CostOverflow` exactly when a legal route costs more than an Int holds.
-- A route from `reroute` begins with exactly the driven edges and ends at your finish. As a whole it contains no banned sequence and passes through no zone. If the driven edges end at the finish, it has no others.
-- No legal route that begins with those edges is cheaper, and none that's as cheap has fewer edges.
-- `reroute` returns none only if there's no such route, and fails with `CostOverflow` only if there are some and each costs too much. It fails with an `InputError` exactly when the start or the finish is unknown, and names the start first. Otherwise it reports a violation exactly when the driven edges aren't a legal route.
-- A round from `cheapest_round` leads from your start to your finish, serves all your stops in order, and contains no banned sequence, even across stops. Each of its stays in a zone has the start, a stop or the finish in it.
-- No legal round is cheaper, none that's as cheap has fewer edges, and none along the same edges serves any stop earlier.
-- `cheapest_round` fails with `NoRound` only if there's no legal round, and then names the first leg that can't be driven. It fails with `CostOverflow` only if there are legal rounds and each costs too much, and with an `InputError` exactly when the start, a stop or the finish is unknown.
-- `assess_round` reports a violation exactly when the edges don't lead on from the start, a position is misplaced, a leg passes through a zone or the route contains a banned sequence. It fails with `CostOverflow` exactly when a legal round costs too much.
-- Each leg costs its own edges and the penalties whose sequences end in it, and the legs add up to the total.
-- A route from any of these five calls lists every penalty that it triggers, each once, and no others. Its cost is exactly the sum of its edges and those penalties.
-- The node, edge, cost, rule, zone, step or stop that an `InputError` or a `Violation` names really has the fault that it says.
-- A network holds the nodes, edges, rules and zones that it accepted, just as they were given, and no others. A node's `exits` are exactly the edges that start there.
-- No lookup inside the package is out of range.
-- Preparing a router, searching and assessing always come to an end, even where loops are free.
+- **Answers are legal.** What `cheapest`, `reroute` or `cheapest_round` returns is legal as a whole, and leads from your start to your finish. That doesn't rest on a check at run time.
+- **Answers are the cheapest.** No legal answer to the same call is cheaper, and none that's as cheap has fewer edges.
+- **A reroute begins with exactly the driven edges.** If they end at the finish, nothing is added.
+- **A round serves all your stops in order,** each as early along its edges as is legal. Each of its stays in a zone has the start, a stop or the finish in it.
+- **The bill is exact.** Every route, whether found or assessed, lists each penalty that it triggers, once for each occurrence, and no others. Its cost is the sum of its edges and those penalties.
+- **A round's legs add up to its total.** Each costs its own edges and the penalties whose sequences end in it.
+- **"No route" is true.** You get none, or `NoRound`, only if there's no legal answer. `NoRound` names the first leg that can't be driven.
+- **Overflow is real.** A call fails with `CostOverflow` exactly when it has legal answers, and each costs more than an Int holds.
+- **Unknown places are refused.** A search fails with an `InputError` exactly when its start, a stop or its finish is unknown. `reroute` names the start first.
+- **Your own edges are judged by the same rules.** `assess`, `assess_round` and `reroute` report a `Violation` exactly when the edges that you give aren't legal, or a stop's position is misplaced. In `reroute`, an unknown start or finish comes before that.
+- **Errors name a real fault.** The node, edge, cost, rule, zone, step or stop in an `InputError` or a `Violation` has the fault that it says.
+- **A network holds what it accepted:** those nodes, edges, rules and zones, just as they were given, and no others. A node's `exits` are exactly the edges that start there.
+- **Preparing a router, searching and assessing always end,** even where loops are free. No lookup inside the package is out of range.
 
 **Where the proofs stop:**
-- They don't say how long a call takes. On some maps that's far too long (see Speed).
+- They don't say how long a call takes. On some maps that's far too long (see Speed, and the slow round in REVIEWS.md).
 - Ids have 32 bits, which is checked at run time. A call panics if the nodes, edges, rules, zones or states, or what one search keeps, would number more than about 4 billion. It can also run out of memory.
 - "Legal" and "cost" mean what `is_legal` and `cost_of` say in core/routes.stet, and what `is_legal_round` and `is_legal_through` say in core/rounds.stet. That those match the rules above is tested, against examples and a separate, slow model. The model runs on 17,000 small networks, which include rules of up to 12 edges, rules among widely overlapping zones, and costs on both sides of overflow. It also checks `assess` on 45,000 walks, legal or not, `assess_round` on 20,000, `cheapest_round` on 60,000 rounds of up to 7 stops, and `reroute` on 40,000 trips, each sent on to every node.
 
