@@ -1,30 +1,80 @@
-// A square city, on which rounds are timed and tested.
+// Square cities and the roads between them, on which rounds are timed and tested.
 
 import random { Rng }
 import turnwise { EdgeId, Network, NodeId }
 
-pub data Grid { side: Int }
+// Its junctions are numbered row by row, from `first`.
+pub data Grid { side: Int, first: Int = 0 }
 
-pub fn Grid.junction(self, row: Int, column: Int) -> NodeId { NodeId(row * @side + column) }
+// Even streets all cost 30. Uneven ones cost 10 to 60, and have a fifth of the left turns banned.
+pub type Streets = even | uneven
 
-// Two-way streets that cost 10 to 60, with every U-turn and a fifth of the left turns banned.
+pub fn Streets.cost(self, edit rng: Rng) -> Int {
+  match self {
+    :even => 30
+    :uneven => 10 + rng.below(51)
+  }
+}
+
+pub fn Grid.junction(self, row: Int, column: Int) -> NodeId {
+  NodeId(@first + row * @side + column)
+}
+
+// A network that's just this grid, with uneven streets.
 pub fn Grid.city(self, edit rng: Rng) -> Network {
   var network = Network.new()
-  for _ in 0..@side * @side { _ = network.add_node() }
-  for line in 0..@side {
-    for at in 1..@side {
-      add_street(edit network, @junction(line, at - 1), @junction(line, at), 10 + rng.below(51))
-      add_street(edit network, @junction(at - 1, line), @junction(at, line), 10 + rng.below(51))
+  _ = add_city(edit network, @side, :uneven, edit rng)
+  network
+}
+
+// Adds a grid of two-way streets, with every U-turn banned.
+pub fn add_city(edit network: Network, side: Int, streets: Streets, edit rng: Rng) -> Grid {
+  (grid, first_edge) = (Grid { side, first: network.nodes.size }, network.edges.size)
+  for _ in 0..side * side { _ = network.add_node() }
+  for line in 0..side {
+    for at in 1..side {
+      (west, east) = (grid.junction(line, at - 1), grid.junction(line, at))
+      (north, south) = (grid.junction(at - 1, line), grid.junction(at, line))
+      add_street(edit network, west, east, streets.cost(edit rng))
+      add_street(edit network, north, south, streets.cost(edit rng))
     }
   }
 
-  for number, edge in copy network.edges {
+  if streets is :even { return grid }
+  for number in first_edge..network.edges.size {
     first = EdgeId(number)
-    left = network.nodes[edge.to].exits.first_where(second => @is_left_turn(network, first, second))
+    exits = network.nodes[network.edges[first].to].exits
+    left = exits.first_where(second => grid.is_left_turn(network, first, second))
     if left is some(second) and rng.below(5) == 0 { network.ban([first, second]) }
   }
 
-  network
+  grid
+}
+
+// Joins two junctions by a road that has `size` of its own, which are returned in order.
+pub fn add_road(
+  edit network: Network,
+  from: NodeId,
+  to: NodeId,
+  size: Int,
+  streets: Streets,
+  edit rng: Rng,
+) -> List<NodeId> {
+  road = List.filled_by(size, _ => network.add_node())
+  nodes = [from] + road + [to]
+  for at in 1..nodes.size {
+    add_street(edit network, nodes[at - 1], nodes[at], streets.cost(edit rng))
+  }
+
+  road
+}
+
+// Returns the edges that lead through these junctions.
+pub fn edges_through(network: Network, nodes: [NodeId]) -> List<EdgeId> {
+  List.filled_by(nodes.size - 1, at => {
+    network.nodes[nodes[at]].exits.first_where(exit => network.edges[exit].to == nodes[at + 1])
+      else panic("each junction is joined to the next")
+  })
 }
 
 // Adds an edge in each direction, with no U-turn at either end.
@@ -40,7 +90,7 @@ fn Grid.is_left_turn(self, network: Network, first: EdgeId, second: EdgeId) -> B
 }
 
 fn Grid.heading(self, network: Network, edge: EdgeId) -> (Int, Int) {
-  (from, to) = (Int(edge.from), Int(edge.to))
+  (from, to) = (Int(edge.from) - @first, Int(edge.to) - @first)
   (to / @side - from / @side, to % @side - from % @side)
 }
 

@@ -1,0 +1,49 @@
+// Rounds that are hard on a search, each with its map. A city is a 500 by 500 grid.
+
+import random
+import turnwise { Effect, Network, NodeId, Round, Router }
+import ./grid { Streets, add_city, add_road, add_street, edges_through }
+
+const side = 500
+
+pub data Errand { network: Network, start: NodeId, stops: List<NodeId>, finish: NodeId }
+
+pub fn Errand.plan(self) -> Round { Router.new(@network).cheapest_round(@start, @stops, @finish) }
+
+// The stops are on the one road between two cities, so to turn back means driving to a city.
+pub fn between_two_cities(streets: Streets) -> Errand {
+  var network = Network.new(), rng = random.new(1)
+  east = add_city(edit network, side, streets, edit rng)
+  start = add_city(edit network, side, streets, edit rng).junction(0, 0)
+  road = add_road(edit network, start, east.junction(250, 0), 500, streets, edit rng)
+  Errand { network, start, stops: road[..100], finish: east.junction(250, 499) }
+}
+
+// The stops are along an avenue that has one rule, on driving all of it eastward.
+pub fn along_an_avenue(streets: Streets, effect: Effect, first_column: Int) -> Errand {
+  var network = Network.new(), rng = random.new(1)
+  city = add_city(edit network, side, streets, edit rng)
+  avenue = List.filled_by(side, column => city.junction(250, column))
+  edges = edges_through(network, avenue)
+  match effect {
+    :ban => network.ban(edges)
+    :penalty(cost) => network.penalize(edges, cost)
+  }
+
+  stops = List.filled_by(100, at => avenue[99 + 4 * at])
+  Errand { network, start: avenue[first_column], stops, finish: avenue[499] }
+}
+
+pub fn Errand.reversed(take self) -> Errand {
+  Errand { start: @finish, stops: @stops.reversed(), finish: @start, network: take @network }
+}
+
+// The stops are on a road from a depot to a city, which a very dear street also joins.
+pub fn with_a_long_way_round(streets: Streets) -> Errand {
+  var network = Network.new(), rng = random.new(1)
+  city = add_city(edit network, side, streets, edit rng)
+  start = network.add_node()
+  road = add_road(edit network, start, city.junction(250, 0), 400, streets, edit rng)
+  add_street(edit network, start, city.junction(0, 499), 100_000)
+  Errand { network, start, stops: road[..100], finish: city.junction(250, 250) }
+}
