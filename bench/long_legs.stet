@@ -1,0 +1,26 @@
+// Measures the time and the memory of a round whose legs each search much of a 500 by 500 grid. Its
+// arguments are "city" or "yards", and the number of stops.
+
+import turnwise { Router }
+import unix
+import ./errands { all_over_a_city, between_two_yards }
+
+fn main() -> u8 {
+  stop_count = Env.args().get(1)?.to_int() else -1
+  var errand = match Env.args().first() else "" {
+    "city" if stop_count >= 0 => all_over_a_city(500, stop_count)
+    "yards" if stop_count >= 0 => between_two_yards(500, stop_count)
+    else => {
+      Log.line("give \"city\" or \"yards\", and the number of stops")
+      return 2
+    }
+  }
+
+  router = Router.new(take errand.network)
+  began = Clock.monotonic()
+  route = router.cheapest_round(errand.start, errand.stops, errand.finish).route
+  took = Clock.monotonic() - began
+  :ok(_, _, peak) = Process.resource_usage() else panic("a process can measure itself")
+  Console.print("{route.edges.size} edges, costing {route.cost}, in {took} and {peak >> 20} MB")
+  0
+}
