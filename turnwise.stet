@@ -6,10 +6,10 @@ pub module
 must only panic explicitly
 
 import ./core/approaches { Approaches }
+import ./core/legs
 import ./core/networks
 import ./core/proofs/trips { Trip }
 import ./core/routes
-import ./core/search
 import ./core/states { StateGraph }
 import ./core/stops { earliest_positions }
 
@@ -30,7 +30,7 @@ pub type Round = routes.Round
 pub type Penalty = routes.Penalty
 pub type Violation = routes.Violation
 pub type CostOverflow = routes.CostOverflow
-pub type NoRound = search.NoRound
+pub type NoRound = legs.NoRound
 
 // A network that's ready to be searched. Make one, and ask it for any number of routes.
 pub type Router { pub readonly network: Network, graph: StateGraph, approaches: Approaches }
@@ -140,7 +140,7 @@ pub fn Router.reroute(self, start: NodeId, driven: [EdgeId], finish: NodeId) -> 
   }
 
   proof trips.route_terms_agree(Trip { network: @network, start, driven, stops: [], finish })
-  edges = search.cheapest_edges(@network, @graph, @approaches, start, driven, [], finish) catch _ {
+  edges = legs.cheapest_edges(@network, @graph, @approaches, start, driven, [], finish) catch _ {
     // The driven edges may be at fault. With no way on, it doesn't matter what they cost.
     _ = @assess(start, driven) catch CostOverflow(_) {}
     return none
@@ -216,7 +216,7 @@ pub fn Router.cheapest_round(self, start: NodeId, stops: [NodeId], finish: NodeI
   }
 
   proof trips.trip_terms_agree(Trip { network: @network, start, driven: [], stops, finish })
-  edges = search.cheapest_edges(@network, @graph, @approaches, start, [], stops, finish)
+  edges = legs.cheapest_edges(@network, @graph, @approaches, start, [], stops, finish)
   positions = earliest_positions(@network, start, stops, proof_only(finish), edges)
   proof routes.legal_legs_stay_only_to_stop(
     @network,

@@ -3,6 +3,9 @@
 
 import random { Rng }
 import turnwise { CostOverflow, EdgeId, Network, NoRound, NodeId, Round, Route, Router, Violation }
+import ../core/approaches { Approaches }
+import ../core/legs { cheapest_edges }
+import ../core/states { StateGraph }
 
 data Link { from: Int, to: Int, cost: Int }
 data Sequence { links: List<Int>, penalty: Int? }  // With no penalty, it's a ban.
@@ -529,6 +532,38 @@ test "the model agrees on 40,000 fixed rounds, which have plenty of hard cases" 
   for seed in 0..u64(1000) { features.append(compare_rounds(seed)) }
   for wanted in [Feature.stuck_later, :overflow, :dearer_first_leg, :penalty_across_stop] {
     expect features.count(feature => feature == wanted) > 100
+  }
+}
+
+// With the usual effort, a leg on so small a network finds every way into its stop.
+test "the model agrees on 20,000 fixed rounds whose legs guess as soon as they may" {
+  set_time_limit(120s)
+  for seed in 0..u64(1000) {
+    var rng = random.new(seed +% 3)
+    for world in five_worlds(seed) {
+      network = world.router().network
+      graph = StateGraph.new(network)
+      approaches = Approaches.new(network, graph)
+      for stop_count in [1, 2, 4, 8] {
+        (start, finish) = (rng.below(world.node_count), rng.below(world.node_count))
+        stops = List.filled_by(stop_count, _ => Int(rng.below(world.node_count)))
+        (from, via, to) = (NodeId(start), stops.map(stop => NodeId(stop)), NodeId(finish))
+        best = world.best_round(start, stops, finish)
+        edges = cheapest_edges(network, graph, approaches, from, [], via, to, 1) catch failure {
+          expect best == :stuck(failure.leg)
+          continue
+        }
+
+        links = edges.map(edge => Int(edge))
+        cost =
+          (World { ..world, zones: [] }).cost_along(start, links) else panic("no ban is driven")
+        if best is :best((least, _)) and least > Int.max_value() {
+          expect cost > Int.max_value()
+        } else {
+          expect best == :best((cost, links.size))
+        }
+      }
+    }
   }
 }
 

@@ -1,0 +1,137 @@
+// Finds a round by searching its legs one at a time. A plain route is a round with one leg.
+//
+// A leg can't end at its first arrival, since a dearer one may suit the next leg better. Nor can it
+// wait for them all, since some may be far away, or never come. So it goes on for a while, and then
+// guesses that each way into its stop that it hasn't found is the very next thing that it would
+// find. No guess is too dear, so an arrival that beats them all is really the best.
+//
+// If a later leg's best arrival rests on a guess, the leg that guessed is searched again, for
+// longer. That's rare, since few ways into a stop save more than it costs to reach them.
+
+import ./approaches { Approaches }
+import ./networks { EdgeId, Network, NodeId }
+import ./proofs/cheapest { is_no_worse }
+import ./proofs/trips { Trip }
+import ./routes { Plan }
+import ./search { Departure, Effort, Search, Trail, endless_effort }
+import ./states { StateGraph }
+
+// No legal round covers the legs from 0 to this one, though one covers those before it.
+pub data NoRound { leg: Size }
+
+NoRound is Shown {
+  fn text(self) -> Text { "there's no legal round, since leg {@leg} can't be driven" }
+}
+
+// This is enough to drive around a few blocks, so that a short leg is seldom searched twice.
+const usual_effort: Effort = 500
+
+// Returns the edges of a cheapest legal round that begins with the driven ones, and serves its
+// stops after them. There's none if those are at fault in any way. The effort only affects speed.
+pub fn cheapest_edges(
+  network: Network,
+  graph: StateGraph,
+  approaches: Approaches,
+  start: NodeId,
+  driven: [EdgeId],
+  stops: [NodeId],
+  finish: NodeId,
+  first_effort: Effort = usual_effort,
+) -> List<EdgeId> fails NoRound {
+  spec trip = Trip { network, start, driven, stops, finish }
+
+  proved require graph.agrees_with(network) and network.has_node(start) and network.has_node(finish)
+  proved require approaches.agrees_with(network, graph)
+  proved require every stop in stops { network.has_node(stop) }
+  claim if succeeds {
+    any plan: Plan { plan.edges == result and trip.is_made_by(plan) }
+  }
+
+  claim every other: Plan {
+    if trip.is_made_by(other) {
+      succeeds and is_no_worse(trip, Plan { edges: result, positions: [] }, other)
+    }
+  }
+
+  claim if fails failure {
+    failure.leg <= stops.size and can_reach(trip, failure.leg) and every plan: Plan {
+      if trip.ends_a_leg(plan) { plan.leg() < failure.leg }
+    }
+  }
+
+  claim terminates
+
+  var search = Search.new(graph)
+  first = search.retrace(network, graph, start, driven, stops.first() else finish)
+    else fail NoRound { leg: 0 }
+
+  // The ways to begin each leg, as far as the one that's searched next.
+  var departures: List<List<Departure>> = [[first]]
+  var efforts = List.filled(stops.size + 1, first_effort)
+  loop {
+    leg = departures.size - 1
+    target = stops.get(leg) else finish
+    search.begin(departures[leg])
+    best = search.first_arrival(network, graph, departures[leg], target) else fail NoRound { leg }
+    match best.past {
+      :known(trail) if leg == stops.size => return driven + edges_of(departures, trail)
+      :known(_) => {
+        next = search.all_arrivals(
+          network,
+          graph,
+          approaches,
+          departures[leg],
+          leg,
+          target,
+          best,
+          efforts[leg],
+        )
+        efforts[leg] = max(efforts[leg], search.work())
+        departures.push(next)
+      }
+      :guessed(guesser) => {
+        efforts[leg] = max(efforts[leg], search.work())
+        departures.truncate(raise_efforts(edit efforts, guesser, leg) + 1)
+      }
+    }
+  }
+}
+
+// Gives more effort to a leg whose guess won at the end of `leg`, and to those around it. Returns
+// the first of them, from which the round has to be searched again.
+fn raise_efforts(edit efforts: List<Effort>, guesser: Size, leg: Size) -> Size {
+  // Going back costs as much as the legs since the guess, so it has to buy more new work than that.
+  redone = efforts[guesser..leg + 1]
+  mean = redone.sum(spent => i128(spent)) / redone.size
+  effort = Effort(min(4 * max(efforts[guesser], mean), endless_effort))
+
+  // If one guess has lasted over several stops, earlier ones may too. Going back twice as far
+  // saves coming back for each.
+  first = max(guesser - (leg - 1 - guesser), 0)
+  for earlier in first..leg { efforts[earlier] = max(efforts[earlier], effort) }
+  first
+}
+
+// Returns the edges that the legs add to the driven ones, given the trail of the last.
+fn edges_of(departures: [List<Departure>], last: Trail) -> List<EdgeId> {
+  var edges = last.edges.reversed(), chosen = last.departure
+  for leg in reverse 1..departures.size {
+    :known(trail) = departures[leg][chosen].past else never
+    edges.append(trail.edges.reversed())
+    chosen = trail.departure
+  }
+
+  edges.reverse()
+  edges
+}
+
+// Each leg before this one can be driven, after those before it.
+spec fn can_reach(trip: Trip, leg: Int) -> Bool {
+  opaque
+
+  claim if leg == 0 { result }
+
+  every earlier in 0..leg {
+    any plan: Plan { trip.ends_a_leg(plan) and plan.leg() == earlier }
+  }
+}
