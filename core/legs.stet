@@ -8,12 +8,14 @@
 // If a later leg's best arrival rests on a guess, the leg that guessed is searched again, for
 // longer. That's rare, since few ways into a stop save more than it costs to reach them.
 
+part proofs/legs
+
 import ./approaches { Approaches }
 import ./networks { EdgeId, Network, NodeId }
-import ./proofs/cheapest { is_no_worse }
+import ./proofs/cheapest { Leg, is_no_worse }
 import ./proofs/trips { Trip }
 import ./routes { Plan }
-import ./search { Departure, Effort, Search, Trail, endless_effort }
+import ./search { Departure, Effort, Search, Trail, can_begin, endless_effort }
 import ./states { StateGraph }
 
 // No legal round covers the legs from 0 to this one, though one covers those before it.
@@ -61,7 +63,7 @@ pub fn cheapest_edges(
 
   claim terminates
 
-  var search = Search.new(graph)
+  var search = Search.new(graph, proof_only(Leg { trip, graph, number: 0 }))
   first = search.retrace(network, graph, start, driven, stops.first() else finish)
     else fail NoRound { leg: 0 }
 
@@ -69,13 +71,28 @@ pub fn cheapest_edges(
   var departures: List<List<Departure>> = [[first]]
   var efforts = List.filled(stops.size + 1, first_effort)
   loop {
+    invariant identical(search.leg.graph, graph)
+    invariant 0 < departures.size <= efforts.size and efforts.size == stops.size + 1
+    invariant can_reach(trip, departures.size - 1) and begin_their_legs(trip, graph, departures)
+    invariant are_linked(driven, departures) and can_be_mended(departures, efforts)
+    decreases (effort_left(efforts), efforts.size - departures.size)
+
     leg = departures.size - 1
     target = stops.get(leg) else finish
-    search.begin(departures[leg])
-    best = search.first_arrival(network, graph, departures[leg], target) else fail NoRound { leg }
+    search.begin(proof_only(Leg { trip, graph, number: leg }), departures[leg])
+    best = search.first_arrival(network, graph, departures[leg], target) else {
+      proof no_later_leg_ends(search.leg)
+      fail NoRound { leg }
+    }
+
     match best.past {
-      :known(trail) if leg == stops.size => return driven + edges_of(departures, trail)
+      :known(trail) if leg == stops.size => {
+        edges = driven + edges_of(proof_only(driven), departures, trail)
+        prove edges == best.plan.edges
+        return edges
+      }
       :known(_) => {
+        prove can_reach(trip, leg + 1)
         next = search.all_arrivals(
           network,
           graph,
@@ -100,6 +117,11 @@ pub fn cheapest_edges(
 // Gives more effort to a leg whose guess won at the end of `leg`, and to those around it. Returns
 // the first of them, from which the round has to be searched again.
 fn raise_efforts(edit efforts: List<Effort>, guesser: Size, leg: Size) -> Size {
+  proved require guesser < leg < efforts.size and efforts[guesser] < endless_effort
+  claim result <= guesser and efforts.size == old efforts.size
+  claim every earlier in 0..result { efforts[earlier] == (old efforts)[earlier] }
+  claim effort_left(efforts) < effort_left(old efforts)
+
   // Going back costs as much as the legs since the guess, so it has to buy more new work than that.
   redone = efforts[guesser..leg + 1]
   mean = redone.sum(spent => i128(spent)) / redone.size
@@ -108,14 +130,38 @@ fn raise_efforts(edit efforts: List<Effort>, guesser: Size, leg: Size) -> Size {
   // If one guess has lasted over several stops, earlier ones may too. Going back twice as far
   // saves coming back for each.
   first = max(guesser - (leg - 1 - guesser), 0)
-  for earlier in first..leg { efforts[earlier] = max(efforts[earlier], effort) }
+  for earlier in first..leg {
+    invariant efforts.size == old efforts.size
+    invariant every at in 0..efforts.size {
+      if at < first or at >= earlier { efforts[at] == (old efforts)[at] }
+    }
+
+    invariant effort_left(efforts) + (if earlier > guesser { 1 } else { 0 })
+      <= effort_left(old efforts)
+
+    efforts[earlier] = max(efforts[earlier], effort)
+  }
+
   first
 }
 
 // Returns the edges that the legs add to the driven ones, given the trail of the last.
-fn edges_of(departures: [List<Departure>], last: Trail) -> List<EdgeId> {
+fn edges_of(
+  driven: ProofOnly<List<EdgeId>>,
+  departures: [List<Departure>],
+  last: Trail,
+) -> List<EdgeId> {
+  proved require are_linked(driven, departures)
+    and is_known(departures, departures.size - 1, last.departure)
+
+  spec whole = departures[departures.size - 1][last.departure].plan.edges + last.edges
+  claim driven + result == whole
+
   var edges = last.edges.reversed(), chosen = last.departure
   for leg in reverse 1..departures.size {
+    invariant is_known(departures, leg - 1, chosen)
+    invariant departures[leg - 1][chosen].plan.edges + edges.reversed() == whole
+
     :known(trail) = departures[leg][chosen].past else never
     edges.append(trail.edges.reversed())
     chosen = trail.departure
@@ -123,15 +169,4 @@ fn edges_of(departures: [List<Departure>], last: Trail) -> List<EdgeId> {
 
   edges.reverse()
   edges
-}
-
-// Each leg before this one can be driven, after those before it.
-spec fn can_reach(trip: Trip, leg: Int) -> Bool {
-  opaque
-
-  claim if leg == 0 { result }
-
-  every earlier in 0..leg {
-    any plan: Plan { trip.ends_a_leg(plan) and plan.leg() == earlier }
-  }
 }

@@ -8,10 +8,17 @@
 // A trip that's under way begins from the state that its driven edges lead to. So it keeps their
 // history, and the zones that they've entered.
 
+part proofs/departures, proofs/visits
+
 import ./approaches { Approaches }
 import ./networks { EdgeId, Network, NodeId, ZoneId, are_in_order }
-import ./routes { is_in }
-import ./states { Move, Price, StateGraph, StateId, add_prices, fresh_state }
+import ./proofs/cheapest {
+  Bound, Frontier, Leg, Score, has_entered_all, keeps_cover, lists_entered, score_of,
+}
+import ./proofs/labels { equal_labels_agree, label, label_count, label_is_in_range }
+import ./proofs/trips { entered_with_one_more, viable_with_a_stop, viable_with_one_more }
+import ./routes { Plan, cost_of, is_in }
+import ./states { Move, Price, StateGraph, StateId, add_prices, capped, fresh_state }
 import ./zone_lists { difference, is_subset }
 
 // One way to begin a leg. It's all that's kept of the search of the leg before.
@@ -21,6 +28,7 @@ pub data Departure {
   price: Price,
   edge_count: u32 = 0,  // This leaves out those that were driven before the search.
   past: Past,
+  plan: ProofOnly<Plan>,  // This means nothing if the past is guessed.
 }
 
 // Either the way here has been found, or it rests on a guess that was made at the end of some leg.
@@ -52,12 +60,16 @@ type Visit {
 
   // This means nothing at a departure. An optional would make the queue larger and slower.
   arrival: Arrival = Arrival { previous: VisitId(0), edge: EdgeId(0) },
+  zones: ProofOnly<List<ZoneId>>,  // Those that it has entered.
+  plan: ProofOnly<Plan>,
 }
 
 type Arrival { previous: VisitId, edge: EdgeId }
 
 // All the legs of a round share one, since a new table for each would cost the whole map.
 pub type Search {
+  pub readonly leg: ProofOnly<Leg>,
+  pub readonly departures: ProofOnly<List<Departure>> = proof_only([]),
   queue: Heap<Visit> = Heap(),
   visits: List<Visit> = [],  // Those that are known to be the best.
   zone_sets: List<List<ZoneId>> = [[]],
@@ -69,10 +81,21 @@ pub type Search {
   // The zones that each of a state's other settled visits is confined to.
   confinements: Map<StateId, List<ZoneSetId>> = Map(),
 }
+  // These make `is_outdone` exact, so that no visit is settled twice and the search ends.
+  claim @zone_sets.size > 0 and @is_settled_free.items.size == @leg.graph.states.size
   claim every id, zones in @zone_sets { are_in_order(zones) and (zones.size == 0) == (id == 0) }
+  claim every zones in @zone_sets {
+    every zone in zones { Int(zone) < @zone_count() }
+  }
+  claim every visit in @visits { @has_indexed(visit.place) }
+  claim @indexes_only_settled_visits()
+  claim have_distinct_labels(@visits, @zone_count())
 
-pub fn Search.new(graph: StateGraph) -> Search {
-  Search { is_settled_free: SideTable.filled(graph.states, false) }
+pub fn Search.new(graph: StateGraph, leg: ProofOnly<Leg>) -> Search {
+  proved require identical(leg.graph, graph)
+  claim identical(result.leg, leg)
+
+  Search { leg, is_settled_free: SideTable.filled(graph.states, false) }
 }
 
 // Returns where the driven edges lead, or none if a leg to `target` can't begin so.
@@ -84,43 +107,117 @@ pub fn Search.retrace(
   driven: [EdgeId],
   target: NodeId,
 ) -> Departure? {
+  spec trip = (old @leg).trip
+
+  proved require @is_for(network, graph, target) and @leg.number == 0 and network.has_node(start)
+  proved require trip.start == start and trip.driven == driven
+  claim identical(@leg, old @leg)
+  claim if result is some(first) {
+    can_begin(@leg, [first]) and first.past is :known(_) and first.plan.edges == driven
+  }
+
+  claim every plan: Plan {
+    if trip.is_resumed_by(plan) and trip.is_viable(plan) { result is not none }
+  }
+
   var place = Place { state: fresh_state(start) }, price: Price = 0
-  for edge in driven {
+  for done, edge in driven {
+    invariant @is_at(place, trip.after(done))
+    invariant price == capped(cost_of(network, driven[..done]))
+
+    spec plan = trip.after(done)
+    prove trip.after(done + 1) == plan.with_edge(edge)
+    prove every whole: Plan {
+      if trip.is_resumed_by(whole) and trip.is_viable(whole) {
+        trip.is_viable(plan.with_edge(edge))
+      }
+    } by {
+      cheapest.beginning_is_viable(trip, whole, done + 1)
+    }
+
+    proof states.moves_are_right(graph, network, place.state, start, plan.edges)
     move = try graph.find_move(proof_only(network), place.state, edge)
     place = try @place_after(network, place, move, target)
     price = add_prices(price, move.price)
   }
 
-  Departure {
+  first = Departure {
     state: place.state,
     entered: @zone_sets[place.entered],
     price,
     past: :known(Trail {}),
+    plan: proof_only(trip.so_far()),
   }
+
+  prove first.bound().is_met_by(@leg, trip.so_far())
+  prove first.bound().holds_for(@leg, trip.so_far())
+  first
 }
 
 // Forgets the last leg, and begins one from these departures.
-pub fn Search.begin(edit self, departures: [Departure]) {
-  for visit in @visits { @is_settled_free[visit.place.state] = false }
+pub fn Search.begin(edit self, leg: ProofOnly<Leg>, departures: [Departure]) {
+  proved require identical(leg.graph, @leg.graph) and can_begin(leg, departures)
+  claim identical(@leg, leg) and identical(@departures, departures)
+  claim @is_under_way() and @has_reported([])
+
+  @clear(leg, proof_only(departures))
+  for number, departure in departures {
+    invariant identical(@leg, leg) and identical(@departures, departures) and @visits.size == 0
+    invariant @is_sound() and @is_in_order()
+    invariant every done in 0..number { @frontier().waiting.has(departures[done].bound()) }
+
+    prove departure.suits(leg)
+    var place = Place { state: departure.state }
+    if not departure.entered.is_empty() {
+      place.entered = ZoneSetId(@zone_sets.size)
+      @zone_sets.push(departure.entered)
+    }
+
+    @enqueue(Visit {
+      place,
+      price: departure.price,
+      edge_count: departure.edge_count,
+      departure: u32.of(number) else panic("a leg has under 2^32 departures"),
+      zones: proof_only(departure.entered),
+      plan: proof_only(departure.plan_in(leg)),
+    })
+  }
+
+  prove every plan: Plan {
+    if leg.is_begun_by(plan) { @frontier().covers(plan) }
+  } by {
+    prove has_bound_for(leg, departures, plan)
+  }
+}
+
+fn Search.clear(edit self, leg: ProofOnly<Leg>, departures: ProofOnly<List<Departure>>) {
+  proved require identical(leg.graph, @leg.graph)
+  claim identical(@leg, leg) and identical(@departures, departures)
+  claim @visits.size == 0 and @queue.size == 0
+
+  for done, visit in @visits {
+    invariant every id, is_free in @is_settled_free.items {
+      if is_free { has_visit(@visits[done..], id, no_zones) }
+    }
+
+    @is_settled_free[visit.place.state] = false
+  }
+
   @visits.clear()
   @queue.clear()
   @zone_sets.truncate(1)
   @confinements = Map()
   @edges_traced = 0
-  for number, Departure { state, entered, price, edge_count, .. } in departures {
-    var place = Place { state }
-    if not entered.is_empty() {
-      place.entered = ZoneSetId(@zone_sets.size)
-      @zone_sets.push(entered)
-    }
-
-    departure = u32.of(number) else panic("a leg has under 2^32 departures")
-    @queue.push(Visit { place, price, edge_count, departure }, is_better)
-  }
+  @leg = leg
+  @departures = departures
 }
 
 // What this leg's search has cost so far.
-pub fn Search.work(self) -> Int { @visits.size + @edges_traced }
+pub fn Search.work(self) -> Int {
+  claim 0 <= result < endless_effort
+
+  @visits.size + @edges_traced
+}
 
 // Returns the best way to end the leg, or none if there's no way.
 pub fn Search.first_arrival(
@@ -130,7 +227,20 @@ pub fn Search.first_arrival(
   departures: [Departure],
   target: NodeId,
 ) -> Departure? {
-  @trace(departures, try @next_arrival(network, graph, target, Int.max_value()))
+  proved require @is_for(network, graph, target) and identical(@departures, departures)
+  proved require @is_under_way() and @has_reported([])
+  claim identical(@leg, old @leg) and identical(@departures, departures) and @is_under_way()
+  claim if result is some(best) {
+    best.ends(@leg) and best.follows(departures) and best.is_first_to_end(@leg)
+  } else {
+    every plan: Plan { not @leg.is_ended_by(plan) }
+  }
+
+  claim if result is some(best) { @has_reported([best]) and @has_arrived_at(best.state) }
+
+  first = @next_arrival(network, graph, target, endless_effort)
+  proof first_arrival_is_best(self, first)
+  @trace(departures, try first)
 }
 
 // Goes on from the first arrival, and returns the next leg's departures. It guesses at those that
@@ -146,28 +256,56 @@ pub fn Search.all_arrivals(
   take first: Departure,
   effort: Effort,
 ) -> List<Departure> {
+  proved require @is_for(network, graph, target) and approaches.agrees_with(network, graph)
+  proved require identical(@departures, departures) and @leg.number == leg < @leg.trip.stops.size
+  proved require @is_under_way() and @has_reported([first]) and @has_arrived_at(first.state)
+  proved require first.ends(@leg) and first.follows(departures) and first.is_first_to_end(@leg)
+  claim identical(@leg, old @leg) and can_begin(Leg { ..@leg, number: leg + 1 }, result)
+  claim every departure in result {
+    departure.follows(departures) or (departure.past == :guessed(leg) and effort < endless_effort)
+  }
+
   var missing = Set.of(approaches.to(proof_only(network), proof_only(graph), target))
   if first.edge_count == 0 { missing.add(fresh_state(target)) }
+  spec ways_in = missing
+  proof approaches_are_all_ways_in(@leg, first, ways_in)
   missing.swap_remove(first.state)
 
   limit = max(effort, 2 * @work())
   var found: List<Departure> = [first]
   while not missing.is_empty() {
+    invariant identical(@leg, old @leg) and identical(@departures, departures)
+    invariant @is_under_way() and @has_reported(found)
+    invariant every departure in found { departure.ends(@leg) and departure.follows(departures) }
+    invariant every state in ways_in { missing.has(state) or @has_arrived_at(state) }
+    invariant every state in missing { Int(state) < graph.states.size }
+    decreases @labels_left()
+
     visit = @next_arrival(network, graph, target, limit) else break
     missing.swap_remove(visit.place.state)
     found.push(@trace(departures, visit))
   }
 
-  next = @queue.peek() else return found
-  for state in missing {
-    found.push(Departure {
-      state,
-      price: next.price,
-      edge_count: next.edge_count,
-      past: :guessed(leg),
-    })
+  if @queue.peek() is some(next) {
+    prove every waiting in @queue.items() { next.score().is_at_most(waiting.score()) }
+    spec arrived = found
+    for state in missing {
+      invariant arrived.is_prefix_of(found)
+      invariant every at in arrived.size..found.size {
+        found[at].ends(@leg) and found[at].past == :guessed(leg) and effort < endless_effort
+      }
+
+      invariant every done in missing {
+        _rest.has(done)
+          or any guess in found { guess.state == done and guess.score() == next.score() }
+      }
+
+      Visit { price, edge_count, plan, .. } = next
+      found.push(Departure { state, price, edge_count, past: :guessed(leg), plan })
+    }
   }
 
+  proof arrivals_can_begin(self, ways_in, found)
   found
 }
 
@@ -179,20 +317,89 @@ fn Search.next_arrival(
   target: NodeId,
   limit: Int,
 ) -> Visit? {
-  while @work() < limit {
-    visit = try @queue.pop(is_better)
-    if @is_outdone(visit.place) { continue }
-    previous = @settle(visit)
+  proved require @is_for(network, graph, target) and @is_under_way()
+  claim identical(@leg, old @leg) and identical(@departures, old @departures) and @is_under_way()
+  claim (old @visits).is_prefix_of(@visits)
+  claim every at in old @visits.size..@visits.size {
+    if @leg.ends_at(@visits[at].place.state) {
+      result is some(visit) and identical(visit, @visits[at])
+    }
+  }
 
-    // A round may also drive past its stop, and serve it later.
-    for move in graph.moves_from(visit.place.state) {
-      @try_move(network, graph, visit, previous, move, target)
+  claim if result is some(visit) {
+    identical(@visits.last(), visit)
+      and @leg.ends_at(visit.place.state)
+      and @labels_left() < (old self).labels_left()
+  } else {
+    @queue.size == 0 or limit < endless_effort
+  }
+
+  while @work() < limit {
+    invariant identical(@leg, old @leg) and identical(@departures, old @departures)
+    invariant @is_under_way() and (old @visits).is_prefix_of(@visits)
+    invariant every at in old @visits.size..@visits.size {
+      not @leg.ends_at(@visits[at].place.state)
     }
 
+    decreases (@labels_left(), @queue.size)
+
+    visit = try @take_best()
+    if @is_outdone(visit.place) {
+      proof outdone_visit_is_kept(self, visit)
+      proof keeps_cover(@frontier_with(visit), @frontier())
+      continue
+    }
+
+    // A round may also drive past its stop, and serve it later.
+    @extend(network, graph, visit, @settle(visit), target)
     if graph.states[visit.place.state].node == target { return visit }
   }
 
   none
+}
+
+inline fn Search.take_best(edit self) -> Visit? {
+  proved require @is_under_way()
+  claim identical(self, Search { ..old self, queue: @queue })
+  claim @is_sound() and @is_in_order()
+  claim if result is some(best) {
+    @has_just_taken(best) and @queue.size < old @queue.size
+  } else {
+    @queue.size == 0 and @frontier().is_closed()
+  }
+
+  taken = try @queue.pop(is_better)
+  prove every bound in (old self).frontier().waiting { @frontier_with(taken).waiting.has(bound) }
+  proof keeps_cover((old self).frontier(), @frontier_with(taken))
+  taken
+}
+
+// Queues the visits that lead on from one that has just been settled.
+inline fn Search.extend(
+  edit self,
+  network: Network,
+  graph: StateGraph,
+  visit: Visit,
+  previous: VisitId,
+  target: NodeId,
+) {
+  proved require @is_for(network, graph, target) and Int(previous) == @visits.size - 1
+  proved require @is_sound() and @is_in_order() and @is_extending(visit)
+  claim identical(self, Search { ..old self, queue: @queue, zone_sets: @zone_sets })
+  claim @is_under_way()
+
+  moves = graph.moves_from(visit.place.state)
+  for done, move in moves {
+    invariant identical(self, Search { ..old self, queue: @queue, zone_sets: @zone_sets })
+    invariant @is_sound() and @is_in_order() and @is_extending(visit)
+    invariant every at in 0..done { @frontier().has_tried(visit.bound(), moves[at].edge) }
+
+    spec before = @frontier()
+    @try_move(network, graph, visit, previous, move, target)
+    proof keeps_cover(before, @frontier())
+  }
+
+  proof cheapest.moves_extend(@frontier(), visit.bound())
 }
 
 // Queues the visit that this move leads to, unless it's illegal or can't be the best.
@@ -205,6 +412,17 @@ inline fn Search.try_move(
   move: Move,
   target: NodeId,
 ) {
+  proved require @is_for(network, graph, target) and @is_sound() and @is_in_order()
+  proved require Int(previous) < @visits.size and identical(@visits[previous], visit)
+  proved require @has_settled_none_worse_than(visit.score())
+  proved require any listed in graph.moves_from(visit.place.state) { identical(listed, move) }
+  claim identical(self, Search { ..old self, queue: @queue, zone_sets: @zone_sets })
+  claim @is_sound() and @is_in_order()
+  claim every bound in (old self).frontier().waiting { @frontier().waiting.has(bound) }
+  claim @frontier().has_tried(visit.bound(), move.edge)
+
+  proof states.moves_lead_to_targets(graph, network, visit.place.state)
+  proof cheapest.can_try_each_move(@leg, visit.place.state, move)
   place = @place_after(network, visit.place, move, target) else return
   next = Visit {
     place,
@@ -212,10 +430,53 @@ inline fn Search.try_move(
     edge_count: visit.edge_count.checked_add(1) else panic("a route has under 2^32 edges"),
     departure: visit.departure,
     arrival: Arrival { previous, edge: move.edge },
+    zones: proof_only(@zone_sets[place.entered]),
+    plan: proof_only(visit.plan.with_edge(move.edge)),
   }
 
-  if @is_outdone(place) { return }
-  graph.prefetch_moves(place.state)
+  prove if visit.bound().is_met_by(@leg, visit.plan) {
+    next.bound().is_met_by(@leg, next.plan)
+  } by {
+    trips.resumed_with_one_more(@leg.trip, visit.plan, move.edge)
+    score_with_one_more(@leg, visit.score(), move, visit.plan)
+    unfold visit.bound().is_met_by(@leg, visit.plan)
+    unfold next.bound().is_met_by(@leg, next.plan)
+  }
+
+  prove every plan: Plan {
+    if @leg.has(plan)
+        and visit.bound().holds_for(@leg, plan)
+        and @leg.trip.is_viable(plan.with_edge(move.edge)) {
+      next.bound().holds_for(@leg, plan.with_edge(move.edge))
+    }
+  } by {
+    score_with_one_more(@leg, visit.score(), move, plan)
+    unfold visit.bound().holds_for(@leg, plan)
+    unfold next.bound().holds_for(@leg, plan.with_edge(move.edge))
+  }
+
+  proof outdone_visit_is_kept(self, next)
+  if not @is_outdone(place) {
+    graph.prefetch_moves(place.state)
+    @enqueue(next)
+  }
+
+  prove @frontier().has_kept(next.bound())
+  prove every plan: Plan {
+    if next.bound().holds_for(@leg, plan) { @frontier().covers(plan) }
+  } by {
+    cheapest.kept_bound_covers(@frontier(), next.bound(), plan)
+  }
+}
+
+inline fn Search.enqueue(edit self, next: Visit) {
+  proved require @is_sound() and @is_in_order()
+  proved require @describes(next) and @has_settled_none_worse_than(next.score())
+  claim identical(self, Search { ..old self, queue: @queue })
+  claim @is_sound() and @is_in_order()
+  claim every bound in (old self).frontier().waiting { @frontier().waiting.has(bound) }
+  claim @frontier().waiting.has(next.bound())
+
   @queue.push(next, is_better)
 }
 
@@ -230,6 +491,43 @@ inline fn Search.place_after(
   move: Move,
   target: NodeId,
 ) -> Place? {
+  spec trip = (old @leg).trip
+
+  proved require identical(trip.network, network) and trip.target(@leg.number) == target
+  proved require network.has_node(target) and network.has_edge(move.edge)
+  proved require Int(place.entered) < @zone_sets.size
+  claim (old @zone_sets).is_prefix_of(@zone_sets)
+  claim if result is some(next) {
+    next.state == move.target and Int(next.entered) < @zone_sets.size
+  }
+
+  claim every plan: Plan {
+    if (old self).is_at(place, plan) and @leg.can_try(plan, move) {
+      if result is some(next) {
+        @is_at(next, plan.with_edge(move.edge))
+      } else {
+        not trip.is_viable(plan.with_edge(move.edge))
+      }
+    }
+  } by {
+    viable_with_one_more(trip, plan, move.edge)
+    entered_with_one_more(trip, plan, move.edge)
+  }
+
+  // A plan that has entered more zones may go no further, and stays in more zones.
+  claim every plan: Plan {
+    if @leg.has(plan)
+        and has_entered_all(trip, plan, (old @zone_sets)[Int(place.entered)])
+        and @leg.can_try(plan, move)
+        and trip.is_viable(plan.with_edge(move.edge)) {
+      result is some(next)
+        and has_entered_all(trip, plan.with_edge(move.edge), @zone_sets[next.entered])
+    }
+  } by {
+    viable_with_one_more(trip, plan, move.edge)
+    entered_with_one_more(trip, plan, move.edge)
+  }
+
   if move.is_banned { return none }
   var entered = place.entered
   if move.crosses_border {
@@ -248,7 +546,7 @@ fn Search.cross_border(
   target: NodeId,
 ) -> ZoneSetId? {
   proved require network.has_node(target) and network.has_edge(edge)
-  proved require Int(entered) < @zone_sets.size
+  proved require network.zones.size == @zone_count() and Int(entered) < @zone_sets.size
 
   spec before = (old @zone_sets)[Int(entered)]
   spec from = network.edges[edge].from
@@ -285,6 +583,10 @@ fn Search.cross_border(
 
 // Whether a settled visit, which can't have cost more, may go everywhere that one at `place` may.
 fn Search.is_outdone(self, place: Place) -> Bool {
+  proved require Int(place.state) < @is_settled_free.items.size
+  proved require Int(place.entered) < @zone_sets.size
+  claim result == @has_settled(place)
+
   if @is_settled_free[place.state] { return true }
   if place.entered == no_zones { return false }
   rivals = @confinements.get(place.state) else return false
@@ -292,6 +594,13 @@ fn Search.is_outdone(self, place: Place) -> Bool {
 }
 
 fn Search.settle(edit self, visit: Visit) -> VisitId {
+  proved require @is_sound() and @is_in_order() and @has_just_taken(visit)
+  proved require not @has_settled(visit.place)
+  claim Int(result) == old @visits.size and identical(@visits, old @visits + [visit])
+  claim @is_sound() and @is_in_order() and @is_extending(visit)
+  claim @labels_left() < (old self).labels_left()
+
+  proof label_is_new(self, visit)
   Place { state, entered } = visit.place
   if entered == no_zones {
     @is_settled_free[state] = true
@@ -301,11 +610,19 @@ fn Search.settle(edit self, visit: Visit) -> VisitId {
 
   id = VisitId(@visits.size)
   @visits.push(visit)
+  prove @frontier().settled == (old self).frontier().settled + [visit.bound()]
+  proof keeps_cover((old self).frontier_with(visit), @frontier())
+  proof labels_are_enough(@visits, @leg.graph.states.size, @zone_count())
   id
 }
 
 // Returns the departure that the next leg could make from this visit.
 fn Search.trace(edit self, departures: [Departure], visit: Visit) -> Departure {
+  proved require identical(@departures, departures) and @is_sound() and @describes(visit)
+  proved require @leg.ends_at(visit.place.state)
+  claim identical(self, Search { ..old self, edges_traced: @edges_traced })
+  claim result.stands_for(visit) and result.ends(@leg) and result.follows(departures)
+
   began = departures[visit.departure]
   past: Past = match began.past {
     :guessed(leg) => :guessed(leg)
@@ -313,17 +630,34 @@ fn Search.trace(edit self, departures: [Departure], visit: Visit) -> Departure {
       // This counts as work, since a rule that loops at a stop can give it very many long ways in.
       @edges_traced = @edges_traced.checked_add(visit.edge_count - began.edge_count)
         else panic("a search keeps under 2^32 edges")
-      :known(Trail { departure: visit.departure, edges: @edges_to(visit, began.edge_count) })
+      :known(Trail { departure: visit.departure, edges: @edges_to(began, visit) })
     }
   }
 
-  Departure { state: visit.place.state, price: visit.price, edge_count: visit.edge_count, past }
+  Departure {
+    state: visit.place.state,
+    price: visit.price,
+    edge_count: visit.edge_count,
+    past,
+    plan: visit.plan,
+  }
 }
 
-// Returns the edges that lead to this visit, but for the first `skipped`.
-fn Search.edges_to(self, last: Visit, skipped: u32) -> List<EdgeId> {
+// Returns the edges that lead to this visit from its departure.
+fn Search.edges_to(self, began: Departure, last: Visit) -> List<EdgeId> {
+  proved require last.is_linked(began, @visits)
+  proved require every visit in @visits {
+    if visit.departure == last.departure { visit.is_linked(began, @visits) }
+  }
+
+  claim began.plan.edges + result == last.plan.edges
+
   var edges = List<EdgeId>(), visit = last
-  while visit.edge_count > skipped {
+  while visit.edge_count > began.edge_count {
+    invariant visit.departure == last.departure and visit.is_linked(began, @visits)
+    invariant visit.plan.edges + edges.reversed() == last.plan.edges
+    decreases visit.edge_count
+
     edges.push(visit.arrival.edge)
     visit = @visits[visit.arrival.previous]
   }
