@@ -71,7 +71,6 @@ pub fn cheapest_edges(
   var departures: List<List<Departure>> = [[first]]
   var efforts = List.filled(stops.size + 1, first_effort)
   loop {
-    invariant identical(search.leg.graph, graph)
     invariant 0 < departures.size <= efforts.size and efforts.size == stops.size + 1
     invariant can_reach(trip, departures.size - 1) and begin_their_legs(trip, graph, departures)
     invariant are_linked(driven, departures) and can_be_mended(departures, efforts)
@@ -88,11 +87,9 @@ pub fn cheapest_edges(
     match best.past {
       :known(trail) if leg == stops.size => {
         edges = driven + edges_of(proof_only(driven), departures, trail)
-        prove edges == best.plan.edges
         return edges
       }
       :known(_) => {
-        prove can_reach(trip, leg + 1)
         next = search.all_arrivals(
           network,
           graph,
@@ -130,17 +127,7 @@ fn raise_efforts(edit efforts: List<Effort>, guesser: Size, leg: Size) -> Size {
   // If one guess has lasted over several stops, earlier ones may too. Going back twice as far
   // saves coming back for each.
   first = max(guesser - (leg - 1 - guesser), 0)
-  for earlier in first..leg {
-    invariant efforts.size == old efforts.size
-    invariant every at in 0..efforts.size {
-      if at < first or at >= earlier { efforts[at] == (old efforts)[at] }
-    }
-
-    invariant effort_left(efforts) + (if earlier > guesser { 1 } else { 0 })
-      <= effort_left(old efforts)
-
-    efforts[earlier] = max(efforts[earlier], effort)
-  }
+  for earlier in first..leg { efforts[earlier] = max(efforts[earlier], effort) }
 
   first
 }

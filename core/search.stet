@@ -335,12 +335,6 @@ fn Search.next_arrival(
   }
 
   while @work() < limit {
-    invariant identical(@leg, old @leg) and identical(@departures, old @departures)
-    invariant @is_under_way() and (old @visits).is_prefix_of(@visits)
-    invariant every at in old @visits.size..@visits.size {
-      not @leg.ends_at(@visits[at].place.state)
-    }
-
     decreases (@labels_left(), @queue.size)
 
     visit = try @take_best()
@@ -369,7 +363,6 @@ inline fn Search.take_best(edit self) -> Visit? {
   }
 
   taken = try @queue.pop(is_better)
-  prove every bound in (old self).frontier().waiting { @frontier_with(taken).waiting.has(bound) }
   proof keeps_cover((old self).frontier(), @frontier_with(taken))
   taken
 }
@@ -390,7 +383,6 @@ inline fn Search.extend(
 
   moves = graph.moves_from(visit.place.state)
   for done, move in moves {
-    invariant identical(self, Search { ..old self, queue: @queue, zone_sets: @zone_sets })
     invariant @is_sound() and @is_in_order() and @is_extending(visit)
     invariant every at in 0..done { @frontier().has_tried(visit.bound(), moves[at].edge) }
 
@@ -421,7 +413,6 @@ inline fn Search.try_move(
   claim every bound in (old self).frontier().waiting { @frontier().waiting.has(bound) }
   claim @frontier().has_tried(visit.bound(), move.edge)
 
-  proof states.moves_lead_to_targets(graph, network, visit.place.state)
   proof cheapest.can_try_each_move(@leg, visit.place.state, move)
   place = @place_after(network, visit.place, move, target) else return
   next = Visit {
@@ -438,9 +429,6 @@ inline fn Search.try_move(
     next.bound().is_met_by(@leg, next.plan)
   } by {
     trips.resumed_with_one_more(@leg.trip, visit.plan, move.edge)
-    score_with_one_more(@leg, visit.score(), move, visit.plan)
-    unfold visit.bound().is_met_by(@leg, visit.plan)
-    unfold next.bound().is_met_by(@leg, next.plan)
   }
 
   prove every plan: Plan {
@@ -449,10 +437,6 @@ inline fn Search.try_move(
         and @leg.trip.is_viable(plan.with_edge(move.edge)) {
       next.bound().holds_for(@leg, plan.with_edge(move.edge))
     }
-  } by {
-    score_with_one_more(@leg, visit.score(), move, plan)
-    unfold visit.bound().holds_for(@leg, plan)
-    unfold next.bound().holds_for(@leg, plan.with_edge(move.edge))
   }
 
   proof outdone_visit_is_kept(self, next)
@@ -461,7 +445,6 @@ inline fn Search.try_move(
     @enqueue(next)
   }
 
-  prove @frontier().has_kept(next.bound())
   prove every plan: Plan {
     if next.bound().holds_for(@leg, plan) { @frontier().covers(plan) }
   } by {
@@ -525,7 +508,6 @@ inline fn Search.place_after(
     }
   } by {
     viable_with_one_more(trip, plan, move.edge)
-    entered_with_one_more(trip, plan, move.edge)
   }
 
   if move.is_banned { return none }

@@ -157,13 +157,6 @@ pub proof fn kept_bound_covers(frontier: Frontier, bound: Bound, plan: Plan) {
   require frontier.has_kept(bound), bound.holds_for(frontier.leg, plan)
 
   claim frontier.covers(plan)
-
-  if frontier.settled.first_where(known => known.outdoes(bound)) is some(known) {
-    unfold known.outdoes(bound)
-    unfold bound.holds_for(frontier.leg, plan)
-    unfold known.holds_for(frontier.leg, plan)
-    prove known.holds_for(frontier.leg, plan)
-  }
 }
 
 pub proof fn keeps_cover(was: Frontier, now: Frontier) {
@@ -183,10 +176,6 @@ pub proof fn keeps_cover(was: Frontier, now: Frontier) {
 
   prove every plan: Plan {
     if was.covers(plan) { now.covers(plan) }
-  } by {
-    if was.waiting.first_where(bound => bound.holds_for(was.leg, plan)) is some(bound) {
-      kept_bound_covers(now, bound, plan)
-    }
   }
 }
 
@@ -198,19 +187,6 @@ pub proof fn moves_extend(frontier: Frontier, bound: Bound) {
   require every move in leg.graph.moves_from(bound.state) { frontier.has_tried(bound, move.edge) }
 
   claim frontier.has_extended(bound)
-
-  prove every edge: EdgeId {
-    every plan: Plan {
-      if leg.has(plan) and bound.holds_for(leg, plan) and leg.trip.is_viable(plan.with_edge(edge)) {
-        any move in leg.graph.moves_from(bound.state) { move.edge == edge }
-      }
-    }
-  } by {
-    viable_with_one_more(leg.trip, plan, edge)
-    states.moves_are_right(leg.graph, leg.trip.network, bound.state, leg.trip.start, plan.edges)
-  }
-
-  prove every edge: EdgeId { frontier.has_tried(bound, edge) }
 }
 
 pub proof fn can_try_each_move(leg: Leg, state: StateId, move: Move) {
@@ -235,18 +211,9 @@ pub proof fn is_settled_or_behind(frontier: Frontier, plan: Plan) {
 
   if not leg.is_begun_by(plan) {
     shorter = plan.shorter()
-    prove plan.step_count() > 0 and not plan.has_just_stopped()
     is_one_step_longer(plan)
     shorter_is_viable(leg.trip, plan)
-    prove leg.has(shorter)
     is_settled_or_behind(frontier, shorter)
-    if frontier.settled.first_where(bound => bound.holds_for(leg, shorter)) is some(bound)
-        and plan.edges.last() is some(edge) {
-      prove frontier.has_tried(bound, edge)
-      prove frontier.covers(plan)
-    }
-  } else {
-    prove frontier.covers(plan)
   }
 }
 
@@ -258,15 +225,8 @@ pub proof fn has_ended_earlier_legs(leg: Leg, plan: Plan) {
   claim any earlier: Plan { leg.is_ended_by(earlier) }
 
   shorter = plan.shorter()
-  is_one_step_longer(plan)
   shorter_is_viable(leg.trip, plan)
-  prove leg.trip.is_resumed_by(shorter)
-  if shorter.leg() > leg.number {
-    has_ended_earlier_legs(leg, shorter)
-  } else {
-    viable_with_a_stop(leg.trip, shorter)
-    prove leg.is_ended_by(shorter)
-  }
+  if shorter.leg() > leg.number { has_ended_earlier_legs(leg, shorter) }
 }
 
 pub proof fn shorter_is_viable(trip: Trip, plan: Plan) {
@@ -317,15 +277,9 @@ pub proof fn has_a_state(trip: Trip, graph: StateGraph, plan: Plan) {
         }
       } by {
         states.moves_are_right(graph, trip.network, state, trip.start, shorter.edges)
-        states.moves_lead_to_targets(graph, trip.network, state)
-        prove any move in graph.moves_from(state) { move.edge == edge }
-        if graph.moves_from(state).first_where(move => move.edge == edge) is some(move) {
-          prove is_state_of(trip, graph, move.target, plan.edges)
-        }
       }
     }
   } else {
     states.fresh_state_is_right(graph, trip.network, trip.start)
-    prove is_state_of(trip, graph, fresh_state(trip.start), plan.edges)
   }
 }

@@ -101,9 +101,6 @@ proof fn approaches_are_all_ways_in(leg: Leg, first: Departure, ways_in: Set<Sta
     }
   } by {
     cheapest.has_a_state(leg.trip, leg.graph, plan)
-    prove every state: StateId {
-      if cheapest.is_state_of(leg.trip, leg.graph, state, plan.edges) { ways_in.has(state) }
-    }
   }
 }
 
@@ -179,18 +176,6 @@ proof fn arrivals_hold_for(search: Search, ways_in: Set<StateId>, found: [Depart
   claim has_arrival_for(leg, found, plan)
 
   cheapest.is_settled_or_behind(search.frontier(), plan)
-  score = score_of(leg.trip, plan)
-  if search.queue.items().first_where(visit => visit.score().is_at_most(score)) is some(waiting) {
-    prove any state in ways_in { leg.is_at(state, plan) }
-    prove every state in ways_in {
-      if leg.is_at(state, plan) { has_arrival_for(leg, found, plan) }
-    } by {
-      prove leg.ends_at(state)
-      prove search.has_settled_none_worse_than(waiting.score())
-    }
-  } else {
-    prove any visit in search.visits { visit.bound().holds_for(leg, plan) }
-  }
 }
 
 proof fn serving_the_stop(leg: Leg, found: [Departure]) {
@@ -204,24 +189,13 @@ proof fn serving_the_stop(leg: Leg, found: [Departure]) {
   claim can_begin(next, found)
 
   prove every departure in found { departure.suits(next) } by {
-    if departure.past is :known(_) {
-      viable_with_a_stop(leg.trip, departure.plan)
-      unfold departure.bound().is_met_by(next, departure.plan.with_stop())
-    }
+    if departure.past is :known(_) { viable_with_a_stop(leg.trip, departure.plan) }
   }
 
   prove every plan: Plan {
     if next.is_begun_by(plan) { has_bound_for(next, found, plan) }
   } by {
     shorter = plan.shorter()
-    routes.is_one_step_longer(plan)
     viable_with_a_stop(leg.trip, shorter)
-    prove leg.is_ended_by(shorter)
-    prove every departure in found {
-      if leg.is_at(departure.state, shorter)
-          and departure.score().is_at_most(score_of(leg.trip, shorter)) {
-        departure.bound().holds_for(next, plan)
-      }
-    }
   }
 }

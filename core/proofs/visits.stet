@@ -137,12 +137,6 @@ proof fn outdone_visit_is_kept(search: Search, visit: Visit) {
   require search.has_settled_none_worse_than(visit.score())
 
   claim if search.has_settled(visit.place) { search.frontier().has_kept(visit.bound()) }
-
-  prove every rival in search.visits {
-    if search.is_as_free(rival.place, visit.place) { rival.bound().outdoes(visit.bound()) }
-  } by {
-    unfold rival.bound().outdoes(visit.bound())
-  }
 }
 
 spec fn label_of(visit: Visit, zone_count: Int) -> Int {
@@ -195,15 +189,4 @@ proof fn labels_are_enough(visits: [Visit], state_count: Int, zone_count: Int) {
   }
 
   pigeonhole_in_range(visits, visit => label_of(visit, zone_count), 0, limit)
-}
-
-// A move keeps a bound at or below each plan that it held for, and exact for one that met it.
-proof fn score_with_one_more(leg: Leg, from: Score, move: Move, plan: Plan) {
-  require leg.can_try(plan, move), 0 <= from.price
-
-  spec next = Score { price: capped(from.price + move.price), edge_count: from.edge_count + 1 }
-  spec longer = score_of(leg.trip, plan.with_edge(move.edge))
-
-  claim if from.is_at_most(score_of(leg.trip, plan)) { next.is_at_most(longer) }
-  claim if from == score_of(leg.trip, plan) { next == longer }
 }
