@@ -7,6 +7,7 @@
 //
 // If a later leg's best arrival rests on a guess, the leg that guessed is searched again, for
 // longer. That's rare, since few ways into a stop save more than it costs to reach them.
+// A leg's effort grows to the work that it has done, so that it also says what going back costs.
 
 part proofs/legs
 
@@ -85,10 +86,8 @@ pub fn cheapest_edges(
     }
 
     match best.past {
-      :known(trail) if leg == stops.size => {
-        edges = driven + edges_of(proof_only(driven), departures, trail)
-        return edges
-      }
+      :known(trail) if leg == stops.size =>
+        return driven + edges_of(proof_only(driven), departures, trail)
       :known(_) => {
         next = search.all_arrivals(
           network,
@@ -128,7 +127,6 @@ fn raise_efforts(edit efforts: List<Effort>, guesser: Size, leg: Size) -> Size {
   // saves coming back for each.
   first = max(guesser - (leg - 1 - guesser), 0)
   for earlier in first..leg { efforts[earlier] = max(efforts[earlier], effort) }
-
   first
 }
 

@@ -40,7 +40,7 @@ pub data Trail { departure: u32 = 0, edges: List<EdgeId> = [] }
 // How much work a leg may do, in looking for more ways into its stop.
 pub type Effort = Int where 1 <= it <= endless_effort
 
-// No leg can do this much, so one that may never has to guess.
+// No search can do this much work, so a leg with this effort never guesses.
 pub const endless_effort = 1 << 57
 
 type VisitId = index of Search.visits
@@ -266,6 +266,8 @@ pub fn Search.all_arrivals(
   }
 
   var missing = Set.of(approaches.to(proof_only(network), proof_only(graph), target))
+
+  // A round that hasn't moved yet is at its stop without having approached it.
   if first.edge_count == 0 { missing.add(fresh_state(target)) }
   spec ways_in = missing
   proof approaches_are_all_ways_in(@leg, first, ways_in)
@@ -286,6 +288,7 @@ pub fn Search.all_arrivals(
     found.push(@trace(departures, visit))
   }
 
+  // Whatever is still missing is at least as dear as the next visit, and with none it never comes.
   if @queue.peek() is some(next) {
     prove every waiting in @queue.items() { next.score().is_at_most(waiting.score()) }
     spec arrived = found

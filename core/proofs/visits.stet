@@ -8,7 +8,7 @@ spec fn Visit.bound(self) -> Bound {
   Bound { state: @place.state, zones: @zones, score: @score() }
 }
 
-// The search is of this leg, whose arguments these are.
+// These are the network, the graph and the target of the leg that's being searched.
 pub spec fn Search.is_for(self, network: Network, graph: StateGraph, target: NodeId) -> Bool {
   identical(@leg.trip.network, network)
     and identical(@leg.graph, graph)
