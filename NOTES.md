@@ -1,9 +1,7 @@
 # Notes
 
 ## Open questions about the spec
-The ticket for rerouting doesn't say what happens when the wrong turn itself breaks a rule. The driven edges have to stay in the route, so until the owner says otherwise, rules 2 and 3 win:
-1. Should a driver who has already taken a banned sequence, or passed through a zone, still get a route? Today that's reported as a violation, with its step, even if they're at the finish.
-2. Should a driver who has strayed into a closed zone be led out again, if the finish isn't in it? Today there's no route, since leaving would make them through traffic. It's the same if they were heading for that zone, and are then sent elsewhere.
+None.
 
 ## Rules that must always hold
 1. My route leads from my start to my finish, along edges that I gave, each joined to the next. My round also serves all my stops, in order.
@@ -36,6 +34,9 @@ The ticket for rerouting doesn't say what happens when the wrong turn itself bre
 - A penalty is charged to the leg that has its sequence's last edge. Steps count in the whole route.
 - Each leg obeys the zone rule on its own, so a stop opens its zones only for the stay in which it's served.
 - A tie goes to the fewest edges. Along those, each stop in turn is served as early as leaves the round legal.
+- Of rounds that are equal in cost and in their number of edges, any one may be returned.
+- Nearby stops don't each cost a search of the whole map, even on a road between two cities, along a long rule, or with a long way round. README.md has to say which still can, with a measured time.
+- On a 500 by 500 grid, 300 stops need at most 1 GB more than one, however long their legs are.
 - With no legal round, the leg that's named is the least k for which no legal round covers legs 0 to k.
 - Overflow is reported only when legal rounds exist and every one costs too much.
 - A position outside the route, or less than the one before, is a violation that names the first such stop.
@@ -45,5 +46,8 @@ The ticket for rerouting doesn't say what happens when the wrong turn itself bre
 - A tie goes to the fewest edges. With no edges driven, the answer is the cheapest route.
 - If the driven edges end at the finish, nothing is added. Having passed it earlier doesn't count as arriving.
 - An unknown start or finish is named first. Then a fault in the driven edges is named, just as when checking a route of one's own.
+- A returned route must be legal. So driven edges that contain a banned sequence, or pass through a zone, are a violation with its step, even at the finish and for the rest of the trip.
+- For the same reason, a vehicle that has entered a closed zone has no route to a finish outside it, even if it was heading for that zone before.
+- README.md has to show how to get such a driver going again without a banned turn, what that loses, and how to tell a strayed vehicle from a finish that can't be reached.
 - Overflow is reported only when there are legal ways on, and the whole trip costs too much by each. With no way on there's no route, whatever the driven edges cost.
 - It uses the network as it was prepared, and takes about as long as a search from the vehicle's place, plus checking the driven edges.
