@@ -81,8 +81,100 @@ The answer is one `Route` for the whole trip: the driven edges, unchanged, and t
 - With no edges driven, it's the route that `cheapest` gives. If they end at the finish, nothing is added, but having passed it earlier doesn't count.
 - An unknown start or finish is an `InputError`, and is named before anything else, the start first.
 - If the driven edges aren't a legal route, it fails with the `Violation` that `assess` gives them. That covers an unknown edge or a gap, and also **a banned sequence that has been driven, or a zone that has been passed through.**
-- **A vehicle that has entered a closed zone isn't led out again.** If the finish is outside that zone, there's no route.
+- **A vehicle that has entered a closed zone isn't led out again.** If the finish is outside that zone, there's no route. The next section shows how to help these drivers.
 - It fails with `CostOverflow` if the whole trip costs too much. With no way on, it returns none whatever the driven edges cost.
+
+## After a broken rule
+A route that's returned is always legal as a whole, so `reroute` can't help a driver who has taken a banned sequence, passed through a zone or strayed into one. Begin a new route at the vehicle's place. `cheapest` alone won't do, and nor will dropping the first few driven edges, since either can forget a ban that the driver has begun. Copy `way_on` from this program, which is demo/recovery.stet:
+
+```stet
+import local/turnwise { EdgeId, Network, NodeId, Route, Router, Violation }
+
+// Returns the cheapest route from the vehicle's place that completes no ban that it has begun.
+pub fn way_on(router: Router, place: NodeId, driven: [EdgeId], finish: NodeId) -> Route? {
+  var barred = List<List<EdgeId>>()  // The rest of each such ban.
+  for rule in router.network.rules {
+    if rule.effect is not :ban { continue }
+    for count in 1..rule.edges.size {
+      if driven.ends_with(rule.edges[..count]) { barred.push(rule.edges[count..]) }
+    }
+  }
+
+  // Where the cheapest route is barred, try each next edge in turn.
+  var beginnings: List<List<EdgeId>> = [[]], ways = List<Route>()
+  while beginnings.pop() is some(beginning) {
+    if barred.any(rest => beginning.starts_with(rest)) { continue }
+    found = router.reroute(place, beginning, finish) catch Violation(_) { none }
+    route = found else continue
+    if barred.any(rest => route.edges.starts_with(rest)) {
+      node = router.network.nodes[route.nodes[beginning.size]]
+      for exit in node.exits { beginnings.push(beginning + [exit]) }
+    } else {
+      ways.push(route)
+    }
+  }
+
+  ways.min_by(way => (way.cost, way.edges.size))
+}
+
+pub fn advice(router: Router, start: NodeId, driven: [EdgeId], finish: NodeId) -> Text {
+  var trouble = "strayed into a zone"
+  whole = router.reroute(start, driven, finish) catch Violation(
+    :banned(_, _) | :through_zone(_, _)
+  ) {
+    trouble = "broke a rule"
+    none
+  }
+
+  if whole is some(route) {
+    return "go on by {route.edges[driven.size..].map(edge => Int(edge))}"
+  }
+
+  place = driven.last().map(edge => router.network.edges[edge].to) else start
+  route = way_on(router, place, driven, finish) else return "the finish can't be reached"
+  "{trouble}, so go on by {route.edges.map(edge => Int(edge))}"
+}
+
+fn main() {
+  var network = Network.new()
+  nodes = List.filled_by(5, _ => network.add_node())
+  for (from, to, cost) in [(0, 1, 10), (1, 2, 10), (2, 3, 10), (2, 4, 5), (4, 3, 10)] {
+    network.add_edge(nodes[from], nodes[to], cost)
+  }
+
+  network.ban([EdgeId(1), EdgeId(2)])
+  driven = [EdgeId(0), EdgeId(1)]
+
+  var with_zone = network, with_ban = network
+  with_zone.add_zone([nodes[1], nodes[2]])
+  with_ban.ban(driven)
+  Console.print(advice(Router.new(with_zone), nodes[0], driven, nodes[3]))
+  Console.print(advice(Router.new(with_ban), nodes[0], driven, nodes[3]))
+  Console.print(advice(Router.new(network), nodes[0], driven, nodes[0]))
+}
+```
+
+Edge 2 would be cheaper, but is a banned turn after edge 1. So that prints:
+
+    strayed into a zone, so go on by [3, 4]
+    broke a rule, so go on by [3, 4]
+    the finish can't be reached
+
+The two calls together tell you what has happened:
+
+| `reroute` | `way_on` | What it means |
+|-|-|-|
+| A `:banned` or `:through_zone` violation | A route | The driver broke that rule, and can go on. |
+| None | A route | The vehicle has strayed into a zone. `assess` of the driven edges and that route's, together, names the zone. |
+| Either | None | The finish can't be reached from here without breaking a further rule. |
+
+**What's lost:**
+- **One bill for the trip.** The new route's edges, steps, penalties and cost begin at the vehicle's place. `assess` refuses the whole trip, so bill the driven edges yourself.
+- **Penalties that the driven edges have begun.** They're neither charged nor avoided. Bans are still avoided.
+- **The zones that the vehicle is in.** It counts as having started in them, so it's led out through them, by the cheapest way to the finish and not the nearest way out. Other zones stay closed.
+- **Later reroutes.** The trip stays illegal, so go on calling `advice` with its first start and all of its edges.
+
+`way_on` reads every rule, and usually searches once. For each junction along a begun ban that it has to avoid, it searches once more for each exit. It fails with `CostOverflow` if any of those searches does.
 
 ## Rounds
 Cheapest routes can't just be joined, since the turn between two of them may be banned. Ask for the whole round instead. With the router above:

@@ -6,6 +6,7 @@ import turnwise { CostOverflow, EdgeId, Network, NoRound, NodeId, Round, Route, 
 import ../core/approaches { Approaches }
 import ../core/legs { cheapest_edges }
 import ../core/states { StateGraph }
+import ../demo/recovery { way_on }
 
 data Link { from: Int, to: Int, cost: Int }
 data Sequence { links: List<Int>, penalty: Int? }  // With no penalty, it's a ban.
@@ -700,4 +701,62 @@ test "the model agrees on 40,000 fixed trips under way, each rerouted to every n
   for fault in [Verdict.gap, :through_zone, :banned] {
     expect outcomes.count(outcome => outcome == :refused(fault)) > 1000
   }
+}
+
+// Compares README.md's way on, for a driver who may have broken any rule, to every node. Returns
+// how many of those had to avoid a ban that the links had begun.
+fn compare_ways_on(world: World, router: Router, links: [Int]) -> Int {
+  (start, place) = (world.links[links[0]].from, world.links[links[links.size - 1]].to)
+  driven = links.map(link => EdgeId(link))
+  only_bans = World { ..world, rules: world.rules.filter(rule => rule.penalty is none) }
+  past = Past { ..world.past_at(place), latest_links: links }
+  ends = only_bans.best_after([(past, (0, 0))])
+  var diverted = 0
+  for finish in 0..world.node_count {
+    best = ends.filter_map((end, score) => if end.node == finish { score } else { none }).min()
+    found = way_on(router, NodeId(place), driven, NodeId(finish))
+    expect (found is none) == (best is none)
+    way = found else continue
+    if way != router.cheapest(NodeId(place), NodeId(finish)) { diverted += 1 }
+    if only_bans == world { expect (i128(way.cost), Int(way.edges.size)) == best }
+
+    onward = way.edges.map(edge => Int(edge))
+    var now = past
+    for link in onward {
+      now = (world.step(now, link) else panic("the way on is legal")).0
+    }
+
+    expect now.node == finish
+
+    // If the links are legal and there's no reroute, it's a zone that's in the way.
+    if world.drive(start, links) is not none
+        and router.reroute(NodeId(start), driven, NodeId(finish)) is none {
+      expect world.verdict(start, links + onward) == :through_zone
+    }
+  }
+
+  diverted
+}
+
+test "README.md's way on agrees with the model after 20,000 walks, legal or not" {
+  set_time_limit(120s)
+  var diverted = 0
+  for seed in 0..u64(1000) {
+    var rng = random.new(seed +% 4)
+    for drawn in [World.crowded(seed), World.with_dead_ends(seed)] {
+      only_bans = World {
+        ..drawn,
+        rules: drawn.rules.map(rule => Sequence { ..rule, penalty: none }),
+      }
+
+      for world in [drawn, only_bans] {
+        router = world.router()
+        for size in 1..=5 {
+          diverted += compare_ways_on(world, router, world.random_walk(edit rng, size))
+        }
+      }
+    }
+  }
+
+  expect diverted > 1000
 }
