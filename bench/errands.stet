@@ -19,6 +19,16 @@ pub fn between_two_cities(streets: Streets) -> Errand {
   Errand { network, start, stops: road[..100], finish: east.junction(250, 499) }
 }
 
+// The same road has a toll, on driving all of it. A way into a stop that hadn't come from the west
+// city would save that, and it takes a long search to rule one out.
+pub fn on_a_toll_road(toll: Int, stop_count: Int) -> Errand {
+  var errand = between_two_cities(:even)
+  road = List.filled_by(500, at => NodeId(Int(errand.stops[0]) + at))
+  errand.network.penalize(edges_through(errand.network, [errand.start] + road), toll)
+  errand.stops = road[..stop_count]
+  errand
+}
+
 // The stops are along an avenue that has one rule, on driving all of it eastward.
 pub fn along_an_avenue(streets: Streets, effect: Effect, first_column: Int) -> Errand {
   var network = Network.new(), rng = random.new(1)

@@ -1,17 +1,18 @@
 // Measures the time and the memory of a round whose legs each search much of a 500 by 500 grid. Its
-// arguments are "city" or "yards", and the number of stops.
+// arguments are "city", "yards" or "toll", and the number of stops.
 
 import turnwise { Router }
 import unix
-import ./errands { all_over_a_city, between_two_yards }
+import ./errands { all_over_a_city, between_two_yards, on_a_toll_road }
 
 fn main() -> u8 {
   stop_count = Env.args().get(1)?.to_int() else -1
   var errand = match Env.args().first() else "" {
     "city" if stop_count >= 0 => all_over_a_city(500, stop_count)
     "yards" if stop_count >= 0 => between_two_yards(500, stop_count)
+    "toll" if 0 <= stop_count <= 500 => on_a_toll_road(50_000, stop_count)
     else => {
-      Log.line("give \"city\" or \"yards\", and the number of stops")
+      Log.line("give \"city\", \"yards\" or \"toll\", and the number of stops")
       return 2
     }
   }
