@@ -313,7 +313,7 @@ pub fn Search.all_arrivals(
 }
 
 // Settles visits until one is at the target, unless the queue runs out or the work reaches `limit`.
-fn Search.next_arrival(
+inline fn Search.next_arrival(
   edit self,
   network: Network,
   graph: StateGraph,
