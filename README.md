@@ -220,13 +220,13 @@ A route is *legal* if its edges lead on from its start, it contains no banned se
 - **Preparing a router, searching and assessing always end,** even where loops are free. No lookup inside the package is out of range.
 
 **Where the proofs stop:**
-- They don't say how long a call takes. On some maps that's far too long (see Speed, and the slow round in REVIEWS.md).
+- They don't say how long a call takes. On some maps that's far too long (see Speed).
 - Ids have 32 bits, which is checked at run time. A call panics if the nodes, edges, rules, zones or states, or what one search keeps, would number more than about 4 billion. It can also run out of memory.
-- "Legal" and "cost" mean what `is_legal` and `cost_of` say in core/routes.stet, and what `is_legal_round` and `is_legal_through` say in core/rounds.stet. That those match the rules above is tested, against examples and a separate, slow model. The model runs on 17,000 small networks, which include rules of up to 12 edges, rules among widely overlapping zones, and costs on both sides of overflow. It also checks `assess` on 45,000 walks, legal or not, `assess_round` on 20,000, `cheapest_round` on 60,000 rounds of up to 7 stops, and `reroute` on 40,000 trips, each sent on to every node.
+- "Legal" and "cost" mean what `is_legal` and `cost_of` say in core/routes.stet, and what `is_legal_round` and `is_legal_through` say in core/rounds.stet. That those match the rules above is tested, against examples and a separate, slow model. The model runs on 17,000 small networks, which include rules of up to 12 edges, rules among widely overlapping zones, and costs on both sides of overflow. It also checks `assess` on 45,000 walks, legal or not, `assess_round` on 20,000, `cheapest_round` on 60,000 rounds of up to 7 stops, and `reroute` on 40,000 trips, each sent on to every node. Another 20,000 rounds have their legs cut as short as can be, as only happens otherwise on large maps.
 
-**Only tested:** the wording of the error messages, and which fault is named when there are several. That calls stay quick among 700 nested zones, or 200,000 copies of one, is tested too. So is the speed of long rounds, including that 100 nearby stops on a 500 by 500 grid take under two seconds, and that on that grid a reroute takes under five times as long as a search plus a check. Other speeds, and memory, are only measured by hand.
+**Only tested:** the wording of the error messages, and which fault is named when there are several. That calls stay quick among 700 nested zones, or 200,000 copies of one, is tested too. So is the speed of long rounds, including that 100 nearby stops on a 500 by 500 grid take under two seconds, or under five between two such cities, and that on that grid a reroute takes under five times as long as a search plus a check. On smaller maps, tests limit the memory of rounds with long legs. `way_on` is tested too, against the model after 20,000 walks, and isn't proved. Other speeds, and memory at full size, are only measured by hand.
 
-`stet add`, and the first `stet prove` or release of your own program, prove some of these claims again. Together they took 43 s on four cores.
+`stet add`, and the first `stet prove` or release of your own program, prove some of these claims again. Together they took 52 s on four cores.
 
 ## Speed
 The search is Dijkstra's, over each node together with the history that some rule could still complete. Each distinct beginning of a rule adds one such state, with a move for each exit of its node. So a node with d ways in and d ways out, and turn rules on all of them, takes d² moves. With d = 10,000, that took 1.7 GB and 3.6 s.
@@ -237,7 +237,21 @@ bench/main.stet times a grid with a million junctions, 4 million edges, 4.5 mill
 
 A reroute follows the driven edges through the prepared states, searches on from there, and then prices the whole trip. bench/reroutes.stet compares it with a search from the vehicle's place plus `assess` of the driven edges. With 100 edges driven, it took about 5% longer. Following an edge costs about as much as checking it, so with 5 million driven and 20 blocks to go it took twice as long, which was 1.6 s.
 
-A round's legs are searched together, and each is dropped once no further way to reach its stop could matter. So time and memory normally grow with the number of stops and the area between each and the next. bench/rounds.stet times a 500 by 500 grid with every U-turn and a fifth of the left turns banned. There 100 stops, each within 20 blocks of the last, took 0.2 s, or up to 0.5 s when each was 20 blocks away in both directions. 5,000 of those took 22 s and 3.6 GB. A leg can still cost a search of the whole map if the next can't be driven or is very dear, or if some way into its stop that's hard to reach has a road of its own to the next stop.
+A round's legs are searched one at a time. Each goes a little past its first arrival, and passes on a lower bound for any way into its stop that it hasn't found. The search only goes back, to try for longer, if such a bound beats every real way to some later stop or the finish. So time normally grows with the number of stops and the area between each and the next. Memory is that of one leg's search, plus the edges of the ways into each stop.
+
+These times are for 100 stops, in cities of 500 by 500 junctions with every U-turn banned. The memory is for the whole program, most of it the map.
+
+| The stops | Time | Memory | Timed by |
+|-|-|-|-|
+| Each within 20 blocks of the last | 0.1 to 0.3 s | 0.3 GB, even with 5,000 stops | bench/rounds.stet |
+| On the road between two cities | 0.3 to 0.5 s | 0.6 GB | bench/hard_rounds.stet |
+| Along an avenue with a rule of 499 edges | 0.04 s | 0.3 GB | The same |
+| On a road with a long way round | 0.1 to 0.2 s | 0.3 GB | The same |
+| Drawn from the whole city | 14 s | 0.3 GB, even with 300 stops | bench/long_legs.stet |
+
+**Two kinds of nearby stops can still each cost a search of the whole map,** though they need no more memory. bench/long_legs.stet times both.
+- **Stops whose legs are very dear.** A leg searches everything that's cheaper to reach than its stop. Going back and forth for 100 stops between two yards a block apart, each with a penalty of 20,000 to enter, took 25 s.
+- **Stops that each have a far-off or unreachable way in, which would save a lot later on, or is the only way on.** Each leg then searches as far as that saving, to find the way in or rule it out. With a penalty of 50,000 on driving the whole road between the two cities, 100 stops on that road took 36 s, against 0.5 s for one.
 
 Crossing a border takes time roughly in proportion to the number of zones at that edge's ends. If k nested zones contain both ends of a route or a leg, the search may also reach each state k times, once for each number of them that a route could leave and enter again. A map that was built to force that took 0.1 s with 400 zones, and 1.4 s with 1,000.
 
