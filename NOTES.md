@@ -1,8 +1,5 @@
 # Notes
 
-## Open questions about the spec
-None.
-
 ## Rules that must always hold
 1. My route leads from my start to my finish, along edges that I gave, each joined to the next. My round also serves all my stops, in order.
 2. My route never contains a banned sequence, even where bans overlap, and even across stops.
@@ -17,37 +14,21 @@ None.
 ## Other rules
 - The route from a node to itself has no edges and costs nothing.
 - A route starts with no history, so a sequence counts only if all of it is in the route.
-- A penalty is charged at every occurrence of its sequence, even where two overlap.
 - Two penalties on the same sequence are both charged. If it's also banned, the ban wins.
 - A penalty of 0 is still itemized.
-- A zone is a set of nodes. A junction that through traffic may use has to be left out of it.
+- A zone is a set of nodes, so a junction that through traffic may use has to be left out of it. It may be empty, name a node twice, or be in several pieces, which count as one zone.
 - A route or a leg with both ends in one zone may leave it once.
 - Starting, stopping or finishing in one zone doesn't open another, even one that lies inside it.
-- A zone may be empty, name a node twice, or be in several pieces. Its pieces count as one zone.
-- If a route has several faults, one is named: an unknown edge or a gap first, then a stop's position, then a zone, and then a ban.
-- Of several unknown nodes, the first is named, in the order of start, stops and finish.
-- A search has no limit on its work, so it's always exact. README.md has to warn that hostile zones can make it very slow.
-- A node with thousands of edges, and turn rules on them all, may take memory that grows with the square of that number. README.md has to warn of that too.
+- A tie goes to the fewest edges, and along those each stop in turn is served as early as leaves the round legal. Of answers that are still equal, any one may be returned, but a reroute with no edges driven gives the same route as `cheapest`.
+- Overflow is reported only when there are legal answers, and each costs too much as a whole. With no way on there's no route, whatever the driven edges cost.
+- Of several faults, one is named. An unknown node comes first, in the order of start, stops and finish. Then comes an unknown edge or a gap, then the first misplaced stop, then a zone, and then a ban.
 
-## Rules for rounds
-- A round may pass a stop's node, or the finish, without stopping. A leg may be empty.
-- A penalty is charged to the leg that has its sequence's last edge. Steps count in the whole route.
-- Each leg obeys the zone rule on its own, so a stop opens its zones only for the stay in which it's served.
-- A tie goes to the fewest edges. Along those, each stop in turn is served as early as leaves the round legal.
-- Of rounds that are equal in cost and in their number of edges, any one may be returned.
+## Limits on time and memory
 - Nearby stops don't each cost a search of the whole map, even on a road between two cities, along a long rule, or with a long way round. README.md has to say which still can, with a measured time.
 - On a 500 by 500 grid, 300 stops need at most 1 GB more than one, however long their legs are.
-- With no legal round, the leg that's named is the least k for which no legal round covers legs 0 to k.
-- Overflow is reported only when legal rounds exist and every one costs too much.
-- A position outside the route, or less than the one before, is a violation that names the first such stop.
+- A reroute takes about as long as a search from the vehicle's place, plus checking the driven edges.
 
-## Rules for rerouting
-- The whole trip is one route. Bans, penalties and zones apply across the vehicle's place, which isn't a stop, and steps count from the trip's start.
-- A tie goes to the fewest edges. With no edges driven, the answer is the cheapest route.
-- If the driven edges end at the finish, nothing is added. Having passed it earlier doesn't count as arriving.
-- An unknown start or finish is named first. Then a fault in the driven edges is named, just as when checking a route of one's own.
-- A returned route must be legal. So driven edges that contain a banned sequence, or pass through a zone, are a violation with its step, even at the finish and for the rest of the trip.
-- For the same reason, a vehicle that has entered a closed zone has no route to a finish outside it, even if it was heading for that zone before.
-- README.md has to show how to get such a driver going again without a banned turn, what that loses, and how to tell a strayed vehicle from a finish that can't be reached.
-- Overflow is reported only when there are legal ways on, and the whole trip costs too much by each. With no way on there's no route, whatever the driven edges cost.
-- It uses the network as it was prepared, and takes about as long as a search from the vehicle's place, plus checking the driven edges.
+## What else README.md has to say
+- It has to warn that hostile zones can make a search very slow, since a search is always exact and has no limit on its work.
+- It has to warn that a node with thousands of edges, and turn rules on them all, may take memory that grows with the square of that number.
+- It has to show how to get a driver going again who has broken a rule or strayed into a zone, without a banned turn. It also has to say what that loses, and how to tell a strayed vehicle from a finish that can't be reached.
