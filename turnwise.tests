@@ -94,6 +94,18 @@ test "a zone is no shortcut, but routes may start or finish deep inside it" {
   expect cheapest(network, 1, 3)?.cost == 2
 }
 
+test "an empty zone closes nothing, and one that names a node twice still closes it" {
+  var network = network_of(3, [(0, 1, 1), (1, 2, 2)])
+  network.add_zone([])
+  route = cheapest(network, 0, 2)
+  expect route?.edges == edge_ids([0, 1]) and route?.cost == 3
+
+  network.add_zone(node_ids([1, 1]))
+  expect cheapest(network, 0, 2) is none
+  expect Router.new(network).assess(NodeId(0), edge_ids([0, 1])) fails :through_zone(zone, 1)
+    and Int(zone) == 1
+}
+
 test "a route may leave its own zone and come back, but only once" {
   var network = network_of(5, [(0, 1, 1), (1, 2, 1), (2, 3, 1), (3, 4, 1)])
   network.add_zone(node_ids([0, 2, 4]))

@@ -4,9 +4,14 @@ import ../core/helpers { edge_ids, network_of, node_ids }
 const readme: [u8] = embed "../README.md"
 const source: [u8] = embed "recovery.stet"
 
-// The turn from node 1 through node 2 to node 3 is banned, and node 4 is a way round it.
+// A road leads through nodes 0, 1, 2 and 3, and node 4 is a longer way from 2 to 3.
+fn open_fork() -> Network {
+  network_of(5, [(0, 1, 10), (1, 2, 10), (2, 3, 10), (2, 4, 5), (4, 3, 10)])
+}
+
+// The turn from node 1 through node 2 to node 3 is banned.
 fn fork() -> Network {
-  var network = network_of(5, [(0, 1, 10), (1, 2, 10), (2, 3, 10), (2, 4, 5), (4, 3, 10)])
+  var network = open_fork()
   network.ban(edge_ids([1, 2]))
   network
 }
@@ -64,6 +69,24 @@ test "a ban that holds the broken one isn't completed, even if there's no other 
   network.ban(edge_ids([0, 1]))
   network.ban(edge_ids([0, 1, 3, 4]))
   expect advice_for(network, [0, 1]) == "the finish can't be reached"
+}
+
+test "a penalty that the driver has begun is lost after a broken rule" {
+  var network = open_fork()
+  network.ban(edge_ids([0, 1]))
+  network.penalize(edge_ids([1, 2]), 100)
+  expect advice_for(network, [0, 1]) == "broke a rule, so go on by [2]"
+  way = way_on(Router.new(network), NodeId(2), edge_ids([0, 1]), NodeId(3))
+  expect way?.cost == 10 and way?.penalties == []
+}
+
+test "other zones stay closed to a driver who has strayed into one" {
+  var network = fork()
+  network.add_zone(node_ids([1, 2]))
+  network.add_zone(node_ids([4]))
+  expect advice_for(network, [0, 1]) == "the finish can't be reached"
+  expect advice(Router.new(network), NodeId(0), edge_ids([0, 1]), NodeId(4))
+    == "strayed into a zone, so go on by [3]"
 }
 
 test "edges that don't join are still reported" {

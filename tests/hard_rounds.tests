@@ -2,7 +2,9 @@
 // time that catches a search of the whole map for each, so don't lift that with `set_time_limit`.
 
 import turnwise { Effect, Round }
-import ../bench/errands { along_an_avenue, between_two_cities, with_a_long_way_round }
+import ../bench/errands {
+  along_an_avenue, between_two_cities, on_a_toll_road, with_a_long_way_round,
+}
 
 fn expect_route(round: Round, edge_count: Int, cost: Int, penalty_steps: [Int]) {
   expect round.route.edges.size == edge_count
@@ -12,6 +14,12 @@ fn expect_route(round: Round, edge_count: Int, cost: Int, penalty_steps: [Int]) 
 
 test "stops on the road between two cities" {
   expect_route(between_two_cities(:even).plan(), 1000, 30_000, [])
+}
+
+test "a toll that can't be avoided is charged to the leg that completes its road" {
+  round = on_a_toll_road(50_000, 1).plan()
+  expect_route(round, 1000, 80_000, [0])
+  expect round.leg_costs == [30, 79_970]
 }
 
 test "stops along an avenue whose long rule is never triggered" {

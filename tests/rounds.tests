@@ -46,6 +46,13 @@ test "a round may pass its finish on the way to a stop" {
   expect_round(plan(network_a(), [2], 1), [0, 2, 3], [2], [15, 8])
 }
 
+test "a ban doesn't wrap from the finish to the start of a round back to the depot" {
+  var network = network_of(3, [(0, 1, 1), (1, 2, 2), (2, 0, 4)])
+  network.ban(edge_ids([2, 0]))
+  expect_round(plan(network, [1], 0), [0, 1, 2], [1], [1, 6])
+  expect plan(network, [1, 0, 1], 0) fails NoRound { leg: 2 }
+}
+
 test "a stop opens its zone" {
   expect_round(plan(network_b(), [], 2), [2], [], [10])
   expect_round(plan(network_b(), [1], 2), [0, 1], [1], [1, 1])
@@ -55,6 +62,15 @@ test "a stop opens its zone only for the stay in which it's served" {
   expect_round(plan(network_b(), [2, 1], 3), [2, 3, 4], [1, 2], [10, 1, 1])
   expect_round(plan(network_b(), [1, 2], 3), [0, 1, 5], [1, 2], [1, 1, 10])
   expect_round(plan(network_b(), [1, 2, 1], 3), [0, 1, 3, 4], [1, 2, 3], [1, 1, 1, 1])
+}
+
+test "a stop doesn't open a zone inside its own" {
+  var network = network_of(4, [(0, 1, 1), (1, 2, 1), (2, 3, 1), (1, 3, 9)])
+  network.add_zone(node_ids([1, 2]))
+  network.add_zone(node_ids([2]))
+  expect_round(plan(network, [1], 3), [0, 3], [1], [1, 9])
+  expect_round(plan(network, [2], 3), [0, 1, 2], [2], [2, 1])
+  expect plan(network, [], 3) fails NoRound { leg: 0 }
 }
 
 test "a stop is served on the second pass if that stay needs it" {
@@ -109,6 +125,14 @@ test "a penalty is charged to the leg with its last edge, and its step counts in
   round = drive(network_a(), [0, 2, 3, 1], [1, 2, 2, 3, 4])
   expect round.leg_costs == [10, 5, 0, 8, 10, 0]
   expect round.route.penalties == [Penalty { rule: RuleId(1), step: 1, cost: 3 }]
+}
+
+test "a penalty that overlaps itself across stops is charged each time" {
+  var network = network_of(1, [(0, 0, 1)])
+  network.penalize(edge_ids([0, 0]), 5)
+  round = drive(network, [0, 0, 0], [1, 2])
+  expect round.route.cost == 13 and round.leg_costs == [1, 6, 6]
+  expect round.route.penalties.map(penalty => Int(penalty.step)) == [0, 1]
 }
 
 test "a stay in a zone needs a stop of its own" {
