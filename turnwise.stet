@@ -5,7 +5,7 @@ pub module
 
 must only panic explicitly
 
-import ./core/approaches { Approaches }
+import ./core/ways_in { WaysIn }
 import ./core/legs
 import ./core/networks
 import ./core/proofs/trips { Trip }
@@ -33,16 +33,16 @@ pub type CostOverflow = routes.CostOverflow
 pub type NoRound = legs.NoRound
 
 // A network that's ready to be searched. Make one, and ask it for any number of routes.
-pub type Router { pub readonly network: Network, graph: StateGraph, approaches: Approaches }
-  claim @graph.agrees_with(@network) and @approaches.agrees_with(@network, @graph)
+pub type Router { pub readonly network: Network, graph: StateGraph, ways_in: WaysIn }
+  claim @graph.agrees_with(@network) and @ways_in.agrees_with(@network, @graph)
 
 pub fn Router.new(take network: Network) -> Router {
   claim identical(result.network, old network)
   claim terminates
 
   graph = StateGraph.new(network)
-  approaches = Approaches.new(network, graph)
-  Router { network, graph, approaches }
+  ways_in = WaysIn.new(network, graph)
+  Router { network, graph, ways_in }
 }
 
 // Returns the cheapest legal route, or none if there's no legal one. Of equally cheap routes, it
@@ -140,7 +140,7 @@ pub fn Router.reroute(self, start: NodeId, driven: [EdgeId], finish: NodeId) -> 
   }
 
   proof trips.route_terms_agree(Trip { network: @network, start, driven, stops: [], finish })
-  edges = legs.cheapest_edges(@network, @graph, @approaches, start, driven, [], finish) catch _ {
+  edges = legs.cheapest_edges(@network, @graph, @ways_in, start, driven, [], finish) catch _ {
     // The driven edges may be at fault. With no way on, it doesn't matter what they cost.
     _ = @assess(start, driven) catch CostOverflow(_) {}
     return none
@@ -216,7 +216,7 @@ pub fn Router.cheapest_round(self, start: NodeId, stops: [NodeId], finish: NodeI
   }
 
   proof trips.trip_terms_agree(Trip { network: @network, start, driven: [], stops, finish })
-  edges = legs.cheapest_edges(@network, @graph, @approaches, start, [], stops, finish)
+  edges = legs.cheapest_edges(@network, @graph, @ways_in, start, [], stops, finish)
   positions = earliest_positions(@network, start, stops, proof_only(finish), edges)
   proof routes.legal_legs_stay_only_to_stop(
     @network,

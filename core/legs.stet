@@ -11,7 +11,7 @@
 
 part proofs/legs
 
-import ./approaches { Approaches }
+import ./ways_in { WaysIn }
 import ./networks { EdgeId, Network, NodeId }
 import ./proofs/cheapest { Leg, is_no_worse }
 import ./proofs/trips { Trip }
@@ -34,7 +34,7 @@ const usual_effort: Effort = 500
 pub fn cheapest_edges(
   network: Network,
   graph: StateGraph,
-  approaches: Approaches,
+  ways_in: WaysIn,
   start: NodeId,
   driven: [EdgeId],
   stops: [NodeId],
@@ -44,7 +44,7 @@ pub fn cheapest_edges(
   spec trip = Trip { network, start, driven, stops, finish }
 
   proved require graph.agrees_with(network) and network.has_node(start) and network.has_node(finish)
-  proved require approaches.agrees_with(network, graph)
+  proved require ways_in.agrees_with(network, graph)
   proved require every stop in stops { network.has_node(stop) }
   claim if succeeds {
     any plan: Plan { plan.edges == result and trip.is_made_by(plan) }
@@ -92,7 +92,7 @@ pub fn cheapest_edges(
         next = search.all_arrivals(
           network,
           graph,
-          approaches,
+          ways_in,
           departures[leg],
           leg,
           target,

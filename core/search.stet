@@ -10,7 +10,7 @@
 
 part proofs/departures, proofs/visits
 
-import ./approaches { Approaches }
+import ./ways_in as ways_in { WaysIn }
 import ./networks { EdgeId, Network, NodeId, ZoneId, are_in_order }
 import ./proofs/cheapest {
   Bound, Frontier, Leg, Score, has_entered_all, keeps_cover, lists_entered, score_of,
@@ -249,14 +249,14 @@ pub fn Search.all_arrivals(
   edit self,
   network: Network,
   graph: StateGraph,
-  approaches: Approaches,
+  ways_in: WaysIn,
   departures: [Departure],
   leg: Size,
   target: NodeId,
   take first: Departure,
   effort: Effort,
 ) -> List<Departure> {
-  proved require @is_for(network, graph, target) and approaches.agrees_with(network, graph)
+  proved require @is_for(network, graph, target) and ways_in.agrees_with(network, graph)
   proved require identical(@departures, departures) and @leg.number == leg < @leg.trip.stops.size
   proved require @is_under_way() and @has_reported([first]) and @has_arrived_at(first.state)
   proved require first.ends(@leg) and first.follows(departures) and first.is_first_to_end(@leg)
@@ -265,12 +265,12 @@ pub fn Search.all_arrivals(
     departure.follows(departures) or (departure.past == :guessed(leg) and effort < endless_effort)
   }
 
-  var missing = Set.of(approaches.to(proof_only(network), proof_only(graph), target))
+  var missing = Set.of(ways_in.to(proof_only(network), proof_only(graph), target))
 
-  // A round that hasn't moved yet is at its stop without having approached it.
+  // A round that hasn't moved yet is at its stop without having taken a way in.
   if first.edge_count == 0 { missing.add(fresh_state(target)) }
-  spec ways_in = missing
-  proof approaches_are_all_ways_in(@leg, first, ways_in)
+  spec ways = missing
+  proof no_way_in_is_left_out(@leg, first, ways)
   missing.swap_remove(first.state)
 
   limit = max(effort, 2 * @work())
@@ -279,7 +279,7 @@ pub fn Search.all_arrivals(
     invariant identical(@leg, old @leg) and identical(@departures, departures)
     invariant @is_under_way() and @has_reported(found)
     invariant every departure in found { departure.ends(@leg) and departure.follows(departures) }
-    invariant every state in ways_in { missing.has(state) or @has_arrived_at(state) }
+    invariant every state in ways { missing.has(state) or @has_arrived_at(state) }
     invariant every state in missing { Int(state) < graph.states.size }
     decreases @labels_left()
 
@@ -308,7 +308,7 @@ pub fn Search.all_arrivals(
     }
   }
 
-  proof arrivals_can_begin(self, ways_in, found)
+  proof arrivals_can_begin(self, ways, found)
   found
 }
 
@@ -484,7 +484,7 @@ inline fn Search.place_after(
   proved require Int(place.entered) < @zone_sets.size
   claim (old @zone_sets).is_prefix_of(@zone_sets)
   claim if result is some(next) {
-    next.state == move.target and Int(next.entered) < @zone_sets.size
+    next.state == move.to and Int(next.entered) < @zone_sets.size
   }
 
   claim every plan: Plan {
@@ -519,7 +519,7 @@ inline fn Search.place_after(
     entered = try @cross_border(network, entered, move.edge, target)
   }
 
-  Place { state: move.target, entered }
+  Place { state: move.to, entered }
 }
 
 // Returns the zones that a leg has entered once it takes this edge, or none if it may not.

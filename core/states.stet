@@ -20,7 +20,7 @@ pub type State { pub readonly node: NodeId, first: Size, end: Size }
 // What happens when an edge is taken from one state.
 pub data Move {
   edge: EdgeId,
-  target: StateId,
+  to: StateId,
   price: Price,  // The edge's cost, and the penalties for all the sequences that it completes.
   is_banned: Bool = false,
   crosses_border: Bool,              // Whether the edge enters or leaves any zone.
@@ -140,15 +140,15 @@ pub fn StateGraph.prefetch_moves(self, state: StateId) {
   @moves.prefetch(state.end - 1)
 }
 
-// Returns whether each state is the target of some move that isn't banned.
-pub fn StateGraph.find_targets(self, network: ProofOnly<Network>) -> SideTable<StateId, Bool> {
+// Returns whether each state is a way into its node, which means that a legal move leads to it.
+pub fn StateGraph.find_ways_in(self, network: ProofOnly<Network>) -> SideTable<StateId, Bool> {
   proved require @agrees_with(network)
   claim result.items.size == @states.size
-  claim every id, is_found in result.items { is_found or not @is_target(id) }
+  claim every id, is_found in result.items { is_found or not @is_way_in(id) }
 
   var is_found = SideTable<StateId, Bool>.filled(@states, false)
   for move in @moves {
-    if not move.is_banned { is_found[move.target] = true }
+    if not move.is_banned { is_found[move.to] = true }
   }
 
   is_found
@@ -182,9 +182,9 @@ fn StateGraph.advance_rules(
     if depth == rule.edges.size - 1 {
       @finish_rule(network, rule, state.first + number)
     } else {
-      target =
+      next =
         @continue_rule(proof_only(network), proof_only(rule), state.first + number, edit to_copy)
-      unfinished.push(Progress { rule, state: target })
+      unfinished.push(Progress { rule, state: next })
     }
   }
 
@@ -211,7 +211,7 @@ fn StateGraph.finish_rule(edit self, network: Network, rule: RuleId, at: Int) {
   claim @is_laid_out(network)
   claim @obeys_rules(network)
   claim @has_grown_from(old self) and @histories == old @histories
-  claim every i, move in @moves { move.target == (old @moves)[i].target }
+  claim every i, move in @moves { move.to == (old @moves)[i].to }
   claim @followed == (old @followed).with_item_at(Int(rule), network.rules[rule].edges.size)
 
   @moves[at].apply(rule.effect)
@@ -219,8 +219,8 @@ fn StateGraph.finish_rule(edit self, network: Network, rule: RuleId, at: Int) {
   proof obeys_after_following(old self, self, network, rule, at)
 }
 
-// A rule has to remember this move, so the move gets its own copy of its target, which is returned.
-// Rules that begin alike share that copy.
+// A rule has to remember this move, so it gets its own copy of the state that it leads to, which is
+// returned. Rules that begin alike share that copy.
 fn StateGraph.continue_rule(
   edit self,
   network: ProofOnly<Network>,
@@ -244,18 +244,18 @@ fn StateGraph.continue_rule(
   }
 
   edit move = @moves[at]
-  if Int(move.target) < @states.size {
-    proof target_is_alike(network, @followed, depth, move.history, @histories[Int(move.target)])
-    to_copy.push(move.target)
+  if Int(move.to) < @states.size {
+    proof next_state_is_alike(network, @followed, depth, move.history, @histories[Int(move.to)])
+    to_copy.push(move.to)
     @histories = proof_only(@histories + [move.history])
     number = u32.of(@states.size + to_copy.size - 1) else panic("there are under 2^32 states")
-    move.target = StateId(number)
+    move.to = StateId(number)
   }
 
-  target = move.target
+  next = move.to
   @followed = proof_only(@followed.with_item_at(Int(rule), depth + 1))
   proof obeys_after_following(old self, self, network, rule, at)
-  target
+  next
 }
 
 fn StateGraph.add_copy_of(
@@ -294,7 +294,7 @@ fn Move.along(network: Network, edge: EdgeId) -> Move {
 
   Move {
     edge,
-    target: fresh_state(edge.to),
+    to: fresh_state(edge.to),
     price: Price(edge.cost),
     crosses_border: edge.from.zones != edge.to.zones,
     source: proof_only(Int(network.edges[edge].from)),
@@ -317,10 +317,10 @@ pub spec fn StateGraph.agrees_with(self, network: Network) -> Bool {
     and every id, rule in network.rules { @followed[id] == rule.edges.size }
 }
 
-pub spec fn StateGraph.is_target(self, state: Int) -> Bool {
+pub spec fn StateGraph.is_way_in(self, state: Int) -> Bool {
   opaque
 
-  any move in @moves { Int(move.target) == state and not move.is_banned }
+  any move in @moves { Int(move.to) == state and not move.is_banned }
 }
 
 // The state is at the route's end, and has all of the route's history that any rule can tell.
@@ -349,7 +349,7 @@ pub spec fn StateGraph.is_right_after(
     and move.is_banned == ends_with_ban(network, longer)
     and move.price == capped(cost_of(network, longer) - cost_of(network, route))
     and move.crosses_border == (network.nodes[edge.from].zones != network.nodes[edge.to].zones)
-    and @stands_for(network, move.target, start, longer)
+    and @stands_for(network, move.to, start, longer)
 }
 
 pub proof fn fresh_state_is_right(graph: StateGraph, network: Network, start: NodeId) {
@@ -379,12 +379,12 @@ pub proof fn moves_are_right(
   }
 }
 
-pub proof fn moves_lead_to_targets(graph: StateGraph, network: Network, state: StateId) {
+pub proof fn moves_lead_to_ways_in(graph: StateGraph, network: Network, state: StateId) {
   require graph.agrees_with(network), Int(state) < graph.states.size
 
   claim every move in graph.moves_from(state) {
     network.has_edge(move.edge)
-      and Int(move.target) < graph.states.size
-      and (move.is_banned or graph.is_target(Int(move.target)))
+      and Int(move.to) < graph.states.size
+      and (move.is_banned or graph.is_way_in(Int(move.to)))
   }
 }

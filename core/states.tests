@@ -12,7 +12,7 @@ fn price_of(network: Network, edges: [Int]) -> Int? {
     move = graph.moves_from(state)[edge]
     if move.is_banned { return none }
     total += Int(move.price)
-    state = move.target
+    state = move.to
   }
 
   total

@@ -3,7 +3,7 @@
 
 import random { Rng }
 import turnwise { CostOverflow, EdgeId, Network, NoRound, NodeId, Round, Route, Router, Violation }
-import ../core/approaches { Approaches }
+import ../core/ways_in { WaysIn }
 import ../core/legs { cheapest_edges }
 import ../core/states { StateGraph }
 import ../demo/recovery { way_on }
@@ -544,13 +544,13 @@ test "the model agrees on 20,000 fixed rounds whose legs guess as soon as they m
     for world in five_worlds(seed) {
       network = world.router().network
       graph = StateGraph.new(network)
-      approaches = Approaches.new(network, graph)
+      ways_in = WaysIn.new(network, graph)
       for stop_count in [1, 2, 4, 8] {
         (start, finish) = (rng.below(world.node_count), rng.below(world.node_count))
         stops = List.filled_by(stop_count, _ => Int(rng.below(world.node_count)))
         (from, via, to) = (NodeId(start), stops.map(stop => NodeId(stop)), NodeId(finish))
         best = world.best_round(start, stops, finish)
-        edges = cheapest_edges(network, graph, approaches, from, [], via, to, 1) catch failure {
+        edges = cheapest_edges(network, graph, ways_in, from, [], via, to, 1) catch failure {
           expect best == :stuck(failure.leg)
           continue
         }

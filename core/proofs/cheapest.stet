@@ -255,7 +255,7 @@ pub proof fn beginning_is_viable(trip: Trip, plan: Plan, count: Int) {
 
 pub spec fn is_state_of(trip: Trip, graph: StateGraph, state: StateId, edges: [EdgeId]) -> Bool {
   graph.stands_for(trip.network, state, trip.start, edges)
-    and if edges.size == 0 { state == fresh_state(trip.start) } else { graph.is_target(Int(state)) }
+    and if edges.size == 0 { state == fresh_state(trip.start) } else { graph.is_way_in(Int(state)) }
 }
 
 pub proof fn has_a_state(trip: Trip, graph: StateGraph, plan: Plan) {

@@ -74,30 +74,30 @@ pub spec fn Search.has_arrived_at(self, state: StateId) -> Bool {
 }
 
 // Each plan that ends the leg does so at one of these states.
-spec fn are_all_ways_in(leg: Leg, ways_in: Set<StateId>) -> Bool {
+spec fn are_all_ways_in(leg: Leg, ways: Set<StateId>) -> Bool {
   opaque
 
   every plan: Plan {
     if leg.is_ended_by(plan) {
-      any state in ways_in { leg.is_at(state, plan) }
+      any state in ways { leg.is_at(state, plan) }
     }
   }
 }
 
-proof fn approaches_are_all_ways_in(leg: Leg, first: Departure, ways_in: Set<StateId>) {
+proof fn no_way_in_is_left_out(leg: Leg, first: Departure, ways: Set<StateId>) {
   spec target = leg.trip.target(leg.number)
 
   require leg.graph.agrees_with(leg.trip.network), first.is_first_to_end(leg)
-  require if first.edge_count == 0 { ways_in.has(fresh_state(target)) }
+  require if first.edge_count == 0 { ways.has(fresh_state(target)) }
   require every id: StateId, state in leg.graph.states {
-    if state.node == target and leg.graph.is_target(Int(id)) { ways_in.has(id) }
+    if state.node == target and leg.graph.is_way_in(Int(id)) { ways.has(id) }
   }
 
-  claim are_all_ways_in(leg, ways_in)
+  claim are_all_ways_in(leg, ways)
 
   prove every plan: Plan {
     if leg.is_ended_by(plan) {
-      any state in ways_in { leg.is_at(state, plan) }
+      any state in ways { leg.is_at(state, plan) }
     }
   } by {
     cheapest.has_a_state(leg.trip, leg.graph, plan)
@@ -130,12 +130,12 @@ proof fn first_arrival_is_best(search: Search, first: Visit?) {
 
 // A plan that no settled visit holds for is no better than the next in the queue. So a guess holds
 // for it, or else its state has been reached more cheaply.
-proof fn arrivals_can_begin(search: Search, ways_in: Set<StateId>, found: [Departure]) {
+proof fn arrivals_can_begin(search: Search, ways: Set<StateId>, found: [Departure]) {
   spec leg = search.leg
 
-  require search.is_under_way(), search.has_reported(found), are_all_ways_in(leg, ways_in)
+  require search.is_under_way(), search.has_reported(found), are_all_ways_in(leg, ways)
   require 0 <= leg.number < leg.trip.stops.size, every departure in found { departure.ends(leg) }
-  require every state in ways_in {
+  require every state in ways {
     search.has_arrived_at(state) or every waiting in search.queue.items() {
       any guess in found {
         guess.state == state and guess.score().is_at_most(waiting.score())
@@ -148,7 +148,7 @@ proof fn arrivals_can_begin(search: Search, ways_in: Set<StateId>, found: [Depar
   prove every plan: Plan {
     if leg.is_ended_by(plan) { has_arrival_for(leg, found, plan) }
   } by {
-    arrivals_hold_for(search, ways_in, found, plan)
+    arrivals_hold_for(search, ways, found, plan)
   }
 
   serving_the_stop(leg, found)
@@ -160,12 +160,12 @@ spec fn has_arrival_for(leg: Leg, found: [Departure], plan: Plan) -> Bool {
   }
 }
 
-proof fn arrivals_hold_for(search: Search, ways_in: Set<StateId>, found: [Departure], plan: Plan) {
+proof fn arrivals_hold_for(search: Search, ways: Set<StateId>, found: [Departure], plan: Plan) {
   spec leg = search.leg
 
-  require search.is_under_way(), search.has_reported(found), are_all_ways_in(leg, ways_in)
+  require search.is_under_way(), search.has_reported(found), are_all_ways_in(leg, ways)
   require leg.is_ended_by(plan)
-  require every state in ways_in {
+  require every state in ways {
     search.has_arrived_at(state) or every waiting in search.queue.items() {
       any guess in found {
         guess.state == state and guess.score().is_at_most(waiting.score())

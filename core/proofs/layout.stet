@@ -3,7 +3,7 @@
 part of states
 
 // Each state has a move for each exit of its node, which leads to a state at that edge's end. A
-// state that's waiting to be copied already has its history, and may already be a target.
+// state that's waiting to be copied already has its history, and a move may already lead to it.
 spec fn StateGraph.is_laid_out(self, network: Network) -> Bool {
   network.nodes.size <= @states.size <= @histories.size
     and (every id, history in @histories { (history.size == 0) == (id < network.nodes.size) })
@@ -38,10 +38,10 @@ spec fn belongs_to_source(states: [State], histories: [List<EdgeId>], at: Int, m
 }
 
 spec fn follows_its_edge(network: Network, histories: [List<EdgeId>], move: Move) -> Bool {
-  target = Int(move.target)
+  next = Int(move.to)
   network.edges.get(Int(move.edge)) is some(edge)
-    and target < histories.size
-    and node_after(network, histories[target], target) == Int(edge.to)
+    and next < histories.size
+    and node_after(network, histories[next], next) == Int(edge.to)
     and move.crosses_border == (network.nodes[edge.from].zones != network.nodes[edge.to].zones)
 }
 
@@ -49,7 +49,7 @@ spec fn follows_its_edge(network: Network, histories: [List<EdgeId>], move: Move
 spec fn Move.is_plain(self, network: Network) -> Bool {
   network.edges.get(Int(@edge)) is some(edge)
     and @source == Int(edge.from)
-    and Int(@target) == Int(edge.to)
+    and Int(@to) == Int(edge.to)
     and @history == [@edge]
     and @price == edge.cost
     and not @is_banned

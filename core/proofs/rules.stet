@@ -7,8 +7,8 @@ spec fn StateGraph.obeys_rules(self, network: Network) -> Bool {
     and (every id, rule in network.rules { 0 <= @followed[id] <= rule.edges.size })
     and (every move in @moves { is_priced(network, @followed, move) })
     and every move in @moves {
-      Int(move.target) < @histories.size
-        and remembers(network, @followed, move.history, @histories[Int(move.target)])
+      Int(move.to) < @histories.size
+        and remembers(network, @followed, move.history, @histories[Int(move.to)])
     }
 }
 
@@ -93,7 +93,7 @@ spec fn Progress.is_ready(self, graph: StateGraph, network: Network, depth: Int)
   @is_at(network, graph.histories, depth)
     and Int(@state) >= graph.states.size
     and every move in graph.moves {
-      if has_begun(move.history, network.rules[@rule], depth) { move.target == @state }
+      if has_begun(move.history, network.rules[@rule], depth) { move.to == @state }
     }
 }
 
@@ -137,13 +137,11 @@ spec fn StateGraph.awaits_copies(self, network: Network, depth: Int, originals: 
     and (every id, rule in network.rules { min(depth, rule.edges.size) <= @followed[id] })
     and (every id in 0..@states.size { @histories[id].size <= depth })
     and (every id in @states.size..@histories.size {
-      any move in @moves { Int(move.target) == id }
+      any move in @moves { Int(move.to) == id }
     })
     and (every at, original in originals { @can_copy(network, depth, original, @states.size + at) })
     and every move in @moves {
-      if @states.size <= Int(move.target) < @histories.size {
-        @histories[Int(move.target)] == move.history
-      }
+      if @states.size <= Int(move.to) < @histories.size { @histories[Int(move.to)] == move.history }
     }
 }
 
@@ -219,13 +217,13 @@ proof fn obeys_after_following(
   require if count == rule.edges.size {
     after.price == capped(before.price + charge_at_end(rule, before.history))
       and after.is_banned == (before.is_banned or rule.effect is :ban)
-      and after.target == before.target
+      and after.to == before.to
   } else {
     after.price == before.price
       and after.is_banned == before.is_banned
-      and now.histories.get(Int(after.target)) == after.history
+      and now.histories.get(Int(after.to)) == after.history
       and every move in was.moves {
-        kept = was.histories[Int(move.target)]
+        kept = was.histories[Int(move.to)]
         kept.size < count or kept == move.history
       }
   }
@@ -237,7 +235,7 @@ proof fn obeys_after_following(
   }
 
   prove every i, move in now.moves {
-    remembers(network, now.followed, move.history, now.histories[Int(move.target)])
+    remembers(network, now.followed, move.history, now.histories[Int(move.to)])
   } by {
     prove move.history == was.moves[i].history
   }
@@ -270,7 +268,7 @@ proof fn priced_after_following(network: Network, followed: [Int], id: Int, was:
   )
 }
 
-proof fn target_is_alike(
+proof fn next_state_is_alike(
   network: Network,
   followed: [Int],
   depth: Int,
@@ -301,13 +299,13 @@ proof fn copies_obey(
 
   claim every move in copies {
     is_priced(network, graph.followed, move)
-      and Int(move.target) < graph.histories.size
-      and remembers(network, graph.followed, move.history, graph.histories[Int(move.target)])
+      and Int(move.to) < graph.histories.size
+      and remembers(network, graph.followed, move.history, graph.histories[Int(move.to)])
   }
 
   prove every i, move in copies {
     is_priced(network, graph.followed, move)
-      and remembers(network, graph.followed, move.history, graph.histories[Int(move.target)])
+      and remembers(network, graph.followed, move.history, graph.histories[Int(move.to)])
   } by {
     copy_obeys(graph, network, depth, graph.moves[state.first + i], move)
   }
@@ -318,11 +316,11 @@ proof fn copies_obey(
 proof fn copy_obeys(graph: StateGraph, network: Network, depth: Int, original: Move, move: Move) {
   require graph.is_copy(move, original), graph.followed.size == network.rules.size
   require every id, rule in network.rules { graph.followed[id] <= min(depth + 1, rule.edges.size) }
-  require 0 <= original.source < graph.histories.size, Int(original.target) < graph.histories.size
+  require 0 <= original.source < graph.histories.size, Int(original.to) < graph.histories.size
 
   spec shorter = graph.histories[original.source]
   spec longer = graph.histories[move.source]
-  spec kept = graph.histories[Int(original.target)]
+  spec kept = graph.histories[Int(original.to)]
 
   require original.history == shorter + [original.edge],
     are_alike_to(network, depth, longer, shorter)
@@ -363,7 +361,7 @@ proof fn finished_move_is_right(
 
   claim graph.is_right_after(network, move, start, route)
 
-  kept = graph.histories[Int(move.target)]
+  kept = graph.histories[Int(move.to)]
   stay_alike(network, graph.histories[move.source], route, move.edge)
   unfold is_priced(network, graph.followed, move)
   unfold remembers(network, graph.followed, move.history, kept)

@@ -1,28 +1,27 @@
-// Finds the states in which a route might arrive at a node.
+// Lists the ways into each node. A way in is a state that some move leads to, unless it's banned.
 
 import ./networks { Network, NodeId }
 import ./states { StateGraph, StateId }
 
 // Each node has a linked list, since a List for each would make preparing a router slower.
-pub type Approaches { last: SideTable<NodeId, StateId?>, previous: SideTable<StateId, StateId?> }
+pub type WaysIn { last: SideTable<NodeId, StateId?>, previous: SideTable<StateId, StateId?> }
 
-pub fn Approaches.new(network: Network, graph: StateGraph) -> Approaches {
+pub fn WaysIn.new(network: Network, graph: StateGraph) -> WaysIn {
   proved require graph.agrees_with(network)
   claim result.agrees_with(network, graph)
 
-  is_target = graph.find_targets(proof_only(network))
+  is_way_in = graph.find_ways_in(proof_only(network))
   var last = SideTable<NodeId, StateId?>.filled(network.nodes, none)
   var previous = SideTable<StateId, StateId?>.filled(graph.states, none)
   for id: StateId, state in graph.states {
     previous[id] = last[state.node]
-    if is_target[id] { last[state.node] = id }
+    if is_way_in[id] { last[state.node] = id }
   }
 
-  Approaches { last, previous }
+  WaysIn { last, previous }
 }
 
-// Returns each state of the node that a move leads to, unless that move is banned.
-pub fn Approaches.to(
+pub fn WaysIn.to(
   self,
   network: ProofOnly<Network>,
   graph: ProofOnly<StateGraph>,
@@ -31,7 +30,7 @@ pub fn Approaches.to(
   proved require @agrees_with(network, graph) and network.has_node(node)
   claim every state in result { Int(state) < graph.states.size }
   claim every id, state in graph.states {
-    if state.node == node and graph.is_target(id) {
+    if state.node == node and graph.is_way_in(id) {
       any listed in result { Int(listed) == id }
     }
   }
@@ -40,7 +39,7 @@ pub fn Approaches.to(
   while link is some(state) {
     invariant if link is some(id) { graph.states.get(Int(id))?.node == node }
     invariant every id, other in graph.states {
-      if other.node == node and graph.is_target(id) {
+      if other.node == node and graph.is_way_in(id) {
         (link is some(linked) and id <= Int(linked)) or any listed in found { Int(listed) == id }
       }
     }
@@ -54,7 +53,7 @@ pub fn Approaches.to(
   found
 }
 
-pub spec fn Approaches.agrees_with(self, network: Network, graph: StateGraph) -> Bool {
+pub spec fn WaysIn.agrees_with(self, network: Network, graph: StateGraph) -> Bool {
   opaque
 
   @last.items.size == network.nodes.size
@@ -65,13 +64,13 @@ pub spec fn Approaches.agrees_with(self, network: Network, graph: StateGraph) ->
     }
 }
 
-// The link skips none of the node's approaches whose numbers are below `end`.
+// The link skips none of the ways into the node whose numbers are below `end`.
 spec fn is_last_below(graph: StateGraph, node: Int, end: Int, link: StateId?) -> Bool {
   (if link is some(id) {
     Int(id) < end and graph.states.get(Int(id)) is some(state) and Int(state.node) == node
   })
     and every id, state in graph.states {
-      if id < end and Int(state.node) == node and graph.is_target(id) {
+      if id < end and Int(state.node) == node and graph.is_way_in(id) {
         link is some(linked) and id <= Int(linked)
       }
     }
