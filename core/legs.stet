@@ -13,8 +13,8 @@ part proofs/legs
 
 import ./ways_in { WaysIn }
 import ./networks { EdgeId, Network, NodeId }
-import ./proofs/cheapest { Leg, is_no_worse }
-import ./proofs/trips { Trip }
+import ./proofs/one_leg { Leg }
+import ./proofs/trips { Trip, is_no_worse }
 import ./routes { Plan }
 import ./search { Departure, Effort, Search, Trail, can_begin, endless_effort }
 import ./states { StateGraph }

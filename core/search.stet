@@ -12,11 +12,13 @@ part proofs/departures, proofs/visits
 
 import ./ways_in as ways_in { WaysIn }
 import ./networks { EdgeId, Network, NodeId, ZoneId, are_in_order }
-import ./proofs/cheapest {
-  Bound, Frontier, Leg, Score, has_entered_all, keeps_cover, lists_entered, score_of,
-}
+import ./proofs/cheapest { Bound, Frontier, keeps_cover }
 import ./proofs/labels { equal_labels_agree, label, label_count, label_is_in_range }
-import ./proofs/trips { entered_with_one_more, viable_with_a_stop, viable_with_one_more }
+import ./proofs/one_leg { Leg }
+import ./proofs/trips {
+  Score, has_entered_all, lists_entered, score_of, entered_with_one_more, viable_with_a_stop,
+  viable_with_one_more,
+}
 import ./routes { Plan, cost_of, is_in }
 import ./states { Move, Price, StateGraph, StateId, add_prices, capped, fresh_state }
 import ./zone_lists { difference, is_subset }
@@ -132,7 +134,7 @@ pub fn Search.retrace(
         trip.is_viable(plan.with_edge(edge))
       }
     } by {
-      cheapest.beginning_is_viable(trip, whole, done + 1)
+      trips.beginning_is_viable(trip, whole, done + 1)
     }
 
     proof states.moves_are_right(graph, network, place.state, start, plan.edges)
@@ -416,7 +418,7 @@ inline fn Search.try_move(
   claim every bound in (old self).frontier().waiting { @frontier().waiting.has(bound) }
   claim @frontier().has_tried(visit.bound(), move.edge)
 
-  proof cheapest.can_try_each_move(@leg, visit.place.state, move)
+  proof one_leg.can_try_each_move(@leg, visit.place.state, move)
   place = @place_after(network, visit.place, move, target) else return
   next = Visit {
     place,

@@ -100,7 +100,7 @@ proof fn no_way_in_is_left_out(leg: Leg, first: Departure, ways: Set<StateId>) {
       any state in ways { leg.is_at(state, plan) }
     }
   } by {
-    cheapest.has_a_state(leg.trip, leg.graph, plan)
+    one_leg.has_a_state(leg.trip, leg.graph, plan)
   }
 }
 

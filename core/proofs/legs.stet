@@ -58,6 +58,6 @@ proof fn no_later_leg_ends(leg: Leg) {
   claim every plan: Plan {
     if leg.trip.ends_a_leg(plan) { plan.leg() < leg.number }
   } by {
-    if plan.leg() > leg.number { cheapest.has_ended_earlier_legs(leg, plan) }
+    if plan.leg() > leg.number { one_leg.has_ended_earlier_legs(leg, plan) }
   }
 }

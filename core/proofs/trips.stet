@@ -1,11 +1,12 @@
-// What it takes for a plan to stay legal as it grows, by an edge or a stop at a time.
+// Facts about a trip that hold however it's searched: how its plans compare, and what it takes for
+// one to stay legal as it grows or shrinks, by an edge or a stop at a time.
 
 import ../networks { EdgeId, Network, NodeId, ZoneId }
 import ../routes {
-  Plan, avoids_bans, end_of, is_in, is_legal_round, is_walk, leg_nodes, legs_respect_zones,
+  Plan, avoids_bans, cost_of, end_of, is_in, is_legal_round, is_walk, leg_nodes, legs_respect_zones,
   nodes_along, passes_through, serves,
 }
-import ./cheapest
+import ../states { capped }
 import ./histories { ends_with_ban }
 
 pub spec data Trip {
@@ -54,6 +55,28 @@ pub spec fn Trip.ends_a_leg(self, plan: Plan) -> Bool {
   @is_resumed_by(plan) and @is_viable(plan) and @is_at_target(plan)
 }
 
+// A price, and a number of edges that leaves out the driven ones.
+pub spec data Score { price: Int, edge_count: Int }
+
+// Scores whose prices have both reached the limit count as equal, since adding one edge to each
+// could otherwise reverse their order.
+pub spec fn Score.is_at_most(self, other: Score) -> Bool {
+  @price < other.price
+    or (@price == other.price and (@edge_count <= other.edge_count or @price == u64.max_value()))
+}
+
+pub spec fn score_of(trip: Trip, plan: Plan) -> Score {
+  Score {
+    price: capped(cost_of(trip.network, plan.edges)),
+    edge_count: plan.edges.size - trip.driven.size,
+  }
+}
+
+// `a` costs less than `b`, or as much with no more edges.
+pub spec fn is_no_worse(trip: Trip, a: Plan, b: Plan) -> Bool {
+  score_of(trip, a).is_at_most(score_of(trip, b))
+}
+
 // The search's terms mean what those of core/rounds.stet do.
 pub proof fn trip_terms_agree(trip: Trip) {
   require trip.driven.size == 0
@@ -79,7 +102,7 @@ pub proof fn route_terms_agree(trip: Trip) {
         and routes.is_legal(trip.network, trip.start, trip.driven)
     }
   } by {
-    cheapest.beginning_is_viable(trip, plan, trip.driven.size)
+    beginning_is_viable(trip, plan, trip.driven.size)
     routes.has_one_leg(trip.network, trip.start, trip.end(trip.so_far()), trip.so_far())
   }
 
@@ -99,6 +122,16 @@ pub spec fn Trip.has_entered(self, plan: Plan, zone: ZoneId) -> Bool {
 
   is_in(@network, zone, @end(plan))
     and any node in @last_leg(plan) { not is_in(@network, zone, node) }
+}
+
+pub spec fn lists_entered(trip: Trip, plan: Plan, zones: [ZoneId]) -> Bool {
+  every zone: ZoneId { zones.has(zone) == trip.has_entered(plan, zone) }
+}
+
+pub spec fn has_entered_all(trip: Trip, plan: Plan, zones: [ZoneId]) -> Bool {
+  every zone: ZoneId {
+    if zones.has(zone) { trip.has_entered(plan, zone) }
+  }
 }
 
 // The plan is legal so far, and hasn't shut itself into a zone that its target isn't in.
@@ -176,6 +209,30 @@ pub proof fn entered_with_one_more(trip: Trip, plan: Plan, id: EdgeId) {
     trip.has_entered(plan.with_edge(id), zone)
       == (is_in(network, zone, edge.to)
         and (trip.has_entered(plan, zone) or not is_in(network, zone, edge.from)))
+  }
+}
+
+pub proof fn shorter_is_viable(trip: Trip, plan: Plan) {
+  require trip.is_viable(plan), plan.step_count() > 0
+
+  claim trip.is_viable(plan.shorter()) and is_no_worse(trip, plan.shorter(), plan)
+
+  viable_with_a_stop(trip, plan.shorter())
+  if plan.edges.last() is some(edge) { viable_with_one_more(trip, plan.shorter(), edge) }
+}
+
+// So driven edges that aren't viable can't be mended by going on.
+pub proof fn beginning_is_viable(trip: Trip, plan: Plan, count: Int) {
+  require trip.is_viable(plan), trip.is_resumed_by(plan), 0 <= count <= trip.driven.size
+  decreases plan.step_count() + trip.driven.size - count
+
+  claim trip.is_viable(trip.after(count))
+
+  if plan != trip.so_far() {
+    shorter_is_viable(trip, plan)
+    beginning_is_viable(trip, plan.shorter(), count)
+  } else if count < trip.driven.size {
+    beginning_is_viable(trip, plan, count + 1)
   }
 }
 
