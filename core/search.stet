@@ -165,7 +165,7 @@ pub fn Search.begin(edit self, leg: ProofOnly<Leg>, departures: [Departure]) {
   @clear(leg, proof_only(departures))
   for number, departure in departures {
     invariant identical(@leg, leg) and identical(@departures, departures) and @visits.size == 0
-    invariant @is_sound() and @is_in_order()
+    invariant @is_sound() and @is_best_first()
     invariant every done in 0..number { @frontier().waiting.has(departures[done].bound()) }
 
     prove departure.suits(leg)
@@ -360,7 +360,7 @@ inline fn Search.next_arrival(
 inline fn Search.take_best(edit self) -> Visit? {
   proved require @is_under_way()
   claim identical(self, Search { ..old self, queue: @queue })
-  claim @is_sound() and @is_in_order()
+  claim @is_sound() and @is_best_first()
   claim if result is some(best) {
     @has_just_taken(best) and @queue.size < old @queue.size
   } else {
@@ -382,13 +382,13 @@ inline fn Search.extend(
   target: NodeId,
 ) {
   proved require @is_for(network, graph, target) and Int(previous) == @visits.size - 1
-  proved require @is_sound() and @is_in_order() and @is_extending(visit)
+  proved require @is_sound() and @is_best_first() and @is_extending(visit)
   claim identical(self, Search { ..old self, queue: @queue, zone_sets: @zone_sets })
   claim @is_under_way()
 
   moves = graph.moves_from(visit.place.state)
   for done, move in moves {
-    invariant @is_sound() and @is_in_order() and @is_extending(visit)
+    invariant @is_sound() and @is_best_first() and @is_extending(visit)
     invariant every at in 0..done { @frontier().has_tried(visit.bound(), moves[at].edge) }
 
     spec before = @frontier()
@@ -409,12 +409,12 @@ inline fn Search.try_move(
   move: Move,
   target: NodeId,
 ) {
-  proved require @is_for(network, graph, target) and @is_sound() and @is_in_order()
+  proved require @is_for(network, graph, target) and @is_sound() and @is_best_first()
   proved require Int(previous) < @visits.size and identical(@visits[previous], visit)
   proved require @has_settled_none_worse_than(visit.score())
   proved require any listed in graph.moves_from(visit.place.state) { identical(listed, move) }
   claim identical(self, Search { ..old self, queue: @queue, zone_sets: @zone_sets })
-  claim @is_sound() and @is_in_order()
+  claim @is_sound() and @is_best_first()
   claim every bound in (old self).frontier().waiting { @frontier().waiting.has(bound) }
   claim @frontier().has_tried(visit.bound(), move.edge)
 
@@ -458,10 +458,10 @@ inline fn Search.try_move(
 }
 
 inline fn Search.enqueue(edit self, next: Visit) {
-  proved require @is_sound() and @is_in_order()
+  proved require @is_sound() and @is_best_first()
   proved require @describes(next) and @has_settled_none_worse_than(next.score())
   claim identical(self, Search { ..old self, queue: @queue })
-  claim @is_sound() and @is_in_order()
+  claim @is_sound() and @is_best_first()
   claim every bound in (old self).frontier().waiting { @frontier().waiting.has(bound) }
   claim @frontier().waiting.has(next.bound())
 
@@ -581,10 +581,10 @@ fn Search.is_outdone(self, place: Place) -> Bool {
 }
 
 fn Search.settle(edit self, visit: Visit) -> VisitId {
-  proved require @is_sound() and @is_in_order() and @has_just_taken(visit)
+  proved require @is_sound() and @is_best_first() and @has_just_taken(visit)
   proved require not @has_settled(visit.place)
   claim Int(result) == old @visits.size and identical(@visits, old @visits + [visit])
-  claim @is_sound() and @is_in_order() and @is_extending(visit)
+  claim @is_sound() and @is_best_first() and @is_extending(visit)
   claim @labels_left() < (old self).labels_left()
 
   proof label_is_new(self, visit)
@@ -608,7 +608,7 @@ fn Search.trace(edit self, departures: [Departure], visit: Visit) -> Departure {
   proved require identical(@departures, departures) and @is_sound() and @describes(visit)
   proved require @leg.ends_at(visit.place.state)
   claim identical(self, Search { ..old self, edges_traced: @edges_traced })
-  claim result.stands_for(visit) and result.ends(@leg) and result.follows(departures)
+  claim result.is_made_from(visit) and result.ends(@leg) and result.follows(departures)
 
   began = departures[visit.departure]
   past: Past = match began.past {

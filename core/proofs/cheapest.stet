@@ -62,10 +62,10 @@ pub spec fn Frontier.covers(self, plan: Plan) -> Bool {
 
 // No way to begin the leg, or to extend a settled bound, has been missed.
 pub spec fn Frontier.is_closed(self) -> Bool {
-  @has_begun() and every bound in @settled { @has_extended(bound) }
+  @covers_beginnings() and every bound in @settled { @has_extended(bound) }
 }
 
-pub spec fn Frontier.has_begun(self) -> Bool {
+pub spec fn Frontier.covers_beginnings(self) -> Bool {
   opaque
 
   every plan: Plan {
@@ -106,7 +106,7 @@ pub proof fn keeps_cover(was: Frontier, now: Frontier) {
   require identical(was.leg, now.leg), was.settled.is_prefix_of(now.settled)
   require every bound in was.waiting { now.has_kept(bound) }
 
-  claim if was.has_begun() { now.has_begun() }
+  claim if was.covers_beginnings() { now.covers_beginnings() }
   claim every bound: Bound {
     every edge: EdgeId {
       if was.has_tried(bound, edge) { now.has_tried(bound, edge) }

@@ -56,7 +56,7 @@ pub spec fn Departure.is_first_to_end(self, leg: Leg) -> Bool {
   }
 }
 
-spec fn Departure.stands_for(self, visit: Visit) -> Bool {
+spec fn Departure.is_made_from(self, visit: Visit) -> Bool {
   @state == visit.place.state and @score() == visit.score()
 }
 
@@ -64,13 +64,24 @@ spec fn Departure.stands_for(self, visit: Visit) -> Bool {
 pub spec fn Search.has_reported(self, found: [Departure]) -> Bool {
   every visit in @visits {
     if @leg.ends_at(visit.place.state) {
-      any departure in found { departure.stands_for(visit) }
+      any departure in found { departure.is_made_from(visit) }
     }
   }
 }
 
 pub spec fn Search.has_arrived_at(self, state: StateId) -> Bool {
   any visit in @visits { visit.place.state == state }
+}
+
+// Each of these ways in has been reached, or has a guess that's no worse than any waiting visit.
+spec fn Search.has_reached_or_guessed(self, ways: Set<StateId>, found: [Departure]) -> Bool {
+  every state in ways {
+    @has_arrived_at(state) or every waiting in @queue.items() {
+      any guess in found {
+        guess.state == state and guess.score().is_at_most(waiting.score())
+      }
+    }
+  }
 }
 
 // Each plan that ends the leg does so at one of these states.
@@ -135,13 +146,7 @@ proof fn arrivals_can_begin(search: Search, ways: Set<StateId>, found: [Departur
 
   require search.is_under_way(), search.has_reported(found), are_all_ways_in(leg, ways)
   require 0 <= leg.number < leg.trip.stops.size, every departure in found { departure.ends(leg) }
-  require every state in ways {
-    search.has_arrived_at(state) or every waiting in search.queue.items() {
-      any guess in found {
-        guess.state == state and guess.score().is_at_most(waiting.score())
-      }
-    }
-  }
+  require search.has_reached_or_guessed(ways, found)
 
   claim can_begin(Leg { ..leg, number: leg.number + 1 }, found)
 
@@ -165,13 +170,7 @@ proof fn arrivals_hold_for(search: Search, ways: Set<StateId>, found: [Departure
 
   require search.is_under_way(), search.has_reported(found), are_all_ways_in(leg, ways)
   require leg.is_ended_by(plan)
-  require every state in ways {
-    search.has_arrived_at(state) or every waiting in search.queue.items() {
-      any guess in found {
-        guess.state == state and guess.score().is_at_most(waiting.score())
-      }
-    }
-  }
+  require search.has_reached_or_guessed(ways, found)
 
   claim has_arrival_for(leg, found, plan)
 

@@ -1,5 +1,4 @@
-// Which plans belong to one leg of a trip, and which of the graph's states and moves stand for
-// them.
+// Which plans belong to one leg of a trip, and which states and moves stand for them.
 
 import ../networks { EdgeId }
 import ../routes { Plan, is_one_step_longer }

@@ -1,4 +1,5 @@
-// How a plan grows, by an edge or a stop at a time, and what that does to its legs.
+// How a plan grows, by an edge or a stop at a time, and what that does to its legs. Also why legs
+// that each respect the zones let no through traffic into one.
 
 part of routes
 

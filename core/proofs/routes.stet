@@ -1,4 +1,5 @@
-// Shows that a list of itemized penalties adds up to what `cost_of` charges an edge at a time.
+// Shows that a list of itemized penalties adds up to what `cost_of` charges an edge at a time,
+// for a whole route and for each of its steps.
 
 part of routes
 

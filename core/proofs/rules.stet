@@ -5,7 +5,7 @@ part of states
 spec fn StateGraph.obeys_rules(self, network: Network) -> Bool {
   @followed.size == network.rules.size
     and (every id, rule in network.rules { 0 <= @followed[id] <= rule.edges.size })
-    and (every move in @moves { is_priced(network, @followed, move) })
+    and (every move in @moves { has_right_price(network, @followed, move) })
     and every move in @moves {
       Int(move.to) < @histories.size
         and remembers(network, @followed, move.history, @histories[Int(move.to)])
@@ -13,7 +13,7 @@ spec fn StateGraph.obeys_rules(self, network: Network) -> Bool {
 }
 
 // The move's price and ban are right for the rules that have been followed to their ends.
-spec fn is_priced(network: Network, followed: [Int], move: Move) -> Bool {
+spec fn has_right_price(network: Network, followed: [Int], move: Move) -> Bool {
   opaque
 
   followed.size == network.rules.size
@@ -230,8 +230,8 @@ proof fn obeys_after_following(
 
   claim now.obeys_rules(network)
 
-  prove every i, move in now.moves { is_priced(network, now.followed, move) } by {
-    priced_after_following(network, was.followed, Int(id), was.moves[i], move)
+  prove every i, move in now.moves { has_right_price(network, now.followed, move) } by {
+    price_is_right_after_following(network, was.followed, Int(id), was.moves[i], move)
   }
 
   prove every i, move in now.moves {
@@ -242,13 +242,19 @@ proof fn obeys_after_following(
 }
 
 // Following a rule for one more edge changes only the price or the ban of a move that completes it.
-proof fn priced_after_following(network: Network, followed: [Int], id: Int, was: Move, now: Move) {
+proof fn price_is_right_after_following(
+  network: Network,
+  followed: [Int],
+  id: Int,
+  was: Move,
+  now: Move,
+) {
   require 0 <= id < followed.size, followed.size == network.rules.size
 
   spec rule = network.rules[id]
   spec count = followed[id] + 1
 
-  require is_priced(network, followed, was), count <= rule.edges.size
+  require has_right_price(network, followed, was), count <= rule.edges.size
   require now.edge == was.edge, now.history == was.history
   require if count == rule.edges.size and has_begun(was.history, rule, count) {
     now.price == capped(was.price + charge_at_end(rule, was.history))
@@ -257,7 +263,7 @@ proof fn priced_after_following(network: Network, followed: [Int], id: Int, was:
     now.price == was.price and now.is_banned == was.is_banned
   }
 
-  claim is_priced(network, followed.with_item_at(id, count), now)
+  claim has_right_price(network, followed.with_item_at(id, count), now)
 
   further = followed.with_item_at(id, count)
   sum_differs_at(
@@ -298,13 +304,13 @@ proof fn copies_obey(
   require every i, move in copies { graph.is_copy(move, graph.moves[state.first + i]) }
 
   claim every move in copies {
-    is_priced(network, graph.followed, move)
+    has_right_price(network, graph.followed, move)
       and Int(move.to) < graph.histories.size
       and remembers(network, graph.followed, move.history, graph.histories[Int(move.to)])
   }
 
   prove every i, move in copies {
-    is_priced(network, graph.followed, move)
+    has_right_price(network, graph.followed, move)
       and remembers(network, graph.followed, move.history, graph.histories[Int(move.to)])
   } by {
     copy_obeys(graph, network, depth, graph.moves[state.first + i], move)
@@ -324,10 +330,10 @@ proof fn copy_obeys(graph: StateGraph, network: Network, depth: Int, original: M
 
   require original.history == shorter + [original.edge],
     are_alike_to(network, depth, longer, shorter)
-  require is_priced(network, graph.followed, original)
+  require has_right_price(network, graph.followed, original)
   require remembers(network, graph.followed, original.history, kept)
 
-  claim is_priced(network, graph.followed, move)
+  claim has_right_price(network, graph.followed, move)
   claim remembers(network, graph.followed, move.history, kept)
 
   prove every id, rule in network.rules {
@@ -363,7 +369,7 @@ proof fn finished_move_is_right(
 
   kept = graph.histories[Int(move.to)]
   stay_alike(network, graph.histories[move.source], route, move.edge)
-  unfold is_priced(network, graph.followed, move)
+  unfold has_right_price(network, graph.followed, move)
   unfold remembers(network, graph.followed, move.history, kept)
   prove are_alike(network, kept, move.history)
   prove (route + [move.edge])[..route.size] == route

@@ -1,4 +1,4 @@
-// What holds of the visits while a leg is searched.
+// What holds of the visits while a leg is searched, and why there can only be so many.
 
 part of search
 
@@ -19,7 +19,7 @@ pub spec fn Search.is_for(self, network: Network, graph: StateGraph, target: Nod
 
 // All that Dijkstra's algorithm keeps true between its steps.
 pub spec fn Search.is_under_way(self) -> Bool {
-  @is_sound() and @is_in_order() and @frontier().is_closed()
+  @is_sound() and @is_best_first() and @frontier().is_closed()
 }
 
 spec fn Search.is_sound(self) -> Bool {
@@ -94,7 +94,7 @@ spec fn has_visit(visits: [Visit], state: Int, entered: ZoneSetId) -> Bool {
 }
 
 // Visits are settled from the best to the worst.
-spec fn Search.is_in_order(self) -> Bool {
+spec fn Search.is_best_first(self) -> Bool {
   is_heap(@queue.items(), is_better)
     and every visit in @queue.items() { @has_settled_none_worse_than(visit.score()) }
 }
@@ -128,7 +128,7 @@ spec fn Search.is_extending(self, visit: Visit) -> Bool {
   @visits.last() is some(last)
     and identical(last, visit)
     and @has_settled_none_worse_than(visit.score())
-    and @frontier().has_begun()
+    and @frontier().covers_beginnings()
     and every at in 0..@visits.size - 1 { @frontier().has_extended(@visits[at].bound()) }
 }
 
