@@ -64,7 +64,7 @@ pub fn cheapest_edges(
 
   claim terminates
 
-  var search = Search.new(graph, proof_only(Leg { trip, graph, number: 0 }))
+  var search = Search.new(network, graph, proof_only(Leg { trip, graph, number: 0 }))
   first = search.retrace(network, graph, start, driven, stops.first() else finish)
     else fail NoRound { leg: 0 }
 

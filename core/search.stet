@@ -1,9 +1,6 @@
 // Dijkstra's algorithm over states, for one leg at a time. A node may have several states, so a
 // route may pass it twice.
 //
-// Zones aren't part of a state, since what they allow depends on where the leg ends. Instead, each
-// visit remembers the zones that its leg has entered, and so may no longer leave.
-//
 // A leg begins from each state in which the one before may have ended, so a stop wipes no history.
 // A trip that's under way begins from the state that its driven edges lead to. So it keeps their
 // history, and the zones that they've entered.
@@ -12,6 +9,7 @@ part proofs/departures, proofs/visits
 
 import ./ways_in as ways_in { WaysIn }
 import ./networks { EdgeId, Network, NodeId, ZoneId, are_in_order }
+import ./places { Place, ZoneSetId, ZoneSets, no_zones }
 import ./proofs/cheapest { Bound, Frontier, keeps_cover }
 import ./proofs/labels { equal_labels_agree, label, label_count, label_is_in_range }
 import ./proofs/one_leg { Leg }
@@ -46,12 +44,6 @@ pub type Effort = Int where 1 <= it <= endless_effort
 pub const endless_effort = 1 << 57
 
 type VisitId = index of Search.visits
-type ZoneSetId = index of Search.zone_sets
-
-const no_zones = ZoneSetId(0)
-
-// All that decides how a leg may go on.
-type Place { state: StateId, entered: ZoneSetId = no_zones }
 
 // One way to reach a place.
 type Visit {
@@ -74,7 +66,7 @@ pub type Search {
   pub readonly departures: ProofOnly<List<Departure>> = proof_only([]),
   queue: Heap<Visit> = Heap(),
   visits: List<Visit> = [],  // Those that are known to be the best.
-  zone_sets: List<List<ZoneId>> = [[]],
+  zone_sets: ZoneSets,
   edges_traced: u32 = 0,
 
   // Whether each state has a settled visit that has entered no zone. No later visit can beat that.
@@ -84,20 +76,21 @@ pub type Search {
   confinements: Map<StateId, List<ZoneSetId>> = Map(),
 }
   // These make `is_outdone` exact, so that no visit is settled twice and the search ends.
-  claim @zone_sets.size > 0 and @is_settled_free.items.size == @leg.graph.states.size
-  claim every id, zones in @zone_sets { are_in_order(zones) and (zones.size == 0) == (id == 0) }
-  claim every zones in @zone_sets {
-    every zone in zones { Int(zone) < @zone_count() }
-  }
+  claim @zone_sets.zone_count == @zone_count()
+    and @is_settled_free.items.size == @leg.graph.states.size
   claim every visit in @visits { @has_indexed(visit.place) }
   claim @indexes_only_settled_visits()
   claim have_distinct_labels(@visits, @zone_count())
 
-pub fn Search.new(graph: StateGraph, leg: ProofOnly<Leg>) -> Search {
-  proved require identical(leg.graph, graph)
+pub fn Search.new(network: Network, graph: StateGraph, leg: ProofOnly<Leg>) -> Search {
+  proved require identical(leg.trip.network, network) and identical(leg.graph, graph)
   claim identical(result.leg, leg)
 
-  Search { leg, is_settled_free: SideTable.filled(graph.states, false) }
+  Search {
+    leg,
+    zone_sets: ZoneSets.new(network),
+    is_settled_free: SideTable.filled(graph.states, false),
+  }
 }
 
 // Returns where the driven edges lead, or none if a leg to `target` can't begin so.
@@ -124,7 +117,7 @@ pub fn Search.retrace(
 
   var place = Place { state: fresh_state(start) }, price: Price = 0
   for done, edge in driven {
-    invariant @is_at(place, trip.after(done))
+    invariant @zone_sets.is_at(@leg, place, trip.after(done))
     invariant price == capped(cost_of(network, driven[..done]))
 
     spec plan = trip.after(done)
@@ -139,13 +132,13 @@ pub fn Search.retrace(
 
     proof states.moves_are_right(graph, network, place.state, start, plan.edges)
     move = try graph.find_move(proof_only(network), place.state, edge)
-    place = try @place_after(network, place, move, target)
+    place = try @zone_sets.place_after(network, @leg, place, move, target)
     price = add_prices(price, move.price)
   }
 
   first = Departure {
     state: place.state,
-    entered: @zone_sets[place.entered],
+    entered: @zone_sets.lists[place.entered],
     price,
     past: :known(Trail {}),
     plan: proof_only(trip.so_far()),
@@ -158,7 +151,9 @@ pub fn Search.retrace(
 
 // Forgets the last leg, and begins one from these departures.
 pub fn Search.begin(edit self, leg: ProofOnly<Leg>, departures: [Departure]) {
-  proved require identical(leg.graph, @leg.graph) and can_begin(leg, departures)
+  proved require identical(leg.trip, @leg.trip)
+    and identical(leg.graph, @leg.graph)
+    and can_begin(leg, departures)
   claim identical(@leg, leg) and identical(@departures, departures)
   claim @is_under_way() and @has_reported([])
 
@@ -169,12 +164,7 @@ pub fn Search.begin(edit self, leg: ProofOnly<Leg>, departures: [Departure]) {
     invariant every done in 0..number { @frontier().waiting.has(departures[done].bound()) }
 
     prove departure.suits(leg)
-    var place = Place { state: departure.state }
-    if not departure.entered.is_empty() {
-      place.entered = ZoneSetId(@zone_sets.size)
-      @zone_sets.push(departure.entered)
-    }
-
+    place = Place { state: departure.state, entered: @zone_sets.add(departure.entered) }
     @enqueue(Visit {
       place,
       price: departure.price,
@@ -193,7 +183,7 @@ pub fn Search.begin(edit self, leg: ProofOnly<Leg>, departures: [Departure]) {
 }
 
 fn Search.clear(edit self, leg: ProofOnly<Leg>, departures: ProofOnly<List<Departure>>) {
-  proved require identical(leg.graph, @leg.graph)
+  proved require identical(leg.trip, @leg.trip) and identical(leg.graph, @leg.graph)
   claim identical(@leg, leg) and identical(@departures, departures)
   claim @visits.size == 0 and @queue.size == 0
 
@@ -207,7 +197,7 @@ fn Search.clear(edit self, leg: ProofOnly<Leg>, departures: ProofOnly<List<Depar
 
   @visits.clear()
   @queue.clear()
-  @zone_sets.truncate(1)
+  @zone_sets.clear()
   @confinements = Map()
   @edges_traced = 0
   @leg = leg
@@ -419,14 +409,14 @@ inline fn Search.try_move(
   claim @frontier().has_tried(visit.bound(), move.edge)
 
   proof one_leg.can_try_each_move(@leg, visit.place.state, move)
-  place = @place_after(network, visit.place, move, target) else return
+  place = @zone_sets.place_after(network, @leg, visit.place, move, target) else return
   next = Visit {
     place,
     price: add_prices(visit.price, move.price),
     edge_count: visit.edge_count.checked_add(1) else panic("a route has under 2^32 edges"),
     departure: visit.departure,
     arrival: Arrival { previous, edge: move.edge },
-    zones: proof_only(@zone_sets[place.entered]),
+    zones: proof_only(@zone_sets.lists[place.entered]),
     plan: proof_only(visit.plan.with_edge(move.edge)),
   }
 
@@ -471,113 +461,16 @@ inline fn Search.enqueue(edit self, next: Visit) {
 // Breaking ties by length keeps pointless loops of free edges out of a route.
 fn is_better(a: Visit, b: Visit) -> Bool { (a.price, a.edge_count) < (b.price, b.edge_count) }
 
-// Returns where this move leads, or none if it's illegal in a leg that ends at `target`.
-inline fn Search.place_after(
-  edit self,
-  network: Network,
-  place: Place,
-  move: Move,
-  target: NodeId,
-) -> Place? {
-  spec trip = (old @leg).trip
-
-  proved require identical(trip.network, network) and trip.target(@leg.number) == target
-  proved require network.has_node(target) and network.has_edge(move.edge)
-  proved require Int(place.entered) < @zone_sets.size
-  claim (old @zone_sets).is_prefix_of(@zone_sets)
-  claim if result is some(next) {
-    next.state == move.to and Int(next.entered) < @zone_sets.size
-  }
-
-  claim every plan: Plan {
-    if (old self).is_at(place, plan) and @leg.can_try(plan, move) {
-      if result is some(next) {
-        @is_at(next, plan.with_edge(move.edge))
-      } else {
-        not trip.is_viable(plan.with_edge(move.edge))
-      }
-    }
-  } by {
-    viable_with_one_more(trip, plan, move.edge)
-    entered_with_one_more(trip, plan, move.edge)
-  }
-
-  // A plan that has entered more zones may go no further, and stays in more zones.
-  claim every plan: Plan {
-    if @leg.has(plan)
-        and has_entered_all(trip, plan, (old @zone_sets)[Int(place.entered)])
-        and @leg.can_try(plan, move)
-        and trip.is_viable(plan.with_edge(move.edge)) {
-      result is some(next)
-        and has_entered_all(trip, plan.with_edge(move.edge), @zone_sets[next.entered])
-    }
-  } by {
-    viable_with_one_more(trip, plan, move.edge)
-  }
-
-  if move.is_banned { return none }
-  var entered = place.entered
-  if move.crosses_border {
-    entered = try @cross_border(network, entered, move.edge, target)
-  }
-
-  Place { state: move.to, entered }
-}
-
-// Returns the zones that a leg has entered once it takes this edge, or none if it may not.
-fn Search.cross_border(
-  edit self,
-  network: Network,
-  entered: ZoneSetId,
-  edge: EdgeId,
-  target: NodeId,
-) -> ZoneSetId? {
-  proved require network.has_node(target) and network.has_edge(edge)
-  proved require network.zones.size == @zone_count() and Int(entered) < @zone_sets.size
-
-  spec before = (old @zone_sets)[Int(entered)]
-  spec from = network.edges[edge].from
-  spec to = network.edges[edge].to
-
-  claim (result is not none) == every zone: ZoneId {
-    if is_in(network, zone, to) {
-      is_in(network, zone, from) or is_in(network, zone, target)
-    } else {
-      not before.has(zone)
-    }
-  }
-
-  claim if result is some(id) {
-    @zone_sets.get(Int(id)) is some(zones) and every zone: ZoneId {
-      zones.has(zone)
-        == (is_in(network, zone, to) and (before.has(zone) or not is_in(network, zone, from)))
-    }
-  }
-
-  claim (old @zone_sets).is_prefix_of(@zone_sets)
-
-  if not is_subset(@zone_sets[entered], edge.to.zones) { return none }
-  entering = difference(edge.to.zones, edge.from.zones)
-
-  if entering.is_empty() { return entered }
-  if not is_subset(entering, target.zones) { return none }
-
-  never_left = difference(edge.from.zones, @zone_sets[entered])
-  wider = ZoneSetId(@zone_sets.size)
-  @zone_sets.push(difference(edge.to.zones, never_left))
-  wider
-}
-
 // Whether a settled visit, which can't have cost more, may go everywhere that one at `place` may.
 fn Search.is_outdone(self, place: Place) -> Bool {
   proved require Int(place.state) < @is_settled_free.items.size
-  proved require Int(place.entered) < @zone_sets.size
+  proved require Int(place.entered) < @zone_sets.lists.size
   claim result == @has_settled(place)
 
   if @is_settled_free[place.state] { return true }
   if place.entered == no_zones { return false }
   rivals = @confinements.get(place.state) else return false
-  rivals.any(rival => is_subset(@zone_sets[rival], @zone_sets[place.entered]))
+  rivals.any(rival => is_subset(@zone_sets.lists[rival], @zone_sets.lists[place.entered]))
 }
 
 fn Search.settle(edit self, visit: Visit) -> VisitId {

@@ -30,7 +30,7 @@ spec fn Search.is_sound(self) -> Bool {
 // Unless it rests on a guess, the visit has a plan, and all that's stored about that is right.
 spec fn Search.describes(self, visit: Visit) -> Bool {
   Int(visit.place.state) < @leg.graph.states.size
-    and @zone_sets.get(Int(visit.place.entered)) == visit.zones
+    and @zone_sets.lists.get(Int(visit.place.entered)) == visit.zones
     and @departures.get(visit.departure) is some(began)
     and if began.past is :known(_) {
       visit.bound().is_met_by(@leg, visit.plan) and visit.is_linked(began, @visits)
@@ -48,19 +48,11 @@ spec fn Visit.is_linked(self, began: Departure, visits: [Visit]) -> Bool {
   }
 }
 
-spec fn Search.is_at(self, place: Place, plan: Plan) -> Bool {
-  @leg.trip.is_viable(plan)
-    and plan.leg() == @leg.number
-    and @leg.is_at(place.state, plan)
-    and @zone_sets.get(Int(place.entered)) is some(zones)
-    and lists_entered(@leg.trip, plan, zones)
-}
-
 // Both are at the same state, and the rival is confined to no zone that `place` isn't.
 spec fn Search.is_as_free(self, rival: Place, place: Place) -> Bool {
   rival.state == place.state
-    and @zone_sets.get(Int(rival.entered)) is some(rival_zones)
-    and @zone_sets.get(Int(place.entered)) is some(zones)
+    and @zone_sets.lists.get(Int(rival.entered)) is some(rival_zones)
+    and @zone_sets.lists.get(Int(place.entered)) is some(zones)
     and every zone in rival_zones { zones.has(zone) }
 }
 
@@ -79,7 +71,7 @@ spec fn Search.indexes_only_settled_visits(self) -> Bool {
 
 spec fn Search.has_indexed(self, place: Place) -> Bool {
   Int(place.state) < @is_settled_free.items.size
-    and Int(place.entered) < @zone_sets.size
+    and Int(place.entered) < @zone_sets.lists.size
     and if place.entered == no_zones {
       @is_settled_free.items[Int(place.state)]
     } else {
