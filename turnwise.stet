@@ -5,13 +5,14 @@ pub module
 
 must only panic explicitly
 
-import ./core/ways_in { WaysIn }
-import ./core/legs
+import ./core/driven { first_departure, retrace }
+import ./core/legs { cheapest_edges }
 import ./core/networks
 import ./core/proofs/trips { Trip }
 import ./core/routes
 import ./core/states { StateGraph }
 import ./core/stops { earliest_positions }
+import ./core/ways_in { WaysIn }
 
 pub type Network = networks.Network
 pub type NodeId = networks.NodeId
@@ -139,17 +140,23 @@ pub fn Router.reroute(self, start: NodeId, driven: [EdgeId], finish: NodeId) -> 
     if not @network.has_node(node) { fail InputError.unknown_node(node) }
   }
 
-  proof trips.route_terms_agree(Trip { network: @network, start, driven, stops: [], finish })
-  edges = legs.cheapest_edges(@network, @graph, @ways_in, start, driven, [], finish) catch _ {
-    // The driven edges may be at fault. With no way on, it doesn't matter what they cost.
-    _ = @assess(start, driven) catch CostOverflow(_) {}
+  spec trip = Trip { network: @network, start, driven, stops: [], finish }
+  proof trips.route_terms_agree(trip)
+  first = try retrace(@network, @graph, start, driven, finish)
+  onward = cheapest_edges(
+    @network,
+    @graph,
+    @ways_in,
+    proof_only(trip),
+    first,
+    [],
+    finish,
+  ) catch NoRound(_) {
     return none
   }
 
   // The search is proved to find a legal route. Assessing it is what itemizes the penalties.
-  route = @assess(start, edges) catch Violation(_) { never }
-  if route.nodes.last() != finish { never }
-  route
+  @assess(start, driven + onward) catch Violation(_) { never }
 }
 
 // Returns the cheapest legal round that serves the stops in order. Of equally cheap rounds, it
@@ -215,8 +222,10 @@ pub fn Router.cheapest_round(self, start: NodeId, stops: [NodeId], finish: NodeI
     if not @network.has_node(node) { fail InputError.unknown_node(node) }
   }
 
-  proof trips.trip_terms_agree(Trip { network: @network, start, driven: [], stops, finish })
-  edges = legs.cheapest_edges(@network, @graph, @ways_in, start, [], stops, finish)
+  spec trip = Trip { network: @network, start, driven: [], stops, finish }
+  proof trips.trip_terms_agree(trip)
+  first = first_departure(proof_only(trip), proof_only(@graph), start)
+  edges = cheapest_edges(@network, @graph, @ways_in, proof_only(trip), first, stops, finish)
   positions = earliest_positions(@network, start, stops, proof_only(finish), edges)
   proof routes.legal_legs_stay_only_to_stop(
     @network,

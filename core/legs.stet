@@ -11,13 +11,14 @@
 
 part proofs/legs
 
-import ./ways_in { WaysIn }
+import ./departures { Departure, Trail, can_begin }
 import ./networks { EdgeId, Network, NodeId }
 import ./proofs/one_leg { Leg }
 import ./proofs/trips { Trip, is_no_worse }
 import ./routes { Plan }
-import ./search { Departure, Effort, Search, Trail, can_begin, endless_effort }
+import ./search { Effort, Search, endless_effort }
 import ./states { StateGraph }
+import ./ways_in { WaysIn }
 
 // No legal round covers the legs from 0 to this one, though one covers those before it.
 pub data NoRound { leg: Size }
@@ -29,30 +30,32 @@ NoRound is Shown {
 // This is enough to drive around a few blocks, so that a short leg is seldom searched twice.
 const usual_effort: Effort = 500
 
-// Returns the edges of a cheapest legal round that begins with the driven ones, and serves its
-// stops after them. There's none if those are at fault in any way. The effort only affects speed.
+// Returns the edges of a cheapest legal way on from `first`, through the stops to the finish. The
+// effort only affects speed.
 pub fn cheapest_edges(
   network: Network,
   graph: StateGraph,
   ways_in: WaysIn,
-  start: NodeId,
-  driven: [EdgeId],
+  trip: ProofOnly<Trip>,
+  take first: Departure,
   stops: [NodeId],
   finish: NodeId,
   first_effort: Effort = usual_effort,
 ) -> List<EdgeId> fails NoRound {
-  spec trip = Trip { network, start, driven, stops, finish }
+  spec driven = trip.driven
 
-  proved require graph.agrees_with(network) and network.has_node(start) and network.has_node(finish)
+  proved require identical(trip.network, network) and trip.stops == stops and trip.finish == finish
+  proved require first.resumes(Leg { trip, graph, number: 0 })
+  proved require graph.agrees_with(network) and network.has_node(finish)
   proved require ways_in.agrees_with(network, graph)
   proved require every stop in stops { network.has_node(stop) }
   claim if succeeds {
-    any plan: Plan { plan.edges == result and trip.is_made_by(plan) }
+    any plan: Plan { plan.edges == driven + result and trip.is_made_by(plan) }
   }
 
   claim every other: Plan {
     if trip.is_made_by(other) {
-      succeeds and is_no_worse(trip, Plan { edges: result, positions: [] }, other)
+      succeeds and is_no_worse(trip, Plan { edges: driven + result, positions: [] }, other)
     }
   }
 
@@ -65,8 +68,6 @@ pub fn cheapest_edges(
   claim terminates
 
   var search = Search.new(network, graph, proof_only(Leg { trip, graph, number: 0 }))
-  first = search.retrace(network, graph, start, driven, stops.first() else finish)
-    else fail NoRound { leg: 0 }
 
   // The ways to begin each leg, as far as the one that's searched next.
   var departures: List<List<Departure>> = [[first]]
@@ -86,8 +87,7 @@ pub fn cheapest_edges(
     }
 
     match best.past {
-      :known(trail) if leg == stops.size =>
-        return driven + edges_of(proof_only(driven), departures, trail)
+      :known(trail) if leg == stops.size => return edges_of(proof_only(driven), departures, trail)
       :known(_) => {
         next = search.all_arrivals(
           network,

@@ -73,6 +73,14 @@ pub fn assess(network: Network, start: NodeId, edges: [EdgeId]) -> Route
   price(network, edges, nodes)
 }
 
+// Fails as `assess` does if the route isn't legal, whatever it costs.
+pub fn check(network: Network, start: NodeId, edges: [EdgeId]) fails Violation {
+  claim succeeds == is_legal(network, start, edges)
+  claim if fails violation { violates(network, start, edges, violation) }
+
+  _ = assess(network, start, edges) catch CostOverflow(_) {}
+}
+
 // Makes the route for a walk whose zones have been checked, unless it contains a ban.
 fn price(network: Network, edges: [EdgeId], take nodes: List<NodeId>) -> Route
     fails Violation | CostOverflow {

@@ -1,41 +1,22 @@
 // Dijkstra's algorithm over states, for one leg at a time. A node may have several states, so a
 // route may pass it twice.
-//
-// A leg begins from each state in which the one before may have ended, so a stop wipes no history.
-// A trip that's under way begins from the state that its driven edges lead to. So it keeps their
-// history, and the zones that they've entered.
 
-part proofs/departures, proofs/visits
+part proofs/handover, proofs/visits
 
-import ./ways_in as ways_in { WaysIn }
-import ./networks { EdgeId, Network, NodeId, ZoneId, are_in_order }
+import ./departures {
+  Departure, Past, Trail, are_all_ways_in, can_begin, has_arrival_for, has_bound_for,
+  no_way_in_is_left_out, serving_the_stop,
+}
+import ./networks { EdgeId, Network, NodeId, ZoneId }
 import ./places { Place, ZoneSetId, ZoneSets, no_zones }
 import ./proofs/cheapest { Bound, Frontier, keeps_cover }
 import ./proofs/labels { equal_labels_agree, label, label_count, label_is_in_range }
 import ./proofs/one_leg { Leg }
-import ./proofs/trips {
-  Score, has_entered_all, lists_entered, score_of, entered_with_one_more, viable_with_a_stop,
-  viable_with_one_more,
-}
-import ./routes { Plan, cost_of, is_in }
-import ./states { Move, Price, StateGraph, StateId, add_prices, capped, fresh_state }
-import ./zone_lists { difference, is_subset }
-
-// One way to begin a leg. It's all that's kept of the search of the leg before.
-pub data Departure {
-  state: StateId,
-  entered: List<ZoneId> = [],  // A stop opens its zones, so only the first leg can have any.
-  price: Price,
-  edge_count: u32 = 0,  // This leaves out those that were driven before the search.
-  past: Past,
-  plan: ProofOnly<Plan>,  // This means nothing if the past is guessed.
-}
-
-// Either the way here has been found, or it rests on a guess that was made at the end of some leg.
-pub type Past = known(Trail) | guessed(leg: Size)
-
-// A leg's edges, and which of its departures they lead on from.
-pub data Trail { departure: u32 = 0, edges: List<EdgeId> = [] }
+import ./proofs/trips { Score, score_of }
+import ./routes { Plan }
+import ./states { Move, Price, StateGraph, StateId, add_prices, fresh_state }
+import ./ways_in { WaysIn }
+import ./zone_lists { is_subset }
 
 // How much work a leg may do, in looking for more ways into its stop.
 pub type Effort = Int where 1 <= it <= endless_effort
@@ -91,62 +72,6 @@ pub fn Search.new(network: Network, graph: StateGraph, leg: ProofOnly<Leg>) -> S
     zone_sets: ZoneSets.new(network),
     is_settled_free: SideTable.filled(graph.states, false),
   }
-}
-
-// Returns where the driven edges lead, or none if a leg to `target` can't begin so.
-pub fn Search.retrace(
-  edit self,
-  network: Network,
-  graph: StateGraph,
-  start: NodeId,
-  driven: [EdgeId],
-  target: NodeId,
-) -> Departure? {
-  spec trip = (old @leg).trip
-
-  proved require @is_for(network, graph, target) and @leg.number == 0 and network.has_node(start)
-  proved require trip.start == start and trip.driven == driven
-  claim identical(@leg, old @leg)
-  claim if result is some(first) {
-    can_begin(@leg, [first]) and first.past is :known(_) and first.plan.edges == driven
-  }
-
-  claim every plan: Plan {
-    if trip.is_resumed_by(plan) and trip.is_viable(plan) { result is not none }
-  }
-
-  var place = Place { state: fresh_state(start) }, price: Price = 0
-  for done, edge in driven {
-    invariant @zone_sets.is_at(@leg, place, trip.after(done))
-    invariant price == capped(cost_of(network, driven[..done]))
-
-    spec plan = trip.after(done)
-    prove trip.after(done + 1) == plan.with_edge(edge)
-    prove every whole: Plan {
-      if trip.is_resumed_by(whole) and trip.is_viable(whole) {
-        trip.is_viable(plan.with_edge(edge))
-      }
-    } by {
-      trips.beginning_is_viable(trip, whole, done + 1)
-    }
-
-    proof states.moves_are_right(graph, network, place.state, start, plan.edges)
-    move = try graph.find_move(proof_only(network), place.state, edge)
-    place = try @zone_sets.place_after(network, @leg, place, move, target)
-    price = add_prices(price, move.price)
-  }
-
-  first = Departure {
-    state: place.state,
-    entered: @zone_sets.lists[place.entered],
-    price,
-    past: :known(Trail {}),
-    plan: proof_only(trip.so_far()),
-  }
-
-  prove first.bound().is_met_by(@leg, trip.so_far())
-  prove first.bound().holds_for(@leg, trip.so_far())
-  first
 }
 
 // Forgets the last leg, and begins one from these departures.
@@ -501,7 +426,7 @@ fn Search.trace(edit self, departures: [Departure], visit: Visit) -> Departure {
   proved require identical(@departures, departures) and @is_sound() and @describes(visit)
   proved require @leg.ends_at(visit.place.state)
   claim identical(self, Search { ..old self, edges_traced: @edges_traced })
-  claim result.is_made_from(visit) and result.ends(@leg) and result.follows(departures)
+  claim visit.is_reported_by(result) and result.ends(@leg) and result.follows(departures)
 
   began = departures[visit.departure]
   past: Past = match began.past {

@@ -3,9 +3,11 @@
 
 import random { Rng }
 import turnwise { CostOverflow, EdgeId, Network, NoRound, NodeId, Round, Route, Router, Violation }
-import ../core/ways_in { WaysIn }
+import ../core/driven { first_departure }
 import ../core/legs { cheapest_edges }
+import ../core/proofs/trips { Trip }
 import ../core/states { StateGraph }
+import ../core/ways_in { WaysIn }
 import ../demo/recovery { way_on }
 
 data Link { from: Int, to: Int, cost: Int }
@@ -550,7 +552,10 @@ test "the model agrees on 20,000 fixed rounds whose legs guess as soon as they m
         stops = List.filled_by(stop_count, _ => Int(rng.below(world.node_count)))
         (from, via, to) = (NodeId(start), stops.map(stop => NodeId(stop)), NodeId(finish))
         best = world.best_round(start, stops, finish)
-        edges = cheapest_edges(network, graph, ways_in, from, [], via, to, 1) catch failure {
+        trip: ProofOnly<Trip> =
+          proof_only(Trip { network, start: from, driven: [], stops: via, finish: to })
+        first = first_departure(trip, proof_only(graph), from)
+        edges = cheapest_edges(network, graph, ways_in, trip, first, via, to, 1) catch failure {
           expect best == :stuck(failure.leg)
           continue
         }
