@@ -67,7 +67,7 @@ pub fn cheapest_edges(
 
   claim terminates
 
-  var search = Search.new(network, graph, proof_only(Leg { trip, graph, number: 0 }))
+  var search = Search.new(network, graph, ways_in, trip)
 
   // The ways to begin each leg, as far as the one that's searched next.
   var departures: List<List<Departure>> = [[first]]
@@ -76,12 +76,12 @@ pub fn cheapest_edges(
     invariant 0 < departures.size <= efforts.size and efforts.size == stops.size + 1
     invariant can_reach(trip, departures.size - 1) and begin_their_legs(trip, graph, departures)
     invariant are_linked(driven, departures) and can_be_mended(departures, efforts)
+    invariant search.is_for(trip, graph)
     decreases (effort_left(efforts), efforts.size - departures.size)
 
     leg = departures.size - 1
-    target = stops.get(leg) else finish
-    search.begin(proof_only(Leg { trip, graph, number: leg }), departures[leg])
-    best = search.first_arrival(network, graph, departures[leg], target) else {
+    search.begin(leg, stops.get(leg) else finish, departures[leg])
+    best = search.first_arrival(departures[leg]) else {
       proof no_later_leg_ends(search.leg)
       fail NoRound { leg }
     }
@@ -89,16 +89,7 @@ pub fn cheapest_edges(
     match best.past {
       :known(trail) if leg == stops.size => return edges_of(proof_only(driven), departures, trail)
       :known(_) => {
-        next = search.all_arrivals(
-          network,
-          graph,
-          ways_in,
-          departures[leg],
-          leg,
-          target,
-          best,
-          efforts[leg],
-        )
+        next = search.all_arrivals(departures[leg], best, efforts[leg])
         efforts[leg] = max(efforts[leg], search.work())
         departures.push(next)
       }

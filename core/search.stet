@@ -12,7 +12,7 @@ import ./places { Place, ZoneSetId, ZoneSets, no_zones }
 import ./proofs/cheapest { Bound, Frontier, keeps_cover }
 import ./proofs/labels { equal_labels_agree, label, label_count, label_is_in_range }
 import ./proofs/one_leg { Leg }
-import ./proofs/trips { Score, score_of }
+import ./proofs/trips { Trip, Score, score_of }
 import ./routes { Plan }
 import ./states { Move, Price, StateGraph, StateId, add_prices, fresh_state }
 import ./ways_in { WaysIn }
@@ -43,8 +43,16 @@ type Arrival { previous: VisitId, edge: EdgeId }
 
 // All the legs of a round share one, since a new table for each would cost the whole map.
 pub type Search {
+  network: read Network,
+  graph: read StateGraph,
+  ways_in: read WaysIn,
+
+  // The leg that's being searched. These mean nothing until one has begun.
+  leg_number: Size = 0,
+  target: NodeId = NodeId(0),
   pub readonly leg: ProofOnly<Leg>,
   pub readonly departures: ProofOnly<List<Departure>> = proof_only([]),
+
   queue: Heap<Visit> = Heap(),
   visits: List<Visit> = [],  // Those that are known to be the best.
   zone_sets: ZoneSets,
@@ -63,29 +71,42 @@ pub type Search {
   claim @indexes_only_settled_visits()
   claim have_distinct_labels(@visits, @zone_count())
 
-pub fn Search.new(network: Network, graph: StateGraph, leg: ProofOnly<Leg>) -> Search {
-  proved require identical(leg.trip.network, network) and identical(leg.graph, graph)
-  claim identical(result.leg, leg)
+pub fn Search.new(
+  network: Network,
+  graph: StateGraph,
+  ways_in: WaysIn,
+  trip: ProofOnly<Trip>,
+) -> Search {
+  proved require identical(trip.network, network)
+  proved require graph.agrees_with(network) and ways_in.agrees_with(network, graph)
+  claim result.is_for(trip, graph)
 
   Search {
-    leg,
+    network,
+    graph,
+    ways_in,
+    leg: proof_only(Leg { trip, graph, number: 0 }),
     zone_sets: ZoneSets.new(network),
     is_settled_free: SideTable.filled(graph.states, false),
   }
 }
 
 // Forgets the last leg, and begins one from these departures.
-pub fn Search.begin(edit self, leg: ProofOnly<Leg>, departures: [Departure]) {
-  proved require identical(leg.trip, @leg.trip)
-    and identical(leg.graph, @leg.graph)
-    and can_begin(leg, departures)
-  claim identical(@leg, leg) and identical(@departures, departures)
-  claim @is_under_way() and @has_reported([])
+pub fn Search.begin(edit self, leg_number: Size, target: NodeId, departures: [Departure]) {
+  spec leg = Leg { ..old @leg, number: leg_number }
 
-  @clear(leg, proof_only(departures))
+  proved require @is_for(@leg.trip, @leg.graph)
+    and can_begin(Leg { ..@leg, number: leg_number }, departures)
+  proved require @leg.trip.target(leg_number) == target and @leg.trip.network.has_node(target)
+  claim identical(@leg, leg) and identical(@departures, departures)
+  claim @is_on_its_leg() and @is_under_way() and @has_reported([])
+
+  @clear(proof_only(leg), proof_only(departures))
+  @leg_number = leg_number
+  @target = target
   for number, departure in departures {
     invariant identical(@leg, leg) and identical(@departures, departures) and @visits.size == 0
-    invariant @is_sound() and @is_best_first()
+    invariant @is_on_its_leg() and @is_sound() and @is_best_first()
     invariant every done in 0..number { @frontier().waiting.has(departures[done].bound()) }
 
     prove departure.suits(leg)
@@ -137,16 +158,13 @@ pub fn Search.work(self) -> Int {
 }
 
 // Returns the best way to end the leg, or none if there's no way.
-pub fn Search.first_arrival(
-  edit self,
-  network: Network,
-  graph: StateGraph,
-  departures: [Departure],
-  target: NodeId,
-) -> Departure? {
-  proved require @is_for(network, graph, target) and identical(@departures, departures)
+pub fn Search.first_arrival(edit self, departures: [Departure]) -> Departure? {
+  proved require @is_on_its_leg() and identical(@departures, departures)
   proved require @is_under_way() and @has_reported([])
-  claim identical(@leg, old @leg) and identical(@departures, departures) and @is_under_way()
+  claim @is_on_its_leg()
+    and identical(@leg, old @leg)
+    and identical(@departures, departures)
+    and @is_under_way()
   claim if result is some(best) {
     best.ends(@leg) and best.follows(departures) and best.is_first_to_end(@leg)
   } else {
@@ -155,7 +173,7 @@ pub fn Search.first_arrival(
 
   claim if result is some(best) { @has_reported([best]) and @has_arrived_at(best.state) }
 
-  first = @next_arrival(network, graph, target, endless_effort)
+  first = @next_arrival(endless_effort)
   proof first_arrival_is_best(self, first)
   @trace(departures, try first)
 }
@@ -164,28 +182,28 @@ pub fn Search.first_arrival(
 // it hasn't found within the effort, or within as much work again as the first took.
 pub fn Search.all_arrivals(
   edit self,
-  network: Network,
-  graph: StateGraph,
-  ways_in: WaysIn,
   departures: [Departure],
-  leg: Size,
-  target: NodeId,
   take first: Departure,
   effort: Effort,
 ) -> List<Departure> {
-  proved require @is_for(network, graph, target) and ways_in.agrees_with(network, graph)
-  proved require identical(@departures, departures) and @leg.number == leg < @leg.trip.stops.size
+  proved require @is_on_its_leg()
+  proved require identical(@departures, departures) and @leg.number < @leg.trip.stops.size
   proved require @is_under_way() and @has_reported([first]) and @has_arrived_at(first.state)
   proved require first.ends(@leg) and first.follows(departures) and first.is_first_to_end(@leg)
-  claim identical(@leg, old @leg) and can_begin(Leg { ..@leg, number: leg + 1 }, result)
+  claim @is_on_its_leg()
+    and identical(@leg, old @leg)
+    and can_begin(Leg { ..@leg, number: @leg.number + 1 }, result)
   claim every departure in result {
-    departure.follows(departures) or (departure.past == :guessed(leg) and effort < endless_effort)
+    departure.follows(departures)
+      or (departure.past is :guessed(guesser)
+        and guesser == @leg.number
+        and effort < endless_effort)
   }
 
-  var missing = Set.of(ways_in.to(proof_only(network), proof_only(graph), target))
+  var missing = Set.of(@ways_in.to(proof_only(@network), proof_only(@graph), @target))
 
   // A round that hasn't moved yet is at its stop without having taken a way in.
-  if first.edge_count == 0 { missing.add(fresh_state(target)) }
+  if first.edge_count == 0 { missing.add(fresh_state(@target)) }
   spec ways = missing
   proof no_way_in_is_left_out(@leg, first, ways)
   missing.swap_remove(first.state)
@@ -193,14 +211,14 @@ pub fn Search.all_arrivals(
   limit = max(effort, 2 * @work())
   var found: List<Departure> = [first]
   while not missing.is_empty() {
-    invariant identical(@leg, old @leg) and identical(@departures, departures)
+    invariant @is_on_its_leg() and identical(@leg, old @leg) and identical(@departures, departures)
     invariant @is_under_way() and @has_reported(found)
     invariant every departure in found { departure.ends(@leg) and departure.follows(departures) }
     invariant every state in ways { missing.has(state) or @has_arrived_at(state) }
-    invariant every state in missing { Int(state) < graph.states.size }
+    invariant every state in missing { Int(state) < @graph.states.size }
     decreases @labels_left()
 
-    visit = @next_arrival(network, graph, target, limit) else break
+    visit = @next_arrival(limit) else break
     missing.swap_remove(visit.place.state)
     found.push(@trace(departures, visit))
   }
@@ -212,7 +230,7 @@ pub fn Search.all_arrivals(
     for state in missing {
       invariant arrived.is_prefix_of(found)
       invariant every at in arrived.size..found.size {
-        found[at].ends(@leg) and found[at].past == :guessed(leg) and effort < endless_effort
+        found[at].ends(@leg) and found[at].past == :guessed(@leg_number) and effort < endless_effort
       }
 
       invariant every done in missing {
@@ -221,7 +239,7 @@ pub fn Search.all_arrivals(
       }
 
       Visit { price, edge_count, plan, .. } = next
-      found.push(Departure { state, price, edge_count, past: :guessed(leg), plan })
+      found.push(Departure { state, price, edge_count, past: :guessed(@leg_number), plan })
     }
   }
 
@@ -230,15 +248,12 @@ pub fn Search.all_arrivals(
 }
 
 // Settles visits until one is at the target, unless the queue runs out or the work reaches `limit`.
-inline fn Search.next_arrival(
-  edit self,
-  network: Network,
-  graph: StateGraph,
-  target: NodeId,
-  limit: Int,
-) -> Visit? {
-  proved require @is_for(network, graph, target) and @is_under_way()
-  claim identical(@leg, old @leg) and identical(@departures, old @departures) and @is_under_way()
+inline fn Search.next_arrival(edit self, limit: Int) -> Visit? {
+  proved require @is_on_its_leg() and @is_under_way()
+  claim @is_on_its_leg()
+    and identical(@leg, old @leg)
+    and identical(@departures, old @departures)
+    and @is_under_way()
   claim (old @visits).is_prefix_of(@visits)
   claim every at in old @visits.size..@visits.size {
     if @leg.ends_at(@visits[at].place.state) {
@@ -265,8 +280,8 @@ inline fn Search.next_arrival(
     }
 
     // A round may also drive past its stop, and serve it later.
-    @extend(network, graph, visit, @settle(visit), target)
-    if graph.states[visit.place.state].node == target { return visit }
+    @extend(visit, @settle(visit))
+    if @graph.states[visit.place.state].node == @target { return visit }
   }
 
   none
@@ -288,26 +303,19 @@ inline fn Search.take_best(edit self) -> Visit? {
 }
 
 // Queues the visits that lead on from one that has just been settled.
-inline fn Search.extend(
-  edit self,
-  network: Network,
-  graph: StateGraph,
-  visit: Visit,
-  previous: VisitId,
-  target: NodeId,
-) {
-  proved require @is_for(network, graph, target) and Int(previous) == @visits.size - 1
+inline fn Search.extend(edit self, visit: Visit, previous: VisitId) {
+  proved require @is_on_its_leg() and Int(previous) == @visits.size - 1
   proved require @is_sound() and @is_best_first() and @is_extending(visit)
   claim identical(self, Search { ..old self, queue: @queue, zone_sets: @zone_sets })
   claim @is_under_way()
 
-  moves = graph.moves_from(visit.place.state)
+  moves = @graph.moves_from(visit.place.state)
   for done, move in moves {
     invariant @is_sound() and @is_best_first() and @is_extending(visit)
     invariant every at in 0..done { @frontier().has_tried(visit.bound(), moves[at].edge) }
 
     spec before = @frontier()
-    @try_move(network, graph, visit, previous, move, target)
+    @try_move(visit, previous, move)
     proof keeps_cover(before, @frontier())
   }
 
@@ -315,26 +323,18 @@ inline fn Search.extend(
 }
 
 // Queues the visit that this move leads to, unless it's illegal or can't be the best.
-inline fn Search.try_move(
-  edit self,
-  network: Network,
-  graph: StateGraph,
-  visit: Visit,
-  previous: VisitId,
-  move: Move,
-  target: NodeId,
-) {
-  proved require @is_for(network, graph, target) and @is_sound() and @is_best_first()
+inline fn Search.try_move(edit self, visit: Visit, previous: VisitId, move: Move) {
+  proved require @is_on_its_leg() and @is_sound() and @is_best_first()
   proved require Int(previous) < @visits.size and identical(@visits[previous], visit)
   proved require @has_settled_none_worse_than(visit.score())
-  proved require any listed in graph.moves_from(visit.place.state) { identical(listed, move) }
+  proved require any listed in @graph.moves_from(visit.place.state) { identical(listed, move) }
   claim identical(self, Search { ..old self, queue: @queue, zone_sets: @zone_sets })
   claim @is_sound() and @is_best_first()
   claim every bound in (old self).frontier().waiting { @frontier().waiting.has(bound) }
   claim @frontier().has_tried(visit.bound(), move.edge)
 
   proof one_leg.can_try_each_move(@leg, visit.place.state, move)
-  place = @zone_sets.place_after(network, @leg, visit.place, move, target) else return
+  place = @zone_sets.place_after(@network, @leg, visit.place, move, @target) else return
   next = Visit {
     place,
     price: add_prices(visit.price, move.price),
@@ -361,7 +361,7 @@ inline fn Search.try_move(
 
   proof outdone_visit_is_kept(self, next)
   if not @is_outdone(place) {
-    graph.prefetch_moves(place.state)
+    @graph.prefetch_moves(place.state)
     @enqueue(next)
   }
 

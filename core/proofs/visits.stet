@@ -8,13 +8,22 @@ spec fn Visit.bound(self) -> Bound {
   Bound { state: @place.state, zones: @zones, score: @score() }
 }
 
-// These are the network, the graph and the target of the leg that's being searched.
-pub spec fn Search.is_for(self, network: Network, graph: StateGraph, target: NodeId) -> Bool {
-  identical(@leg.trip.network, network)
+// The search has this trip's network, and this graph, which was prepared from it.
+pub spec fn Search.is_for(self, trip: Trip, graph: StateGraph) -> Bool {
+  identical(@leg.trip, trip)
     and identical(@leg.graph, graph)
-    and graph.agrees_with(network)
-    and @leg.trip.target(@leg.number) == target
-    and network.has_node(target)
+    and identical(@network, trip.network)
+    and identical(@graph, graph)
+    and @graph.agrees_with(@network)
+    and @ways_in.agrees_with(@network, @graph)
+}
+
+// What the code knows of its leg agrees with what the proof does.
+pub spec fn Search.is_on_its_leg(self) -> Bool {
+  @is_for(@leg.trip, @leg.graph)
+    and @leg.number == @leg_number
+    and @leg.trip.target(@leg_number) == @target
+    and @network.has_node(@target)
 }
 
 // All that Dijkstra's algorithm keeps true between its steps.
