@@ -81,7 +81,7 @@ pub fn cheapest_edges(
 
     leg = departures.size - 1
     search.begin(leg, stops.get(leg) else finish, departures[leg])
-    best = search.first_arrival(departures[leg]) else {
+    best = search.best_next_departure(departures[leg]) else {
       proof no_later_leg_ends(search.leg)
       fail NoRound { leg }
     }
@@ -89,7 +89,7 @@ pub fn cheapest_edges(
     match best.past {
       :known(trail) if leg == stops.size => return edges_of(proof_only(driven), departures, trail)
       :known(_) => {
-        next = search.all_arrivals(departures[leg], best, efforts[leg])
+        next = search.next_departures(departures[leg], best, efforts[leg])
         efforts[leg] = max(efforts[leg], search.work())
         departures.push(next)
       }

@@ -1,10 +1,10 @@
 // Dijkstra's algorithm over states, for one leg at a time. A node may have several states, so a
-// route may pass it twice.
+// route may pass it twice. core/handover.stet has the calls that run it and report what it finds.
 
-part proofs/handover, proofs/visits
+part handover, proofs/handover, proofs/visits
 
 import ./departures {
-  Departure, Past, Trail, are_all_ways_in, can_begin, has_arrival_for, has_bound_for,
+  Departure, Past, Trail, are_all_ways_in, can_begin, has_bound_for, has_departure_after,
   no_way_in_is_left_out, serving_the_stop,
 }
 import ./networks { EdgeId, Network, NodeId, ZoneId }
@@ -12,17 +12,11 @@ import ./places { Place, ZoneSetId, ZoneSets, no_zones }
 import ./proofs/cheapest { Bound, Frontier, keeps_cover }
 import ./proofs/labels { equal_labels_agree, label, label_count, label_is_in_range }
 import ./proofs/one_leg { Leg }
-import ./proofs/trips { Trip, Score, score_of }
+import ./proofs/trips { Score, Trip, score_of }
 import ./routes { Plan }
 import ./states { Move, Price, StateGraph, StateId, add_prices, fresh_state }
 import ./ways_in { WaysIn }
 import ./zone_lists { is_subset }
-
-// How much work a leg may do, in looking for more ways into its stop.
-pub type Effort = Int where 1 <= it <= endless_effort
-
-// No search can do this much work, so a leg with this effort never guesses.
-pub const endless_effort = 1 << 57
 
 type VisitId = index of Search.visits
 
@@ -34,12 +28,13 @@ type Visit {
   departure: u32,
 
   // This means nothing at a departure. An optional would make the queue larger and slower.
-  arrival: Arrival = Arrival { previous: VisitId(0), edge: EdgeId(0) },
+  link: Link = Link { previous: VisitId(0), edge: EdgeId(0) },
   zones: ProofOnly<List<ZoneId>>,  // Those that it has entered.
   plan: ProofOnly<Plan>,
 }
 
-type Arrival { previous: VisitId, edge: EdgeId }
+// The visit before, and the edge that leads on from it.
+type Link { previous: VisitId, edge: EdgeId }
 
 // All the legs of a round share one, since a new table for each would cost the whole map.
 pub type Search {
@@ -157,98 +152,8 @@ pub fn Search.work(self) -> Int {
   @visits.size + @edges_traced
 }
 
-// Returns the best way to end the leg, or none if there's no way.
-pub fn Search.first_arrival(edit self, departures: [Departure]) -> Departure? {
-  proved require @is_on_its_leg() and identical(@departures, departures)
-  proved require @is_under_way() and @has_reported([])
-  claim @is_on_its_leg()
-    and identical(@leg, old @leg)
-    and identical(@departures, departures)
-    and @is_under_way()
-  claim if result is some(best) {
-    best.ends(@leg) and best.follows(departures) and best.is_first_to_end(@leg)
-  } else {
-    every plan: Plan { not @leg.is_ended_by(plan) }
-  }
-
-  claim if result is some(best) { @has_reported([best]) and @has_arrived_at(best.state) }
-
-  first = @next_arrival(endless_effort)
-  proof first_arrival_is_best(self, first)
-  @trace(departures, try first)
-}
-
-// Goes on from the first arrival, and returns the next leg's departures. It guesses at those that
-// it hasn't found within the effort, or within as much work again as the first took.
-pub fn Search.all_arrivals(
-  edit self,
-  departures: [Departure],
-  take first: Departure,
-  effort: Effort,
-) -> List<Departure> {
-  proved require @is_on_its_leg()
-  proved require identical(@departures, departures) and @leg.number < @leg.trip.stops.size
-  proved require @is_under_way() and @has_reported([first]) and @has_arrived_at(first.state)
-  proved require first.ends(@leg) and first.follows(departures) and first.is_first_to_end(@leg)
-  claim @is_on_its_leg()
-    and identical(@leg, old @leg)
-    and can_begin(Leg { ..@leg, number: @leg.number + 1 }, result)
-  claim every departure in result {
-    departure.follows(departures)
-      or (departure.past is :guessed(guesser)
-        and guesser == @leg.number
-        and effort < endless_effort)
-  }
-
-  var missing = Set.of(@ways_in.to(proof_only(@network), proof_only(@graph), @target))
-
-  // A round that hasn't moved yet is at its stop without having taken a way in.
-  if first.edge_count == 0 { missing.add(fresh_state(@target)) }
-  spec ways = missing
-  proof no_way_in_is_left_out(@leg, first, ways)
-  missing.swap_remove(first.state)
-
-  limit = max(effort, 2 * @work())
-  var found: List<Departure> = [first]
-  while not missing.is_empty() {
-    invariant @is_on_its_leg() and identical(@leg, old @leg) and identical(@departures, departures)
-    invariant @is_under_way() and @has_reported(found)
-    invariant every departure in found { departure.ends(@leg) and departure.follows(departures) }
-    invariant every state in ways { missing.has(state) or @has_arrived_at(state) }
-    invariant every state in missing { Int(state) < @graph.states.size }
-    decreases @labels_left()
-
-    visit = @next_arrival(limit) else break
-    missing.swap_remove(visit.place.state)
-    found.push(@trace(departures, visit))
-  }
-
-  // Whatever is still missing is at least as dear as the next visit, and with none it never comes.
-  if @queue.peek() is some(next) {
-    prove every waiting in @queue.items() { next.score().is_at_most(waiting.score()) }
-    spec arrived = found
-    for state in missing {
-      invariant arrived.is_prefix_of(found)
-      invariant every at in arrived.size..found.size {
-        found[at].ends(@leg) and found[at].past == :guessed(@leg_number) and effort < endless_effort
-      }
-
-      invariant every done in missing {
-        _rest.has(done)
-          or any guess in found { guess.state == done and guess.score() == next.score() }
-      }
-
-      Visit { price, edge_count, plan, .. } = next
-      found.push(Departure { state, price, edge_count, past: :guessed(@leg_number), plan })
-    }
-  }
-
-  proof arrivals_can_begin(self, ways, found)
-  found
-}
-
 // Settles visits until one is at the target, unless the queue runs out or the work reaches `limit`.
-inline fn Search.next_arrival(edit self, limit: Int) -> Visit? {
+inline fn Search.settle_until_target(edit self, limit: Int) -> Visit? {
   proved require @is_on_its_leg() and @is_under_way()
   claim @is_on_its_leg()
     and identical(@leg, old @leg)
@@ -340,7 +245,7 @@ inline fn Search.try_move(edit self, visit: Visit, previous: VisitId, move: Move
     price: add_prices(visit.price, move.price),
     edge_count: visit.edge_count.checked_add(1) else panic("a route has under 2^32 edges"),
     departure: visit.departure,
-    arrival: Arrival { previous, edge: move.edge },
+    link: Link { previous, edge: move.edge },
     zones: proof_only(@zone_sets.lists[place.entered]),
     plan: proof_only(visit.plan.with_edge(move.edge)),
   }
@@ -419,54 +324,4 @@ fn Search.settle(edit self, visit: Visit) -> VisitId {
   proof keeps_cover((old self).frontier_with(visit), @frontier())
   proof labels_are_enough(@visits, @leg.graph.states.size, @zone_count())
   id
-}
-
-// Returns the departure that the next leg could make from this visit.
-fn Search.trace(edit self, departures: [Departure], visit: Visit) -> Departure {
-  proved require identical(@departures, departures) and @is_sound() and @describes(visit)
-  proved require @leg.ends_at(visit.place.state)
-  claim identical(self, Search { ..old self, edges_traced: @edges_traced })
-  claim visit.is_reported_by(result) and result.ends(@leg) and result.follows(departures)
-
-  began = departures[visit.departure]
-  past: Past = match began.past {
-    :guessed(leg) => :guessed(leg)
-    :known(_) => {
-      // This counts as work, since a rule that loops at a stop can give it very many long ways in.
-      @edges_traced = @edges_traced.checked_add(visit.edge_count - began.edge_count)
-        else panic("a search keeps under 2^32 edges")
-      :known(Trail { departure: visit.departure, edges: @edges_to(began, visit) })
-    }
-  }
-
-  Departure {
-    state: visit.place.state,
-    price: visit.price,
-    edge_count: visit.edge_count,
-    past,
-    plan: visit.plan,
-  }
-}
-
-// Returns the edges that lead to this visit from its departure.
-fn Search.edges_to(self, began: Departure, last: Visit) -> List<EdgeId> {
-  proved require last.is_linked(began, @visits)
-  proved require every visit in @visits {
-    if visit.departure == last.departure { visit.is_linked(began, @visits) }
-  }
-
-  claim began.plan.edges + result == last.plan.edges
-
-  var edges = List<EdgeId>(), visit = last
-  while visit.edge_count > began.edge_count {
-    invariant visit.departure == last.departure and visit.is_linked(began, @visits)
-    invariant visit.plan.edges + edges.reversed() == last.plan.edges
-    decreases visit.edge_count
-
-    edges.push(visit.arrival.edge)
-    visit = @visits[visit.arrival.previous]
-  }
-
-  edges.reverse()
-  edges
 }

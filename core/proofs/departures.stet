@@ -94,7 +94,7 @@ pub proof fn no_way_in_is_left_out(leg: Leg, first: Departure, ways: Set<StateId
   }
 }
 
-pub spec fn has_arrival_for(leg: Leg, found: [Departure], plan: Plan) -> Bool {
+pub spec fn has_departure_after(leg: Leg, found: [Departure], plan: Plan) -> Bool {
   any departure in found {
     leg.is_at(departure.state, plan) and departure.score().is_at_most(score_of(leg.trip, plan))
   }
@@ -105,7 +105,7 @@ pub proof fn serving_the_stop(leg: Leg, found: [Departure]) {
 
   require 0 <= leg.number < leg.trip.stops.size, every departure in found { departure.ends(leg) }
   require every plan: Plan {
-    if leg.is_ended_by(plan) { has_arrival_for(leg, found, plan) }
+    if leg.is_ended_by(plan) { has_departure_after(leg, found, plan) }
   }
 
   claim can_begin(next, found)

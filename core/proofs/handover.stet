@@ -15,23 +15,32 @@ pub spec fn Search.has_reported(self, found: [Departure]) -> Bool {
   }
 }
 
-pub spec fn Search.has_arrived_at(self, state: StateId) -> Bool {
+pub spec fn Search.has_reached_state(self, state: StateId) -> Bool {
   any visit in @visits { visit.place.state == state }
 }
 
-// Each of these ways in has been reached, or has a guess that's no worse than any waiting visit.
-spec fn Search.has_reached_or_guessed(self, ways: Set<StateId>, found: [Departure]) -> Bool {
-  every state in ways {
-    @has_arrived_at(state) or every waiting in @queue.items() {
-      any guess in found {
-        guess.state == state and guess.score().is_at_most(waiting.score())
-      }
+// These are real departures from the leg's target, unless they rest on an earlier leg's guess, and
+// they leave out no visit that has been settled there.
+pub spec fn Search.has_found(self, found: [Departure]) -> Bool {
+  @has_reported(found)
+    and every departure in found { departure.ends(@leg) and departure.follows(@departures) }
+}
+
+// One of these departures is at the state, and is no worse than any visit that's still waiting.
+spec fn Search.has_guessed(self, state: StateId, found: [Departure]) -> Bool {
+  every waiting in @queue.items() {
+    any guess in found {
+      guess.state == state and guess.score().is_at_most(waiting.score())
     }
   }
 }
 
+spec fn Search.has_reached_or_guessed(self, ways: Set<StateId>, found: [Departure]) -> Bool {
+  every state in ways { @has_reached_state(state) or @has_guessed(state, found) }
+}
+
 // The first visit to be settled at the target is as good as any plan that gets there.
-proof fn first_arrival_is_best(search: Search, first: Visit?) {
+proof fn first_at_target_is_best(search: Search, first: Visit?) {
   spec leg = search.leg
 
   require search.is_under_way()
@@ -56,7 +65,7 @@ proof fn first_arrival_is_best(search: Search, first: Visit?) {
 
 // A plan that no settled visit holds for is no better than the next in the queue. So a guess holds
 // for it, or else its state has been reached more cheaply.
-proof fn arrivals_can_begin(search: Search, ways: Set<StateId>, found: [Departure]) {
+proof fn next_leg_can_begin(search: Search, ways: Set<StateId>, found: [Departure]) {
   spec leg = search.leg
 
   require search.is_under_way(), search.has_reported(found), are_all_ways_in(leg, ways)
@@ -66,22 +75,26 @@ proof fn arrivals_can_begin(search: Search, ways: Set<StateId>, found: [Departur
   claim can_begin(Leg { ..leg, number: leg.number + 1 }, found)
 
   prove every plan: Plan {
-    if leg.is_ended_by(plan) { has_arrival_for(leg, found, plan) }
+    if leg.is_ended_by(plan) { has_departure_after(leg, found, plan) }
   } by {
-    arrivals_hold_for(search, ways, found, plan)
+    found_departure_holds_for(search, ways, found, plan)
   }
 
   serving_the_stop(leg, found)
 }
 
-proof fn arrivals_hold_for(search: Search, ways: Set<StateId>, found: [Departure], plan: Plan) {
+proof fn found_departure_holds_for(
+  search: Search,
+  ways: Set<StateId>,
+  found: [Departure],
+  plan: Plan,
+) {
   spec leg = search.leg
 
   require search.is_under_way(), search.has_reported(found), are_all_ways_in(leg, ways)
-  require leg.is_ended_by(plan)
-  require search.has_reached_or_guessed(ways, found)
+  require search.has_reached_or_guessed(ways, found), leg.is_ended_by(plan)
 
-  claim has_arrival_for(leg, found, plan)
+  claim has_departure_after(leg, found, plan)
 
   cheapest.is_settled_or_behind(search.frontier(), plan)
 }

@@ -48,10 +48,10 @@ spec fn Search.describes(self, visit: Visit) -> Bool {
 
 spec fn Visit.is_linked(self, began: Departure, visits: [Visit]) -> Bool {
   if @edge_count > began.edge_count {
-    visits.get(Int(@arrival.previous)) is some(previous)
+    visits.get(Int(@link.previous)) is some(previous)
       and previous.departure == @departure
       and previous.edge_count == @edge_count - 1
-      and @plan.edges == previous.plan.edges + [@arrival.edge]
+      and @plan.edges == previous.plan.edges + [@link.edge]
   } else {
     @edge_count == began.edge_count and @plan.edges == began.plan.edges
   }
