@@ -64,7 +64,7 @@ fn check_legs(network: Network, nodes: [NodeId], positions: [Int]) fails Violati
   }
 
   for leg in 0..positions.size + 1 {
-    (from, to) = (leg_start(positions, leg), positions.get(leg) else (nodes.size - 1))
+    (from, to) = (leg_start(positions, leg), leg_end(positions, leg, nodes.size - 1))
     prove nodes[from..to + 1] == leg_nodes(nodes, positions, leg)
     check_zones(network, nodes[from..to + 1], from)
   }
@@ -74,6 +74,12 @@ pub fn leg_start(positions: [Int], leg: Size) -> Int {
   require leg <= positions.size
 
   if leg == 0 { 0 } else { positions[leg - 1] }
+}
+
+pub fn leg_end(positions: [Int], leg: Size, edge_count: Size) -> Int {
+  require leg <= positions.size
+
+  positions.get(leg) else edge_count
 }
 
 fn price_legs(network: Network, route: Route, positions: [Int]) -> List<Cost> {
@@ -91,7 +97,7 @@ fn price_legs(network: Network, route: Route, positions: [Int]) -> List<Cost> {
           - totals[boundary(positions, route.edges.size, done)]
     }
 
-    (from, to) = (leg_start(positions, leg), positions.get(leg) else route.edges.size)
+    (from, to) = (leg_start(positions, leg), leg_end(positions, leg, route.edges.size))
     costs.push(totals[to] - totals[from])
   }
 

@@ -4,7 +4,8 @@ part proofs/stops
 
 import ./networks { EdgeId, Network, NodeId }
 import ./routes {
-  Plan, are_no_later, boundary, check_zones, is_legal_through, leg_nodes, leg_start, respects_zones,
+  Plan, are_no_later, boundary, check_zones, is_legal_through, leg_end, leg_nodes, leg_start,
+  respects_zones,
 }
 
 // Returns the earliest position for each stop that leaves the round legal. That isn't always the
@@ -43,7 +44,7 @@ pub fn earliest_positions(
       prove is_lower_bound(network, nodes, stops, positions)
     }
 
-    to = positions.get(leg) else edges.size
+    to = leg_end(positions, leg, edges.size)
     if is_legal_leg(network, nodes[from..to + 1]) {
       leg += 1
     } else {
