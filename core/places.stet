@@ -34,13 +34,13 @@ pub fn ZoneSets.new(network: Network) -> ZoneSets {
   ZoneSets { zone_count: proof_only(network.zones.size) }
 }
 
-pub inline fn ZoneSets.clear(edit self) {
+pub fn ZoneSets.clear(edit self) {
   claim @zone_count == old @zone_count
 
   @lists.truncate(1)
 }
 
-pub inline fn ZoneSets.add(edit self, zones: [ZoneId]) -> ZoneSetId {
+pub fn ZoneSets.add(edit self, zones: [ZoneId]) -> ZoneSetId {
   proved require are_in_order(zones) and every zone in zones { Int(zone) < @zone_count }
   claim @has_grown_from(old self) and @lists.get(Int(result)) == zones
 

@@ -3,6 +3,7 @@
 
 part handover, proofs/handover, proofs/visits
 
+import hint
 import ./departures {
   Departure, Past, Trail, are_all_ways_in, can_begin, has_bound_for, has_departure_after,
   no_way_in_is_left_out, serving_the_stop,
@@ -292,7 +293,7 @@ inline fn Search.enqueue(edit self, next: Visit) {
 fn is_better(a: Visit, b: Visit) -> Bool { (a.price, a.edge_count) < (b.price, b.edge_count) }
 
 // Whether a settled visit, which can't have cost more, may go everywhere that one at `place` may.
-fn Search.is_outdone(self, place: Place) -> Bool {
+inline fn Search.is_outdone(self, place: Place) -> Bool {
   proved require Int(place.state) < @is_settled_free.items.size
   proved require Int(place.entered) < @zone_sets.lists.size
   claim result == @has_settled(place)
