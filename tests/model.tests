@@ -20,8 +20,37 @@ data World {
   zones: List<List<Int>> = [],
 }
 
+// What a stream of random numbers is drawn for.
+type Purpose =
+  | world
+  | additions  // Rules or costs for a world that has been drawn already.
+  | assessed_routes
+  | assessed_rounds
+  | waiting_stops
+  | rounds
+  | reroutes
+  | guessing_rounds
+  | ways_on
+
+// One seed gives a world and all that's tried on it. Varying the seed keeps those later draws from
+// repeating the ones that made the world. Any distinct values would do, but changing one changes
+// the fixed cases that a test tries.
+fn rng_for(purpose: Purpose, seed: u64) -> Rng {
+  random.new(match purpose {
+    // Assessing tries so many walks on each world that it can share the world's stream.
+    :world | :assessed_routes => seed
+
+    // The last two are tried only on worlds that have no additions.
+    :additions | :assessed_rounds | :waiting_stops => ~seed
+    :rounds => seed +% 1
+    :reroutes => seed +% 2
+    :guessing_rounds => seed +% 3
+    :ways_on => seed +% 4
+  })
+}
+
 fn World.crowded(seed: u64) -> World {
-  var rng = random.new(seed)
+  var rng = rng_for(:world, seed)
   size = 2 + rng.below(7)
   var world = World { node_count: size }
   for _ in 0..size + rng.below(size + 4) {
@@ -41,7 +70,7 @@ fn World.crowded(seed: u64) -> World {
 
 // Each zone has all but a few nodes, so a route has to choose where to make its one trip outside.
 fn World.with_wide_zones(seed: u64) -> World {
-  var rng = random.new(seed)
+  var rng = rng_for(:world, seed)
   size = 12
   var world = World { node_count: size }
   for from in 0..size {
@@ -58,14 +87,14 @@ fn World.with_wide_zones(seed: u64) -> World {
 }
 
 fn World.with_wide_zones_and_rules(seed: u64) -> World {
-  var world = World.with_wide_zones(seed), rng = random.new(~seed)
+  var world = World.with_wide_zones(seed), rng = rng_for(:additions, seed)
   world.add_short_rules(edit rng)
   world
 }
 
 // A ring with a few extra links. It has so few forks that routes often meet a long rule.
 fn World.with_long_rules(seed: u64) -> World {
-  var rng = random.new(seed)
+  var rng = rng_for(:world, seed)
   size = 6 + rng.below(8)
   var world = World { node_count: size }
   for from in 0..size {
@@ -88,7 +117,7 @@ fn World.with_long_rules(seed: u64) -> World {
 
 // Sums of these costs fall on both sides of the largest Int, and of the largest u64.
 fn World.with_huge_costs(seed: u64) -> World {
-  var world = World.crowded(seed), rng = random.new(~seed)
+  var world = World.crowded(seed), rng = rng_for(:additions, seed)
   most = Int.max_value()
   costs = [0, 1, 2, most / 3, most / 2, most / 2 + 1, most - 1, most]
   for edit link in world.links { link.cost = costs[rng.below(costs.size)] }
@@ -101,7 +130,7 @@ fn World.with_huge_costs(seed: u64) -> World {
 
 // A tree of two-way streets. To get around a ban, a route has to turn back, often outside its zone.
 fn World.with_dead_ends(seed: u64) -> World {
-  var rng = random.new(seed), world = World { node_count: 7 }
+  var rng = rng_for(:world, seed), world = World { node_count: 7 }
   for node in 1..world.node_count {
     junction = rng.below(min(node, 2))
     world.links.push(Link { from: junction, to: node, cost: rng.below(9) })
@@ -312,8 +341,8 @@ type Verdict =
   | banned
 
 // Returns the past that the links lead to and what they cost, or none if a step is illegal.
-fn World.drive(self, start: Int, links: [Int]) -> (Past, i128)? {
-  var past = @past_at(start), total = i128(0)
+fn World.drive(self, from: Past, links: [Int]) -> (Past, i128)? {
+  var past = from, total = i128(0)
   for link in links {
     (next, cost) = try @step(past, link)
     past = next
@@ -324,7 +353,7 @@ fn World.drive(self, start: Int, links: [Int]) -> (Past, i128)? {
 }
 
 fn World.cost_along(self, start: Int, links: [Int]) -> i128? {
-  @drive(start, links).map(driven => driven.1)
+  @drive(@past_at(start), links).map(driven => driven.1)
 }
 
 fn World.verdict(self, start: Int, links: [Int]) -> Verdict {
@@ -370,7 +399,7 @@ test "assessing any walk agrees with the model, on its cost, its penalties and i
   set_time_limit(120s)
   var verdicts = List<Verdict>()
   for seed in 0..u64(1000) {
-    var rng = random.new(seed)
+    var rng = rng_for(:assessed_routes, seed)
     for world in [World.crowded(seed), World.with_long_rules(seed), World.with_huge_costs(seed)] {
       router = world.router()
       for size in 1..16 {
@@ -413,15 +442,9 @@ fn World.best_round(self, start: Int, stops: [Int], finish: Int) -> Outcome {
 fn World.leg_costs(self, start: Int, links: [Int], positions: [Int]) -> List<i128>? {
   var past = @past_at(start), costs = List<i128>(), driven = 0
   for end in positions + [links.size] {
-    var total = i128(0)
-    for link in links[driven..end] {
-      (next, cost) = try @step(past, link)
-      past = next
-      total += cost
-    }
-
-    costs.push(total)
-    past = @after_stop(past)
+    (next, cost) = try @drive(past, links[driven..end])
+    costs.push(cost)
+    past = @after_stop(next)
     driven = end
   }
 
@@ -506,7 +529,7 @@ fn five_worlds(seed: u64) -> List<World> {
 
 // Tries rounds of 0 to 7 stops on five kinds of network.
 fn compare_rounds(seed: u64) -> List<Feature> {
-  var rng = random.new(seed +% 1), features = List<Feature>()
+  var rng = rng_for(:rounds, seed), features = List<Feature>()
   for world in five_worlds(seed) {
     router = world.router()
     for stop_count in 0..8 {
@@ -542,7 +565,7 @@ test "the model agrees on 40,000 fixed rounds, which have plenty of hard cases" 
 test "the model agrees on 20,000 fixed rounds whose legs guess as soon as they may" {
   set_time_limit(120s)
   for seed in 0..u64(1000) {
-    var rng = random.new(seed +% 3)
+    var rng = rng_for(:guessing_rounds, seed)
     for world in five_worlds(seed) {
       network = world.router().network
       graph = StateGraph.new(network)
@@ -578,7 +601,7 @@ test "the model agrees on 20,000 fixed rounds, in which many stops wait for a la
   set_time_limit(120s)
   var features = List<Feature>()
   for seed in 0..u64(1000) {
-    var rng = random.new(~seed)
+    var rng = rng_for(:waiting_stops, seed)
     world = World.with_dead_ends(seed)
     router = world.router()
     for _ in 0..20 {
@@ -594,7 +617,7 @@ test "assessing any round agrees with the model, on its legs and its kind of fau
   set_time_limit(120s)
   var opened = 0
   for seed in 0..u64(2000) {
-    var rng = random.new(~seed)
+    var rng = rng_for(:assessed_rounds, seed)
     world = World.crowded(seed)
     (router, without_rules) = (world.router(), World { ..world, rules: [] })
     for size in 1..=10 {
@@ -641,7 +664,7 @@ fn compare_reroutes(world: World, router: Router, start: Int, links: [Int]) -> L
     }
   }
 
-  (past, paid) = world.drive(start, links) else panic("the links are legal")
+  (past, paid) = world.drive(world.past_at(start), links) else panic("the links are legal")
   ends = world.best_after([(past, (paid, links.size))])
   fresh = world.best_from(past.node)
   var outcomes = List<Rerouted>()
@@ -677,7 +700,7 @@ fn compare_reroutes(world: World, router: Router, start: Int, links: [Int]) -> L
 
 // Drives up to 8 links at random, on five kinds of network.
 fn compare_trips(seed: u64) -> List<Rerouted> {
-  var rng = random.new(seed +% 2), outcomes = List<Rerouted>()
+  var rng = rng_for(:reroutes, seed), outcomes = List<Rerouted>()
   for world in five_worlds(seed) {
     router = world.router()
     for size in 1..=8 {
@@ -726,15 +749,11 @@ fn compare_ways_on(world: World, router: Router, links: [Int]) -> Int {
     if only_bans == world { expect (i128(way.cost), Int(way.edges.size)) == best }
 
     onward = way.edges.map(edge => Int(edge))
-    var now = past
-    for link in onward {
-      now = (world.step(now, link) else panic("the way on is legal")).0
-    }
-
-    expect now.node == finish
+    (arrived, _) = world.drive(past, onward) else panic("the way on is legal")
+    expect arrived.node == finish
 
     // If the links are legal and there's no reroute, it's a zone that's in the way.
-    if world.drive(start, links) is not none
+    if world.cost_along(start, links) is not none
         and router.reroute(NodeId(start), driven, NodeId(finish)) is none {
       expect world.verdict(start, links + onward) == :through_zone
     }
@@ -747,7 +766,7 @@ test "README.md's way on agrees with the model after 20,000 walks, legal or not"
   set_time_limit(120s)
   var diverted = 0
   for seed in 0..u64(1000) {
-    var rng = random.new(seed +% 4)
+    var rng = rng_for(:ways_on, seed)
     for drawn in [World.crowded(seed), World.with_dead_ends(seed)] {
       only_bans = World {
         ..drawn,
