@@ -6,26 +6,28 @@ import ./grid { Streets, add_city, add_road, add_street, edges_through }
 
 const city_side = 500
 
+// How many junctions the road between two cities has.
+pub const road_size = 500
+
 pub data Errand { network: Network, start: NodeId, stops: List<NodeId>, finish: NodeId }
 
 pub fn Errand.plan(self) -> Round { Router.new(@network).cheapest_round(@start, @stops, @finish) }
 
 // The stops are on the one road between two cities, so to turn back means driving to a city.
-pub fn between_two_cities(streets: Streets) -> Errand {
+pub fn between_two_cities(streets: Streets, stop_count: Int = 100) -> Errand {
   var network = Network.new(), rng = random.new(1)
   east = add_city(edit network, city_side, streets, edit rng)
   start = add_city(edit network, city_side, streets, edit rng).junction(0, 0)
-  road = add_road(edit network, start, east.junction(250, 0), 500, streets, edit rng)
-  Errand { network, start, stops: road[..100], finish: east.junction(250, 499) }
+  road = add_road(edit network, start, east.junction(250, 0), road_size, streets, edit rng)
+  Errand { network, start, stops: road[..stop_count], finish: east.junction(250, 499) }
 }
 
 // The same road has a toll, on driving all of it. A way into a stop that hadn't come from the west
 // city would save that, and it takes a long search to rule one out.
 pub fn on_a_toll_road(toll: Int, stop_count: Int) -> Errand {
-  var errand = between_two_cities(:even)
-  road = List.filled_by(500, at => NodeId(Int(errand.stops[0]) + at))
-  errand.network.penalize(edges_through(errand.network, [errand.start] + road), toll)
-  errand.stops = road[..stop_count]
+  var errand = between_two_cities(:even, road_size)
+  errand.network.penalize(edges_through(errand.network, [errand.start] + errand.stops), toll)
+  errand.stops.truncate(stop_count)
   errand
 }
 

@@ -1,4 +1,4 @@
-// Square cities and the roads between them, on which rounds are timed and tested.
+// Square cities and the roads between them, on which the package is timed and tested.
 
 import random { Rng }
 import turnwise { EdgeId, Network, NodeId }
@@ -20,26 +20,26 @@ pub fn Grid.junction(self, row: Int, column: Int) -> NodeId {
   NodeId(@first + row * @side + column)
 }
 
-// A network that's just this grid, with uneven streets.
-pub fn Grid.city(self, edit rng: Rng) -> Network {
-  var network = Network.new()
-  _ = add_city(edit network, @side, :uneven, edit rng)
-  network
-}
-
-// Adds a grid of two-way streets, with every U-turn banned.
-pub fn add_city(edit network: Network, side: Int, streets: Streets, edit rng: Rng) -> Grid {
-  (grid, first_edge) = (Grid { side, first: network.nodes.size }, network.edges.size)
+// Adds a grid of two-way streets, with every U-turn banned. It asks for each street's cost in turn.
+pub fn add_grid(edit network: Network, side: Int, next_cost: fn() -> Int) -> Grid {
+  grid = Grid { side, first: network.nodes.size }
   for _ in 0..side * side { _ = network.add_node() }
   for line in 0..side {
     for at in 1..side {
       (west, east) = (grid.junction(line, at - 1), grid.junction(line, at))
       (north, south) = (grid.junction(at - 1, line), grid.junction(at, line))
-      add_street(edit network, west, east, streets.cost(edit rng))
-      add_street(edit network, north, south, streets.cost(edit rng))
+      add_street(edit network, west, east, next_cost())
+      add_street(edit network, north, south, next_cost())
     }
   }
 
+  grid
+}
+
+// Adds a grid with this kind of streets.
+pub fn add_city(edit network: Network, side: Int, streets: Streets, edit rng: Rng) -> Grid {
+  first_edge = network.edges.size
+  grid = add_grid(edit network, side, () => streets.cost(edit rng))
   if streets is :even { return grid }
   for number in first_edge..network.edges.size {
     first = EdgeId(number)

@@ -3,14 +3,14 @@
 
 import turnwise { Router }
 import unix
-import ./errands { all_over_a_city, between_two_yards, on_a_toll_road }
+import ./errands { all_over_a_city, between_two_yards, on_a_toll_road, road_size }
 
 fn main() -> u8 {
   stop_count = Env.args().get(1)?.to_int() else -1
   var errand = match Env.args().first() else "" {
     "city" if stop_count >= 0 => all_over_a_city(500, stop_count)
     "yards" if stop_count >= 0 => between_two_yards(500, stop_count)
-    "toll" if 0 <= stop_count <= 500 => on_a_toll_road(50_000, stop_count)
+    "toll" if 0 <= stop_count <= road_size => on_a_toll_road(50_000, stop_count)
     else => {
       Log.line("give \"city\", \"yards\" or \"toll\", and the number of stops")
       return 2

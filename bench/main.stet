@@ -2,35 +2,15 @@
 
 import random { Rng }
 import turnwise { EdgeId, Network, NodeId, Router }
-import ./grid { add_street }
+import ./grid { Grid, add_grid }
 
 const zone_side = 8
 const zone_spacing = 25
 
-fn junction(side: Int, row: Int, column: Int) -> NodeId { NodeId(row * side + column) }
-
-// Two-way streets with no U-turns, a rule of two to five edges for every other junction, and zones
-// that cover a tenth of the map.
-fn city(side: Int, edit rng: Rng) -> Network {
-  var network = Network.new()
-  for _ in 0..side * side { _ = network.add_node() }
-  for line in 0..side {
-    for at in 1..side {
-      add_street(
-        edit network,
-        junction(side, line, at - 1),
-        junction(side, line, at),
-        10 + rng.below(90),
-      )
-      add_street(
-        edit network,
-        junction(side, at - 1, line),
-        junction(side, at, line),
-        10 + rng.below(90),
-      )
-    }
-  }
-
+// Adds a grid whose streets cost 10 to 99, a rule of two to five edges for every other junction,
+// and zones that cover a tenth of it.
+fn add_city_with_zones(edit network: Network, side: Int, edit rng: Rng) -> Grid {
+  grid = add_grid(edit network, side, () => 10 + rng.below(90))
   for _ in 0..side * side / 2 {
     edges = random_walk(network, 2 + rng.below(4), edit rng)
     if rng.below(2) == 0 { network.ban(edges) } else { network.penalize(edges, rng.below(60)) }
@@ -41,13 +21,13 @@ fn city(side: Int, edit rng: Rng) -> Network {
       network.add_zone(
         List.filled_by(
           zone_side * zone_side,
-          at => junction(side, top + at / zone_side, left + at % zone_side),
+          at => grid.junction(top + at / zone_side, left + at % zone_side),
         )
       )
     }
   }
 
-  network
+  grid
 }
 
 fn random_walk(network: Network, size: Int, edit rng: Rng) -> List<EdgeId> {
@@ -62,13 +42,13 @@ fn random_walk(network: Network, size: Int, edit rng: Rng) -> List<EdgeId> {
 }
 
 // Times trips between junctions that are `blocks` apart in each direction.
-fn time_trips(router: Router, side: Int, blocks: Int, count: Int, edit rng: Rng) {
+fn time_trips(router: Router, grid: Grid, blocks: Int, count: Int, edit rng: Rng) {
   began = Clock.monotonic()
   var found = 0
   for _ in 0..count {
-    (row, column) = (rng.below(side - blocks), rng.below(side - blocks))
+    (row, column) = (rng.below(grid.side - blocks), rng.below(grid.side - blocks))
     route =
-      router.cheapest(junction(side, row, column), junction(side, row + blocks, column + blocks))
+      router.cheapest(grid.junction(row, column), grid.junction(row + blocks, column + blocks))
     if route is not none { found += 1 }
   }
 
@@ -83,9 +63,9 @@ fn main() -> u8 {
     return 2
   }
 
-  var rng = random.new(1)
+  var network = Network.new(), rng = random.new(1)
   began = Clock.monotonic()
-  network = city(side, edit rng)
+  grid = add_city_with_zones(edit network, side, edit rng)
   described = Clock.monotonic()
   Console.print(
     "{network.nodes.size} nodes, {network.edges.size} edges, {network.rules.size} rules"
@@ -93,7 +73,7 @@ fn main() -> u8 {
   router = Router.new(network)
   Console.print("added in {described - began}, and prepared in {Clock.monotonic() - described}")
 
-  time_trips(router, side, 10, 1000, edit rng)
-  time_trips(router, side, side - 5, 3, edit rng)
+  time_trips(router, grid, 10, 1000, edit rng)
+  time_trips(router, grid, side - 5, 3, edit rng)
   0
 }

@@ -2,8 +2,8 @@
 // of the driven edges. Its arguments are the number of junctions on a side, and of edges driven.
 
 import random { Rng }
-import turnwise { EdgeId, NodeId, Router }
-import ./grid { Grid }
+import turnwise { EdgeId, Network, NodeId, Router }
+import ./grid { add_city }
 
 // Returns a legal route of `size` random edges. It backs up at a banned turn, since a corner of the
 // grid may have no other.
@@ -55,9 +55,9 @@ fn main() -> u8 {
     return 2
   }
 
-  var rng = random.new(1)
-  grid = Grid { side }
-  router = Router.new(grid.city(edit rng))
+  var network = Network.new(), rng = random.new(1)
+  grid = add_city(edit network, side, :uneven, edit rng)
+  router = Router.new(network)
   start = grid.junction(side / 2, side / 2)
   for driven in [roam(router, start, 100, edit rng), roam(router, start, size, edit rng)] {
     place = Int(router.network.edges[driven[driven.size - 1]].to)

@@ -2,8 +2,8 @@
 // and the number of stops.
 
 import random
-import turnwise { NodeId, Router }
-import ./grid { Grid }
+import turnwise { Network, NodeId, Router }
+import ./grid { add_city }
 
 fn time_round(router: Router, title: Str, nodes: [NodeId]) {
   began = Clock.monotonic()
@@ -22,9 +22,9 @@ fn main() -> u8 {
     return 2
   }
 
-  var rng = random.new(1)
-  grid = Grid { side }
-  router = Router.new(grid.city(edit rng))
+  var network = Network.new(), rng = random.new(1)
+  grid = add_city(edit network, side, :uneven, edit rng)
+  router = Router.new(network)
   count = stop_count + 2
   time_round(router, "within 20 blocks", grid.wander(count, 20, edit rng))
   time_round(router, "within 1 block", grid.wander(count, 1, edit rng))

@@ -3,18 +3,19 @@
 
 import random
 import turnwise { Network, NoRound, NodeId, Round, Router }
-import ../bench/grid { Grid, add_street }
+import ../bench/grid { Grid, add_city, add_street }
 
-const streets = Grid { side: 200 }
+const city_grid = Grid { side: 200 }
 
 fn city() -> Network {
-  var rng = random.new(1)
-  streets.city(edit rng)
+  var network = Network.new(), rng = random.new(1)
+  _ = add_city(edit network, city_grid.side, :uneven, edit rng)
+  network
 }
 
 fn nearby_junctions() -> List<NodeId> {
   var rng = random.new(2)
-  streets.wander(500, 4, edit rng)
+  city_grid.wander(500, 4, edit rng)
 }
 
 // The round starts at its first stop, and finishes at its last.
@@ -61,6 +62,6 @@ test "a finish that can't be reached costs only one search of the map" {
 }
 
 test "one stop may be repeated 20,000 times" {
-  repeats = List.filled(20_000, streets.junction(50, 50))
-  expect_served(city(), [streets.junction(45, 45)] + repeats + [streets.junction(90, 90)])
+  repeats = List.filled(20_000, city_grid.junction(50, 50))
+  expect_served(city(), [city_grid.junction(45, 45)] + repeats + [city_grid.junction(90, 90)])
 }
