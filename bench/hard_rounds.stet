@@ -1,16 +1,8 @@
 // Times the rounds of errands.stet that have nearby stops.
 
-import turnwise { Router }
-import ./errands { Errand, along_an_avenue, between_two_cities, with_a_long_way_round }
+import ./errands { along_an_avenue, between_two_cities, with_a_long_way_round }
 import ./grid { Streets }
-
-fn time_errand(title: Str, take errand: Errand) {
-  router = Router.new(take errand.network)
-  began = Clock.monotonic()
-  route = router.cheapest_round(errand.start, errand.stops, errand.finish).route
-  took = Clock.monotonic() - began
-  Console.print("{title}: {route.edges.size} edges, costing {route.cost}, in {took}")
-}
+import ./timing { time_errand }
 
 fn main() {
   for streets in Streets.all {

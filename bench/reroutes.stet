@@ -44,7 +44,7 @@ fn time_reroute(router: Router, title: Str, start: NodeId, driven: [EdgeId], fin
   })
 
   percent = 100 * whole.micros() / max(by_hand.micros(), 1)
-  Console.print("{title}: {whole} against {by_hand}, which is {percent}%")
+  Console.print("{title}: {whole} against {by_hand}, which is {percent} %")
 }
 
 fn main() -> u8 {

@@ -4,12 +4,11 @@
 import random
 import turnwise { Network, NodeId, Router }
 import ./grid { add_city }
+import ./timing { time_round }
 
-fn time_round(router: Router, title: Str, nodes: [NodeId]) {
-  began = Clock.monotonic()
-  round = router.cheapest_round(nodes[0], nodes[1..nodes.size - 1], nodes[nodes.size - 1])
-  took = Clock.monotonic() - began
-  Console.print("{title}: {round.route.edges.size} edges, costing {round.route.cost}, in {took}")
+// The first and last of the nodes are the start and the finish.
+fn time_through(router: Router, title: Str, nodes: [NodeId]) {
+  time_round(title, router, nodes[0], nodes[1..nodes.size - 1], nodes[nodes.size - 1])
 }
 
 fn main() -> u8 {
@@ -26,12 +25,12 @@ fn main() -> u8 {
   grid = add_city(edit network, side, :uneven, edit rng)
   router = Router.new(network)
   count = stop_count + 2
-  time_round(router, "within 20 blocks", grid.wander(count, 20, edit rng))
-  time_round(router, "within 1 block", grid.wander(count, 1, edit rng))
+  time_through(router, "within 20 blocks", grid.wander(count, 20, edit rng))
+  time_through(router, "within 1 block", grid.wander(count, 1, edit rng))
 
   middle = side / 2
   far_apart = [grid.junction(middle - 10, middle - 10), grid.junction(middle + 10, middle + 10)]
-  time_round(router, "20 blocks diagonally", List.filled_by(count, at => far_apart[at % 2]))
-  time_round(router, "at a corner", List.filled_by(count, at => grid.junction(0, at % 3)))
+  time_through(router, "20 blocks diagonally", List.filled_by(count, at => far_apart[at % 2]))
+  time_through(router, "at a corner", List.filled_by(count, at => grid.junction(0, at % 3)))
   0
 }

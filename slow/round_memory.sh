@@ -6,14 +6,14 @@ set -eu
 stet build bench/long_legs.stet -o tmp/long_legs
 
 megabytes() {
-  line=$(tmp/long_legs "$1" "$2")
-  echo "$1, with $2: $line" >&2
-  echo "$line" | sed -E 's/.* ([0-9]+) MB$/\1/'
+  tmp/long_legs "$1" "$2" > tmp/long_legs.txt
+  cat tmp/long_legs.txt >&2
+  awk '/^peak memory:/ { print $3 }' tmp/long_legs.txt
 }
 
 for round in "city 100" "city 300" "yards 100"; do
   set -- $round
   one=$(megabytes "$1" 1)
   many=$(megabytes "$1" "$2")
-  test $((many - one)) -le 1000
+  test "$many" -le $((one + 1000))
 done
