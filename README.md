@@ -244,7 +244,7 @@ These times are for 100 stops, in cities of 500 by 500 junctions with every U-tu
 | The stops | Time | Memory | Timed by |
 |-|-|-|-|
 | Each within 20 blocks of the last | 0.1 to 0.3 s | 0.3 GB, even with 5,000 stops | bench/rounds.stet |
-| On the road between two cities | 0.3 to 0.5 s | 0.6 GB | bench/hard_rounds.stet |
+| On the road between two cities | 0.3 to 0.5 s | 0.6 GB | bench/far_ways_in.stet |
 | Along an avenue with a rule of 499 edges | 0.04 s | 0.3 GB | The same |
 | On a road with a long way round | 0.1 to 0.2 s | 0.3 GB | The same |
 | Drawn from the whole city | 14 s | 0.3 GB, even with 300 stops | bench/long_legs.stet |

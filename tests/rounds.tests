@@ -4,7 +4,7 @@ import turnwise { CostOverflow, Network, NoRound, NodeId, Penalty, Round, Router
 import ../core/helpers { edge_ids, network_of, node_ids }
 
 // The turn from node 0 to node 3 is banned, so a route has to turn around at node 2, for 3 extra.
-fn network_a() -> Network {
+fn banned_turn() -> Network {
   var network = network_of(4, [(0, 1, 10), (1, 3, 10), (1, 2, 5), (2, 1, 5)])
   network.ban(edge_ids([0, 1]))
   network.penalize(edge_ids([2, 3]), 3)
@@ -12,7 +12,7 @@ fn network_a() -> Network {
 }
 
 // All of the cheap edges meet at node 1, which is a zone.
-fn network_b() -> Network {
+fn zone_at_the_hub() -> Network {
   var network = network_of(4, [(0, 1, 1), (1, 2, 1), (0, 2, 10), (2, 1, 1), (1, 3, 1), (2, 3, 10)])
   network.add_zone(node_ids([1]))
   network
@@ -30,20 +30,20 @@ fn expect_round(round: Round, edges: [Int], positions: [Int], leg_costs: [Int]) 
 }
 
 test "a ban applies across a stop, which is served on the first pass" {
-  round = plan(network_a(), [1], 3)
+  round = plan(banned_turn(), [1], 3)
   expect_round(round, [0, 2, 3, 1], [1], [10, 23])
   expect round.route.nodes == node_ids([0, 1, 2, 1, 3])
   expect round.route.penalties == [Penalty { rule: RuleId(1), step: 1, cost: 3 }]
 }
 
 test "a penalty applies across a stop, and legs may be empty" {
-  expect_round(plan(network_a(), [2, 1], 3), [0, 2, 3, 1], [2, 3], [15, 8, 10])
-  expect_round(plan(network_a(), [0, 2, 2], 3), [0, 2, 3, 1], [0, 2, 2], [0, 15, 0, 18])
-  expect_round(plan(network_a(), [0], 0), [], [0], [0, 0])
+  expect_round(plan(banned_turn(), [2, 1], 3), [0, 2, 3, 1], [2, 3], [15, 8, 10])
+  expect_round(plan(banned_turn(), [0, 2, 2], 3), [0, 2, 3, 1], [0, 2, 2], [0, 15, 0, 18])
+  expect_round(plan(banned_turn(), [0], 0), [], [0], [0, 0])
 }
 
 test "a round may pass its finish on the way to a stop" {
-  expect_round(plan(network_a(), [2], 1), [0, 2, 3], [2], [15, 8])
+  expect_round(plan(banned_turn(), [2], 1), [0, 2, 3], [2], [15, 8])
 }
 
 test "a ban doesn't wrap from the finish to the start of a round back to the depot" {
@@ -54,14 +54,14 @@ test "a ban doesn't wrap from the finish to the start of a round back to the dep
 }
 
 test "a stop opens its zone" {
-  expect_round(plan(network_b(), [], 2), [2], [], [10])
-  expect_round(plan(network_b(), [1], 2), [0, 1], [1], [1, 1])
+  expect_round(plan(zone_at_the_hub(), [], 2), [2], [], [10])
+  expect_round(plan(zone_at_the_hub(), [1], 2), [0, 1], [1], [1, 1])
 }
 
 test "a stop opens its zone only for the stay in which it's served" {
-  expect_round(plan(network_b(), [2, 1], 3), [2, 3, 4], [1, 2], [10, 1, 1])
-  expect_round(plan(network_b(), [1, 2], 3), [0, 1, 5], [1, 2], [1, 1, 10])
-  expect_round(plan(network_b(), [1, 2, 1], 3), [0, 1, 3, 4], [1, 2, 3], [1, 1, 1, 1])
+  expect_round(plan(zone_at_the_hub(), [2, 1], 3), [2, 3, 4], [1, 2], [10, 1, 1])
+  expect_round(plan(zone_at_the_hub(), [1, 2], 3), [0, 1, 5], [1, 2], [1, 1, 10])
+  expect_round(plan(zone_at_the_hub(), [1, 2, 1], 3), [0, 1, 3, 4], [1, 2, 3], [1, 1, 1, 1])
 }
 
 test "a stop doesn't open a zone inside its own" {
@@ -74,7 +74,7 @@ test "a stop doesn't open a zone inside its own" {
 }
 
 test "a stop is served on the second pass if that stay needs it" {
-  var network = network_a()
+  var network = banned_turn()
   network.add_zone(node_ids([0, 1]))
   expect_round(plan(network, [1], 3), [0, 2, 3, 1], [3], [23, 10])
   expect plan(network, [], 3) fails NoRound { leg: 0 }
@@ -87,7 +87,7 @@ test "a dearer first leg is taken if that makes the round cheaper" {
 }
 
 test "the first leg that can't be driven is named, even if it could be by itself" {
-  var network = network_a()
+  var network = banned_turn()
   network.ban(edge_ids([2, 3]))
   expect plan(network, [1], 3) fails NoRound { leg: 1 }
   expect Router.new(network).cheapest(NodeId(0), NodeId(1)) is not none
@@ -96,7 +96,7 @@ test "the first leg that can't be driven is named, even if it could be by itself
 }
 
 test "the first unknown node is named, before any search" {
-  var network = network_a()
+  var network = banned_turn()
   network.ban(edge_ids([2, 3]))
   expect plan(network, [1, 3, 9], 3) fails :unknown_node(node) and Int(node) == 9
   expect plan(network, [9, 8], 7) fails :unknown_node(node) and Int(node) == 9
@@ -115,14 +115,14 @@ fn drive(network: Network, edges: [Int], positions: [Int]) -> Round {
 }
 
 test "a round of one's own is priced leg by leg" {
-  round = drive(network_b(), [0, 1, 3, 4], [1, 3])
+  round = drive(zone_at_the_hub(), [0, 1, 3, 4], [1, 3])
   expect round.route.cost == 4 and round.route.nodes == node_ids([0, 1, 2, 1, 3])
   expect round.positions == [1, 3] and round.leg_costs == [1, 2, 1]
-  expect drive(network_b(), [], [0, 0]).leg_costs == [0, 0, 0]
+  expect drive(zone_at_the_hub(), [], [0, 0]).leg_costs == [0, 0, 0]
 }
 
 test "a penalty is charged to the leg with its last edge, and its step counts in the whole route" {
-  round = drive(network_a(), [0, 2, 3, 1], [1, 2, 2, 3, 4])
+  round = drive(banned_turn(), [0, 2, 3, 1], [1, 2, 2, 3, 4])
   expect round.leg_costs == [10, 5, 0, 8, 10, 0]
   expect round.route.penalties == [Penalty { rule: RuleId(1), step: 1, cost: 3 }]
 }
@@ -136,20 +136,20 @@ test "a penalty that overlaps itself across stops is charged each time" {
 }
 
 test "a stay in a zone needs a stop of its own" {
-  expect drive(network_b(), [0, 1, 3, 4], [1]) fails :through_zone(zone, 3) and Int(zone) == 0
-  expect drive(network_b(), [0, 1, 3, 4], [3]) fails :through_zone(_, 1)
+  expect drive(zone_at_the_hub(), [0, 1, 3, 4], [1]) fails :through_zone(zone, 3) and Int(zone) == 0
+  expect drive(zone_at_the_hub(), [0, 1, 3, 4], [3]) fails :through_zone(_, 1)
 }
 
 test "the first position that's outside the route, or less than the one before, is named" {
-  expect drive(network_b(), [0, 1, 3, 4], [3, 1]) fails :misplaced_stop(1)
-  expect drive(network_b(), [0, 1, 3, 4], [1, 5]) fails :misplaced_stop(1)
-  expect drive(network_b(), [0, 1, 3, 4], [5, 1]) fails :misplaced_stop(0)
+  expect drive(zone_at_the_hub(), [0, 1, 3, 4], [3, 1]) fails :misplaced_stop(1)
+  expect drive(zone_at_the_hub(), [0, 1, 3, 4], [1, 5]) fails :misplaced_stop(1)
+  expect drive(zone_at_the_hub(), [0, 1, 3, 4], [5, 1]) fails :misplaced_stop(0)
   outside = each(-1, Int.min_value(), Int.max_value())
-  expect drive(network_b(), [0, 1, 3, 4], [outside]) fails :misplaced_stop(0)
+  expect drive(zone_at_the_hub(), [0, 1, 3, 4], [outside]) fails :misplaced_stop(0)
 }
 
 test "an unknown edge or a gap is named first, then a position, then a zone, and then a ban" {
-  var network = network_b()
+  var network = zone_at_the_hub()
   network.ban(edge_ids([0, 1]))
   expect drive(network, [0, 1, 3, 4, 9], [-1]) fails :unknown_edge(4)
   expect drive(network, [0, 1, 3, 4, 0], [-1]) fails :gap(4)

@@ -1,10 +1,10 @@
-// Plans rounds on drawn maps of cities, long roads, dear streets and long rules. It's Stet's limit
-// on a test's time that catches a search of the whole map for each stop, so don't lift that with
-// `set_time_limit`.
+// Plans rounds that stop at every junction of the cheapest route, on drawn maps of cities, long
+// roads, dear streets and long rules. It's Stet's limit on a test's time that catches a search of
+// the whole map for each stop, so don't lift that with `set_time_limit`.
 
 import random { Rng }
 import turnwise { Network, NodeId, Router }
-import ../bench/grid { Grid, Streets, add_city, add_road, add_street, edges_through }
+import ../../bench/grid { Grid, Streets, add_city, add_road, add_street, edges_through }
 
 const side = 150
 

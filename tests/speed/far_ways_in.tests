@@ -2,7 +2,7 @@
 // time that catches a search of the whole map for each, so don't lift that with `set_time_limit`.
 
 import turnwise { Effect, Round }
-import ../bench/errands {
+import ../../bench/errands {
   along_an_avenue, between_two_cities, on_a_toll_road, with_a_long_way_round,
 }
 

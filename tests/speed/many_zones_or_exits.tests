@@ -2,19 +2,14 @@
 // code here, so don't lift that with `set_time_limit`.
 
 import random
-import turnwise { EdgeId, Network, NodeId, Router }
-
-fn network_with(node_count: Int) -> Network {
-  var network = Network.new()
-  for _ in 0..node_count { _ = network.add_node() }
-  network
-}
+import turnwise { EdgeId, NodeId, Router }
+import ../../core/helpers { network_of }
 
 // A road leads from node 1 to node `size`, which is the finish. Each node past that is a way from
 // node 0 to the road, and one that leaves more of the nested zones is cheaper.
 test "a trip inside 300 nested zones may choose how many of them to leave" {
   size = 300
-  var network = network_with(2 * size + 1)
+  var network = network_of(2 * size + 1, [])
   for at in 1..size { network.add_edge(NodeId(at), NodeId(at + 1), size) }
   for at in 1..=size {
     network.add_edge(NodeId(0), NodeId(size + at), size - at)
@@ -26,7 +21,7 @@ test "a trip inside 300 nested zones may choose how many of them to leave" {
 }
 
 test "a node may be in 200,000 zones" {
-  var network = network_with(3)
+  var network = network_of(3, [])
   network.add_edge(NodeId(0), NodeId(1), 1)
   network.add_edge(NodeId(1), NodeId(2), 1)
   for _ in 0..200_000 { network.add_zone([NodeId(1), NodeId(2)]) }
@@ -35,7 +30,7 @@ test "a node may be in 200,000 zones" {
 
 test "a trip under way may have taken each of a node's 200,000 exits" {
   size = 200_000
-  var network = network_with(2)
+  var network = network_of(2, [])
   for _ in 0..size { network.add_edge(NodeId(0), NodeId(0), 1) }
   network.add_edge(NodeId(0), NodeId(1), 1)
   driven = List.filled_by(size, edge => EdgeId(edge))
@@ -44,7 +39,7 @@ test "a trip under way may have taken each of a node's 200,000 exits" {
 
 test "a trip under way may have entered 700 nested zones, one at a time" {
   size = 700
-  var network = network_with(size + 2)
+  var network = network_of(size + 2, [])
   for at in 0..=size { network.add_edge(NodeId(at), NodeId(at + 1), 1) }
   for at in 1..=size {
     network.add_zone(List.filled_by(size + 2 - at, past => NodeId(at + past)))
@@ -83,7 +78,7 @@ type Order = outermost_first | innermost_first | shuffled
 
 // Each ring is added as a zone `copies` times.
 fn Rings.router(self, order: Order, copies: Int) -> Router {
-  var network = network_with(@depths.size), rng = random.new(1)
+  var network = network_of(@depths.size, []), rng = random.new(1)
   for link in @links {
     network.add_edge(NodeId(link.from), NodeId(link.to), link.cost)
   }

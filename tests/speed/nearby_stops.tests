@@ -3,7 +3,7 @@
 
 import random
 import turnwise { Network, NoRound, NodeId, Round, Router }
-import ../bench/grid { Grid, add_city, add_street }
+import ../../bench/grid { Grid, add_city, add_street }
 
 const city_grid = Grid { side: 200 }
 

@@ -1,4 +1,4 @@
-// Times the rounds of errands.stet that have nearby stops.
+// Times the rounds of errands.stet whose nearby stops each have a way in that's hard to reach.
 
 import ./errands { along_an_avenue, between_two_cities, with_a_long_way_round }
 import ./grid { Streets }
