@@ -25,7 +25,6 @@ pub fn Search.best_next_departure(edit self, departures: [Departure]) -> Departu
 
   claim if result is some(best) { @has_reported([best]) and @has_reached_state(best.state) }
 
-  hint.no_inline()  // Inside the loop over legs, the search takes about 1% more instructions.
   first = @settle_until_target(endless_effort)
   proof first_at_target_is_best(self, first)
   @departure_from(departures, try first)

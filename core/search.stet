@@ -3,7 +3,6 @@
 
 part handover, proofs/handover, proofs/visits
 
-import hint
 import ./departures {
   Departure, Past, Trail, are_all_ways_in, can_begin, has_bound_for, has_departure_after,
   no_way_in_is_left_out, serving_the_stop,
