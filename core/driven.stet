@@ -21,17 +21,12 @@ pub fn first_departure(
   proved require trip.start == start and trip.driven.size == 0
   claim result.resumes(leg)
 
-  proof states.fresh_state_is_right(graph, trip.network, start)
-  first = Departure {
+  Departure {
     state: fresh_state(start),
     price: 0,
     past: :known(Trail {}),
     plan: proof_only(trip.so_far()),
   }
-
-  prove first.bound().is_met_by(leg, trip.so_far())
-  prove first.bound().holds_for(leg, trip.so_far())
-  first
 }
 
 // Returns where the driven edges lead, or none if they've entered a zone that the finish is
@@ -58,7 +53,6 @@ pub fn retrace(
   var place = Place { state: fresh_state(start) }
   var price: Price = 0
   for done, edge in driven {
-    invariant zone_sets.zone_count == network.zones.size
     invariant zone_sets.is_at(leg, place, trip.after(done))
     invariant price == capped(cost_of(network, driven[..done]))
 

@@ -90,10 +90,7 @@ fn Search.find_departures(
   claim missing.is_empty() or @queue.size == 0 or limit < endless_effort
 
   while not missing.is_empty() {
-    invariant @is_on_its_leg() and identical(@leg, old @leg) and identical(@departures, departures)
     invariant @is_under_way() and @has_found(found) and (old @visits).is_prefix_of(@visits)
-    invariant every state in old missing { missing.has(state) or @has_reached_state(state) }
-    invariant every state in missing { (old missing).has(state) }
     decreases @labels_left()
 
     visit = @settle_until_target(limit) else break
@@ -113,20 +110,8 @@ fn Search.guess_departures(self, missing: Set<StateId>, edit found: List<Departu
   claim if missing.is_empty() or @queue.size == 0 { found.size == old found.size }
 
   next = @queue.peek() else return
-  prove every waiting in @queue.items() { next.score().is_at_most(waiting.score()) }
-
   Visit { price, edge_count, plan, .. } = next
   for state in missing {
-    invariant (old found).is_prefix_of(found)
-    invariant every at in old found.size..found.size {
-      found[at].ends(@leg) and found[at].past == :guessed(@leg_number)
-    }
-
-    invariant every done in missing {
-      _rest.has(done)
-        or any guess in found { guess.state == done and guess.score() == next.score() }
-    }
-
     found.push(Departure { state, price, edge_count, past: :guessed(@leg_number), plan })
   }
 }

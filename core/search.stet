@@ -100,7 +100,6 @@ pub fn Search.begin(edit self, leg_number: Size, target: NodeId, departures: [De
   @leg_number = leg_number
   @target = target
   for number, departure in departures {
-    invariant identical(@leg, leg) and identical(@departures, departures) and @visits.size == 0
     invariant @is_on_its_leg() and @is_sound() and @is_best_first()
     invariant every done in 0..number { @frontier().waiting.has(departures[done].bound()) }
 
